@@ -1,0 +1,18 @@
+# Notes
+
+## Open questions
+- **Is a withheld cell private?** The spec lists withheld cells and private groups separately, and
+  many cells are withheld only to cover another. So only a `protect` makes a count private, and a
+  withheld cell that can be worked out isn't reported unless it's protected too.
+- **Does "adding and subtracting" include dividing?** The spec also says "combine linearly", and
+  twice a count gives the count away. So `2 * group = a + b - c` is a disclosure.
+- **What about facts that aren't in the definitions,** such as that no child is married, or that a
+  cell turns out to be 0? A disclosure has to be true whatever the counts are, so these aren't used.
+
+## Rules that must always hold
+1. Every disclosure that I'm shown is an exact identity, true whatever the counts are.
+2. A withheld cell is never used as a known value.
+3. If the published cells of all the tables together give a protected count, I'm told.
+4. If I withhold the suggested cells, no protected count can be worked out from what's left.
+5. I'm never told to withhold a cell that could be published with the rest.
+6. A plan with a mistake in it is refused, with the place, and is never called safe.
