@@ -1,0 +1,67 @@
+// Exact Gaussian elimination, which finds what some known vectors can be combined into.
+import ./fractions { Fraction }
+import ./vectors { Entry, Sum, Vector }
+
+// What's left of a vector after `subtracted`, which is indexed by row, has been taken from it.
+// Either nothing is left, or `rest` leads with a column that no row leads with.
+pub data Remainder { rest: Vector, subtracted: List<Entry> }
+
+// A row is the remainder of a known vector, which the caller knows as `source`.
+type Row { source: Size, remainder: Remainder }
+
+pub type Span { rows: List<Row>, row_by_lead: List<Size?> }
+
+pub fn Span.new(column_count: Size) -> Span {
+  Span { rows: [], row_by_lead: List.filled(column_count, none) }
+}
+
+pub fn Span.reduce(self, vector: Vector) -> Remainder {
+  var sum = Sum(vector), subtracted = List<Entry>()
+  while sum.pop() is some(lead) {
+    row = @row_by_lead[lead.index] else return Remainder { rest: [lead] + sum.drain(), subtracted }
+    entries = @rows[row].remainder.rest
+    factor = lead.amount.over(entries[0].amount)
+    sum.add(entries[1..], factor.negated())
+    subtracted.push(Entry { index: row, amount: factor })
+  }
+
+  Remainder { rest: [], subtracted }
+}
+
+// Makes a vector known, given what `reduce` has just left of it.
+pub fn Span.add(edit self, source: Size, take remainder: Remainder) {
+  require not remainder.rest.is_empty()
+
+  @row_by_lead[remainder.rest[0].index] = @rows.size
+  @rows.push(Row { source, remainder })
+}
+
+// Returns the multiples of known vectors, indexed by source, that add up to a vector of which
+// nothing was left.
+pub fn Span.combination(self, remainder: Remainder) -> Vector {
+  require remainder.rest.is_empty()
+
+  var rows = Sum(remainder.subtracted), sources = List<Entry>()
+  while rows.pop() is some(used) {
+    row = @rows[used.index]
+    sources.push(Entry { index: row.source, amount: used.amount })
+    rows.add(row.remainder.subtracted, used.amount.negated())
+  }
+
+  vectors.of(sources)
+}
+
+// Returns an amount for each column, such that its dot product with every known vector is zero.
+// `free` has the amounts to use for the columns that no row leads with.
+pub fn Span.orthogonal(self, take free: List<Fraction>) -> List<Fraction> {
+  var amounts = free
+  for column, lead_of in @row_by_lead {
+    row = lead_of else continue
+    entries = @rows[row].remainder.rest
+    var rest = fractions.zero
+    for entry in entries[1..] { rest = rest.plus(entry.amount.times(amounts[entry.index])) }
+    amounts[column] = rest.negated().over(entries[0].amount)
+  }
+
+  amounts
+}

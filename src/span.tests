@@ -1,0 +1,54 @@
+type Small = Int where -3 <= it <= 3
+type Dense = [Small; 5]
+
+fn sparse(amounts: [Int]) -> Vector {
+  vectors.of(List.filled_by(amounts.size, index => Entry { index, amount: :whole(amounts[index]) }))
+}
+
+fn span_of(known: [Vector], column_count: Size) -> Span {
+  var span = Span(column_count)
+  for source, vector in known {
+    remainder = span.reduce(vector)
+    if not remainder.rest.is_empty() { span.add(source, remainder) }
+  }
+
+  span
+}
+
+fn combine(known: [Vector], multiples: Vector) -> Vector {
+  var sum = Sum([])
+  for multiple in multiples { sum.add(known[multiple.index], multiple.amount) }
+  sum.drain()
+}
+
+fn dot(vector: Vector, amounts: [Fraction]) -> Fraction {
+  var total = fractions.zero
+  for entry in vector { total = total.plus(entry.amount.times(amounts[entry.index])) }
+  total
+}
+
+test "three pairs give each of their members, in halves" {
+  span = span_of([sparse([1, 1, 0]), sparse([0, 1, 1]), sparse([1, 0, 1])], 3)
+  multiples = span.combination(span.reduce(sparse([2, 0, 0])))
+  expect multiples == sparse([1, -1, 1])
+}
+
+test "two pairs don't give a member" {
+  span = span_of([sparse([1, 1, 0]), sparse([0, 1, 1])], 3)
+  expect not span.reduce(sparse([1, 0, 0])).rest.is_empty()
+}
+
+test "any combination of known vectors is found" (rows: List<(Dense, Small)>) {
+  known = rows.map(row => sparse(row.0.map(amount => Int(amount))))
+  target = combine(known, sparse(rows.map(row => Int(row.1))))
+  span = span_of(known, 5)
+  remainder = span.reduce(target)
+  expect remainder.rest.is_empty()
+  expect combine(known, span.combination(remainder)) == target
+}
+
+test "the orthogonal vector cancels every known one" (rows: [Dense; 3], free: Dense) {
+  known = rows.map(row => sparse(row.map(amount => Int(amount))))
+  amounts = span_of(known, 5).orthogonal(free.map(amount => Fraction.whole(amount)))
+  for vector in known { expect dot(vector, amounts).is_zero() }
+}
