@@ -1,0 +1,27 @@
+// A plan, once its definitions have been worked out: the cells of every table, and the groups whose
+// counts have to stay private.
+import ./groups { Group }
+
+// Where something was written.
+pub data Place { file: Text, line: Int, column: Int }
+
+pub data Table { name: Text, place: Place }
+
+pub data Cell {
+  name: Text,
+  table_index: Size,
+  group: Group,
+  total_rank: Size,  // how many of the table's breakdowns this cell is a total or a subtotal of
+  is_withheld: Bool,
+}
+
+// A protected group.
+pub data Secret { name: Text, place: Place, group: Group }
+
+// Every group has a side for each of the dimensions.
+pub data Plan {
+  dimensions: List<Text>,
+  tables: List<Table>,
+  cells: List<Cell>,
+  secrets: List<Secret>,
+}
