@@ -1,0 +1,218 @@
+// Reads the text of a plan into statements. README.md describes the language.
+import scan
+import unicode
+import ./plan { Place }
+
+pub data Mistake { place: Place, message: Text }
+
+pub data Word { text: Text, place: Place }
+
+// Values that are joined by `or`. There's at least one.
+pub type Choice = List<Word>
+
+// One item of a `by` or a `list`.
+pub type Item = choice(Choice) | steps(range: Word, width: Word) | each(Place) | total(Place)
+
+pub data Condition { dimension: Word, choice: Choice }
+pub data Breakdown { dimension: Word, items: List<Item> }
+
+// What a `table` or a `protect` counts.
+pub data Layout { name: Word, conditions: List<Condition>, breakdowns: List<Breakdown> }
+
+pub data Category { name: Word, values: List<Word> }
+
+// A name for some values, which are either joined into one set or listed as separate rows.
+pub data Definition { dimension: Word, name: Word, meaning: Meaning }
+pub type Meaning = joined(Choice) | listed(List<Item>)
+
+// A label of none is a `*`.
+pub data Withholding { table_name: Word, labels: List<Choice?> }
+
+// The statements of all the files. They may refer to each other in any order.
+pub data Statements {
+  areas: List<Word> = [],
+  categories: List<Category> = [],
+  definitions: List<Definition> = [],
+  tables: List<Layout> = [],
+  protections: List<Layout> = [],
+  withholdings: List<Withholding> = [],
+}
+
+const keywords = Set.of(
+  "areas category define list table protect withhold where by or step each all total".words()
+    .map(word => copy word)
+)
+
+pub fn Word.mistake(self, message: Str) -> Mistake { Mistake { place: @place, message } }
+
+fn is_word_char(c: Char) -> Bool {
+  is_accent = unicode.category(c).label.starts_with("M")
+  c is '0'..='9' | '_' | '-' | '+' | '.' | '\'' or unicode.is_letter(c) or is_accent
+}
+
+// A token is a word or one character of punctuation, and the last is empty.
+fn tokens_of(file: Str, text: Str) -> List<Word> {
+  var tokens = List<Word>(), end = Place { file, line: 1, column: 1 }
+  for index, line in text.trim_prefix("\u{FEFF}").lines() {
+    var input = scan.new(line.cut('#').0), column = 1
+    while input.peek() is some(c) {
+      place = Place { file, line: index + 1, column }
+      start = input.offset()
+      if input.eat_chars_while(is_word_char).is_empty() { _ = input.next() }
+      token = input.text_since(start)
+      column += token.char_count()
+      if c is ' ' | '\t' { continue }
+      if not is_word_char(c) and c is not ',' | ':' | '=' | '[' | ']' | '*' {
+        shown = if c is '!'..='~' { "`{c}`" } else { "U+{Int(c).hex(4).upper_ascii()}" }
+        fail Mistake { place, message: "unexpected character {shown}" }
+      }
+
+      tokens.push(Word { text: token, place })
+      end = Place { ..place, column }
+    }
+  }
+
+  tokens.push(Word { text: "", place: end })
+  tokens
+}
+
+type Parser { tokens: List<Word>, at: Size = 0 }
+
+fn Parser.peek(self) -> Word { @tokens[@at] }
+
+fn Parser.unexpected(self, wanted: Str) -> Mistake {
+  token = @peek()
+  found = if token.text.is_empty() {
+    "the end of the file"
+  } else if keywords.has(token.text) {
+    "the keyword `{token.text}`"
+  } else {
+    "`{token.text}`"
+  }
+
+  token.mistake("expected {wanted}, but found {found}")
+}
+
+fn Parser.eat(edit self, text: Str) -> Bool {
+  if @peek().text != text { return false }
+  @at += 1
+  true
+}
+
+fn Parser.skip(edit self, text: Str) {
+  if not @eat(text) { fail @unexpected("`{text}`") }
+}
+
+fn Parser.word(edit self, wanted: Str) -> Word {
+  token = @peek()
+  if not token.text.chars.any(is_word_char) or keywords.has(token.text) { fail @unexpected(wanted) }
+
+  @at += 1
+  token
+}
+
+fn Parser.words(edit self, wanted: Str) -> List<Word> {
+  var words: List<Word> = [@word(wanted)]
+  while @eat(",") { words.push(@word(wanted)) }
+  words
+}
+
+fn Parser.dimension(edit self) -> Word { @word("`area`, `age` or a category") }
+
+fn Parser.choice(edit self) -> Choice {
+  first = @peek()
+  if @eat("all") { return [first] }
+
+  var words: List<Word> = [@word("a value")]
+  while @eat("or") { words.push(@word("a value")) }
+  words
+}
+
+fn Parser.item(edit self) -> Item {
+  place = @peek().place
+  if @eat("each") { return :each(place) }
+  if @eat("total") { return :total(place) }
+
+  choice = @choice()
+  if choice is [range] and @eat("step") { return :steps(range, @word("a number of years")) }
+  :choice(choice)
+}
+
+fn Parser.items(edit self) -> List<Item> {
+  var items: List<Item> = [@item()]
+  while @eat(",") { items.push(@item()) }
+  items
+}
+
+fn Parser.layout(edit self) -> Layout {
+  var layout = Layout { name: @word("a name"), conditions: [], breakdowns: [] }
+  loop {
+    if @eat("where") {
+      dimension = @dimension()
+      @skip(":")
+      layout.conditions.push(Condition { dimension, choice: @choice() })
+    } else if @eat("by") {
+      dimension = @dimension()
+      items: List<Item> = if @eat(":") { @items() } else { [:each(dimension.place)] }
+      layout.breakdowns.push(Breakdown { dimension, items })
+    } else {
+      return layout
+    }
+  }
+}
+
+fn Parser.label(edit self) -> Choice? {
+  first = @peek()
+  if @eat("*") { return none }
+  if @eat("total") { return [first] }
+  @choice()
+}
+
+fn Parser.withholding(edit self) -> Withholding {
+  table_name = @word("a table's name")
+  var labels = List<Choice?>()
+  if @eat("[") {
+    labels.push(@label())
+    while @eat(",") { labels.push(@label()) }
+    @skip("]")
+  }
+
+  Withholding { table_name, labels }
+}
+
+fn Parser.definition(edit self, is_list: Bool) -> Definition {
+  dimension = @dimension()
+  name = @word("a name")
+  @skip("=")
+  Definition {
+    dimension,
+    name,
+    meaning: if is_list { :listed(@items()) } else { :joined(@choice()) },
+  }
+}
+
+// Adds the statements of one file.
+pub fn Statements.add_file(edit self, file: Str, text: Str) {
+  var parser = Parser { tokens: tokens_of(file, text) }
+  while not parser.peek().text.is_empty() {
+    if parser.eat("areas") {
+      @areas.append(parser.words("an area's name"))
+    } else if parser.eat("category") {
+      name = parser.word("a name")
+      parser.skip(":")
+      @categories.push(Category { name, values: parser.words("a value") })
+    } else if parser.eat("define") {
+      @definitions.push(parser.definition(is_list: false))
+    } else if parser.eat("list") {
+      @definitions.push(parser.definition(is_list: true))
+    } else if parser.eat("table") {
+      @tables.push(parser.layout())
+    } else if parser.eat("protect") {
+      @protections.push(parser.layout())
+    } else if parser.eat("withhold") {
+      @withholdings.push(parser.withholding())
+    } else {
+      fail parser.unexpected("areas, category, define, list, table, protect or withhold")
+    }
+  }
+}

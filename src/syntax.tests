@@ -1,0 +1,52 @@
+fn parse(text: Str) -> Statements {
+  var statements = Statements {}
+  statements.add_file("plan", text)
+  statements
+}
+
+fn mistake_in(text: Str) -> Text {
+  _ = parse(text) catch e { return "{e.place.line}:{e.place.column}: {e.message}" }
+  "no mistake"
+}
+
+fn texts(words: [Word]) -> List<Text> { words.map(word => word.text) }
+
+test "names may have hyphens, digits and accents, and lists may span lines" {
+  statements =
+    parse("\u{FEFF}areas Stoke-on-Trent, # the first\r\n  101.02,\tOrléans\nareas King's")
+  expect texts(statements.areas) == ["Stoke-on-Trent", "101.02", "Orléans", "King's"]
+  expect statements.areas[2].place == Place { file: "plan", line: 2, column: 11 }
+}
+
+test "a table has conditions and breakdowns" {
+  layout = parse(
+    "table t\n where area: a or b\n by age: 0-9 step 5, 10+, total\n by sex\nprotect p"
+  ).tables[0]
+  expect texts(layout.conditions[0].choice) == ["a", "b"]
+  expect layout.breakdowns[0].items is [:steps(_, _), :choice(_), :total(_)]
+  expect layout.breakdowns[1].items is [:each(_)]
+}
+
+test "a withholding has a label or a star for each breakdown" {
+  labels = parse("withhold t[a or b, *, total, all]").withholdings[0].labels
+  expect labels.map(label => label.map(words => texts(words).join("|")) else "*")
+    == ["a|b", "*", "total", "all"]
+}
+
+test "a mistake says where it is and what was expected" {
+  expect mistake_in("areas a,\ntable t")
+    == "2:1: expected an area's name, but found the keyword `table`"
+  expect mistake_in("category sex f, m") == "1:14: expected `:`, but found `f`"
+  expect mistake_in("withhold t[a\n\n") == "1:13: expected `]`, but found the end of the file"
+  expect mistake_in("areas é; b") == "1:8: unexpected character `;`"
+  expect mistake_in("table t by age: 0–4") == "1:18: unexpected character U+2013"
+  expect mistake_in("table t\n  wehre sex: f")
+    == "2:3: expected areas, category, define, list, table, protect or withhold, but found `wehre`"
+}
+
+test "a comma can't be mistaken for `or`" {
+  expect mistake_in("define area north = a, b").starts_with("1:22: expected areas")
+  expect mistake_in("protect p where area: a, b").starts_with("1:24: expected areas")
+}
+
+test "any text is read or refused" (text: Text) { _ = mistake_in(text) }
