@@ -1,0 +1,138 @@
+// The dimensions that a plan declares, and what each name for their values means.
+import ./plan { Place }
+import ./syntax { Choice, Definition, Item, Mistake, Statements, Word }
+import ./values { Values }
+
+pub type Dimension {
+  pub readonly name: Text,
+  pub readonly value_names: List<Text> = [],  // Ages have none.
+  sets: Map<Text, Values> = Map(),
+  lists: Map<Text, List<Item>> = Map(),
+}
+
+pub type Vocabulary { pub readonly dimensions: List<Dimension> }
+
+// The places where the names of one kind were declared.
+pub type Declared { places: Map<Text, Place> = Map() }
+
+pub fn Declared.new() -> Declared { Declared {} }
+
+pub fn Declared.add(edit self, name: Word) {
+  if @places.get(name.text) is some(earlier) {
+    fail name.mistake("`{name.text}` is already declared, at {earlier.file}:{earlier.line}")
+  }
+
+  @places[name.text] = name.place
+}
+
+fn Dimension.is_age(self) -> Bool { @name == "age" }
+
+fn looks_like_ages(word: Word) -> Bool { word.text[0].is_digit() }
+
+fn parse_age(digits: Str) -> Size? { Size.of(try digits.parse_digits(10)) }
+
+// Reads `7`, `5-9` or `85+` as its first age, and the age after its last.
+pub fn parse_ages(word: Word) -> (Size, Size?) {
+  problem = "`{word.text}` isn't an age band such as 7, 5-9 or 85+"
+  if word.text.strip_suffix("+") is some(digits) {
+    return (parse_age(digits) else fail word.mistake(problem), none)
+  }
+
+  (first_digits, last_digits) = word.text.cut('-')
+  first = parse_age(first_digits) else fail word.mistake(problem)
+  last = parse_age(last_digits else first_digits) else fail word.mistake(problem)
+  if last < first { fail word.mistake("`{word.text}` ends before it starts") }
+  end = Size.of(last + 1) else fail word.mistake(problem)
+  (first, end)
+}
+
+// Returns the items of the list with this name.
+pub fn Dimension.list(self, name: Str) -> List<Item>? { @lists.get(name) }
+
+pub fn Dimension.meaning_of(self, word: Word) -> Values {
+  if word.text == "all" { return values.all() }
+  if @sets.get(word.text) is some(set) { return set }
+  if @lists.has(word.text) {
+    fail word.mistake("`{word.text}` is a list of rows, which can only be an item of a `by`")
+  }
+
+  if not (@is_age() and looks_like_ages(word)) {
+    fail word.mistake("unknown {@name} `{word.text}`")
+  }
+
+  (first, end) = parse_ages(word)
+  values.range(first, end)
+}
+
+pub fn Dimension.union_of(self, choice: Choice) -> Values {
+  values.union(choice.map(word => @meaning_of(word)))
+}
+
+// Works out a definition, after any others that it uses. `waiting` has the ones that led to it.
+fn Dimension.define(edit self, name: Word, joined: Map<Text, Choice>, edit waiting: Set<Text>)
+    fails Mistake {
+  if @sets.has(name.text) { return }
+  choice = joined.get(name.text) else return
+  if not waiting.add(name.text) {
+    fail name.mistake("`{name.text}` is defined in terms of itself")
+  }
+
+  for word in choice { @define(word, joined, edit waiting) }
+  @sets[name.text] = @union_of(choice)
+}
+
+fn Dimension.new(name: Str, members: [Word], definitions: [Definition]) -> Dimension {
+  var dimension = Dimension { name, value_names: members.map(word => word.text) }
+  var declared = Declared(), joined = Map<Text, Choice>()
+  for index, member in members {
+    declared.add(member)
+
+    // If the last value had an end, there would be people beyond it whom no row counts.
+    end: Size? = if index + 1 < members.size { index + 1 } else { none }
+    dimension.sets[member.text] = values.range(index, end)
+  }
+
+  for definition in definitions {
+    declared.add(definition.name)
+    if dimension.is_age() and looks_like_ages(definition.name) {
+      fail definition.name.mistake("a name for some ages can't begin with a digit")
+    }
+
+    match definition.meaning {
+      :joined(choice) => joined[definition.name.text] = choice
+      :listed(items) => dimension.lists[definition.name.text] = items
+    }
+  }
+
+  var waiting = Set<Text>()
+  for definition in definitions { dimension.define(definition.name, joined, edit waiting) }
+  dimension
+}
+
+pub fn Vocabulary.new(statements: Statements) -> Vocabulary {
+  var members: Map<Text, List<Word>> = Map.of_pairs([("area", statements.areas), ("age", [])])
+  var declared = Declared()
+  for category in statements.categories {
+    if category.name.text is "area" | "age" {
+      fail category.name.mistake("`{category.name.text}` is built in, so it can't be a category")
+    }
+
+    declared.add(category.name)
+    members[category.name.text] = category.values
+  }
+
+  var dimensions = List<Dimension>()
+  for name, words in members {
+    definitions = statements.definitions.filter(definition => definition.dimension.text == name)
+    dimensions.push(Dimension(name, words, definitions))
+  }
+
+  vocabulary = Vocabulary { dimensions }
+  for definition in statements.definitions { _ = vocabulary.index_of(definition.dimension) }
+  vocabulary
+}
+
+pub fn Vocabulary.index_of(self, name: Word) -> Size {
+  @dimensions.find_where(dimension => dimension.name == name.text)
+    else fail name.mistake("`{name.text}` isn't `area`, `age` or a declared category")
+}
