@@ -25,7 +25,7 @@ pub fn Declared.add(edit self, name: Word) {
   @places[name.text] = name.place
 }
 
-fn Dimension.is_age(self) -> Bool { @name == "age" }
+pub fn Dimension.is_age(self) -> Bool { @name == "age" }
 
 fn looks_like_ages(word: Word) -> Bool { word.text[0].is_digit() }
 

@@ -1,0 +1,112 @@
+// Turns the items of a `by` into the rows that it has.
+import ./plan { Place }
+import ./syntax { Breakdown, Choice, Item, Mistake, Word }
+import ./values { Values }
+import ./vocabulary { Dimension }
+
+pub data Row { label: Text, members: Values, place: Place, is_total: Bool = false }
+
+pub fn label_of(choice: Choice) -> Text { choice.map(word => word.text).join(" or ") }
+
+fn Row.mistake(self, message: Str) -> Mistake { Mistake { place: @place, message } }
+
+fn equal_bands(dimension: Dimension, range: Word, width: Word) -> List<Row> {
+  if not dimension.is_age() { fail range.mistake("only ages can be split with `step`") }
+  (first, some(end)) = vocabulary.parse_ages(range)
+    else fail range.mistake("`step` needs ages with an end, such as 0-84")
+  years = width.text.parse_digits(10) else fail width.mistake("expected a number of years")
+  if years == 0 or (end - first) % years != 0 {
+    fail width.mistake("{range.text} doesn't divide into bands of {years} years")
+  }
+
+  List.filled_by((end - first) / years, index => {
+    start = first + index * years
+    Row {
+      label: if years == 1 { "{start}" } else { "{start}-{start + years - 1}" },
+      members: values.range(start, start + years),
+      place: range.place,
+    }
+  })
+}
+
+fn single_values(dimension: Dimension, place: Place) -> List<Row> {
+  if dimension.is_age() {
+    fail Mistake { place, message: "ages need bands, as in `by age: 0-84 step 5, 85+`" }
+  }
+
+  if dimension.value_names.is_empty() { fail Mistake { place, message: "no areas are declared" } }
+  dimension.value_names.map(label => Row {
+    label,
+    members: dimension.meaning_of(Word { text: label, place }),
+    place,
+  })
+}
+
+// Returns the rows of an item that isn't a list's name, as if there were no `where`.
+pub fn of_item(dimension: Dimension, item: Item) -> List<Row> {
+  match item {
+    :choice(choice) => [
+      Row { label: label_of(choice), members: dimension.union_of(choice), place: choice[0].place },
+    ]
+    :steps(range, width) => equal_bands(dimension, range, width)
+    :each(place) => single_values(dimension, place)
+    :total(place) => [Row { label: "total", members: values.all(), place, is_total: true }]
+  }
+}
+
+// `total` could mean everyone, or the sum of the other rows. Checking a table that isn't the one
+// that will be published could miss a disclosure, so the two have to be the same.
+fn check_total(rows: [Row], allowed: Values) {
+  total = rows.first_where(row => row.is_total) else return
+  if values.union(rows.filter(row => not row.is_total).map(row => row.members)) != allowed {
+    fail total.mistake(
+      "the other rows leave some people out of this total. Add rows for them, or leave them out "
+        + "with a `where`, or write `all` to count them here"
+    )
+  }
+}
+
+// Marks the rows that contain a smaller row.
+fn mark_subtotals(edit rows: List<Row>) {
+  by_start = rows.map(row => (row.members.edges()[0].at, row.members)).sorted_by(pair => pair.0)
+  for edit row in rows {
+    edges = row.members.edges()
+    last = edges[edges.size - 1]
+    from = by_start.partition_point(pair => pair.0 < edges[0].at)
+    to = by_start.partition_point(pair => last.is_start or pair.0 < last.at)
+    contains_another = by_start[from..to].any(((start, other)) => {
+      row.members.has(start) and other != row.members and row.members.has_all(other)
+    })
+
+    row.is_total = row.is_total or contains_another
+  }
+}
+
+// Returns the rows of a breakdown, in a table whose `where` keeps only the `allowed` values.
+pub fn of(dimension: Dimension, breakdown: Breakdown, allowed: Values) -> List<Row> {
+  var rows = List<Row>(), labels = Set<Text>()
+  for item in breakdown.items {
+    list = if item is :choice([name]) { dimension.list(name.text) } else { none }
+    is_general = list is not none or item is :each(_)
+    for listed in list else [item] {
+      for row in of_item(dimension, listed) {
+        members = row.members.intersection(allowed)
+        if members.is_empty() {
+          if is_general { continue }
+          fail row.mistake("the `where` leaves nobody in `{row.label}`")
+        }
+
+        if not labels.add(row.label) { fail row.mistake("there is already a row `{row.label}`") }
+        rows.push(Row { ..row, members })
+      }
+    }
+  }
+
+  if rows.is_empty() {
+    fail breakdown.dimension.mistake("the `where` leaves nobody in any row")
+  }
+
+  check_total(rows, allowed)
+  mark_subtotals(edit rows)
+  rows
+}
