@@ -1,0 +1,63 @@
+import ./helpers { read_plan }
+import ./model
+
+// Writes the identity of each protected group on one line.
+fn findings(text: Str) -> List<Text> {
+  plan = read_plan(text)
+  run(plan).identities.map(found => {
+    identity = found else return "safe"
+    terms = identity.terms.map(term => "{term.times} {plan.cells[term.cell].name}")
+    "{identity.scale} = {terms.join(", ")}"
+  })
+}
+
+test "two tables that are safe apart reveal the ages between their bands" {
+  protection = "protect p where age: 16-17\n"
+  (first, second) = ("table a by age: 0-17, 18+\n", "table b by age: 0-15, 16+\n")
+  expect findings(protection + first) == ["safe"]
+  expect findings(protection + second) == ["safe"]
+  expect findings(protection + first + second) == ["1 = 1 a[0-17], -1 b[0-15]"]
+}
+
+test "a withheld cell is recovered from its total, until another is withheld" {
+  text = "areas a, b, c table t by area: each, total withhold t[a] protect p where area: a\n"
+  expect findings(text) == ["1 = -1 t[b], -1 t[c], 1 t[total]"]
+  expect findings(text + "withhold t[c]") == ["safe"]
+}
+
+test "withholding a cell doesn't withhold the same count in another table" {
+  expect findings(
+    "areas a, b table t by area table u by area withhold t[a] protect p where area: a"
+  ) == ["1 = 1 u[a]"]
+}
+
+test "three overlapping areas give twice a count" {
+  expect findings("areas a, b, c table t by area: a or b, b or c, a or c protect p where area: a")
+    == ["2 = 1 t[a or b], -1 t[b or c], 1 t[a or c]"]
+}
+
+test "ages have no upper limit" {
+  expect findings("table t by age: 0-99, 100-120, all protect p where age: 100-120 or 121+")
+    == ["1 = -1 t[0-99], 1 t[all]"]
+  expect findings("table t by age: 0-99, 100-120 protect p where age: 100+") == ["safe"]
+}
+
+test "a wrong verdict fails the check" {
+  plan = read_plan("areas a, b, c table t by area: a protect p by area: a, b")
+  audit = run(plan)
+  expect audit.is_right_about(plan)
+  expect not Audit { ..audit, identities: [none, none] }.is_right_about(plan)
+  expect not Audit { ..audit, identities: audit.identities.reversed() }.is_right_about(plan)
+  expect not Audit { ..audit, identities: [] }.is_right_about(plan)
+}
+
+test "the same groups are revealed as in the model" (seed: u64) {
+  world = model.random_world(seed)
+  expect run(read_plan(world.text)).identities.map(found => found is not none) == world.revealed([])
+}
+
+test "the model's worlds have plenty of both verdicts" {
+  verdicts = List.filled_by(50, seed => model.random_world(u64(seed)).revealed([]))
+  expect verdicts.count(revealed => revealed.has(true)) >= 15
+  expect verdicts.count(revealed => revealed.has(false)) >= 15
+}

@@ -1,0 +1,43 @@
+// A plan's counts as vectors, with a column for each running total that any of them needs.
+import ./groups { Group, Point }
+import ./plan { Plan }
+import ./vectors { Entry, Vector }
+
+// `cells` and `secrets` are in the plan's order, and `points` has the point of each column.
+pub data Matrix { points: List<Point>, cells: List<Vector>, secrets: List<Vector> }
+
+// Gives each point that hasn't been seen yet the next free column.
+fn entries_of(group: Group, edit columns: Map<Point, Size>) -> List<Entry> {
+  var entries = List<Entry>()
+  for corner in group.corners() {
+    next_column = columns.size
+    entries.push(Entry {
+      index: columns.get_or_insert(corner.point, next_column),
+      amount: :whole(if corner.is_added { 1 } else { -1 }),
+    })
+  }
+
+  entries
+}
+
+pub fn Matrix.new(plan: Plan) -> Matrix {
+  var columns = Map<Point, Size>()
+  cells = plan.cells.map(cell => entries_of(cell.group, edit columns))
+  secrets = plan.secrets.map(secret => entries_of(secret.group, edit columns))
+
+  // With the points in order, a table's cells mostly lead with different columns, and so need
+  // little elimination.
+  points = columns.keys().sorted()
+  var sorted_column = List.filled(points.size, Size(0))
+  for column, point in points { sorted_column[columns[point]] = column }
+
+  Matrix {
+    points,
+    cells: cells.map(entries => renumbered(entries, sorted_column)),
+    secrets: secrets.map(entries => renumbered(entries, sorted_column)),
+  }
+}
+
+fn renumbered(entries: [Entry], columns: [Size]) -> Vector {
+  vectors.of(entries.map(entry => Entry { index: columns[entry.index], amount: entry.amount }))
+}
