@@ -1,0 +1,67 @@
+// The text that the command prints.
+import big { Integer }
+import ./audit { Audit }
+import ./evidence { Identity }
+import ./plan { Place, Plan, Secret }
+
+fn named_at(name: Str, place: Place) -> Text { "{name} ({place.file}:{place.line})" }
+
+// Counts the pieces that the edges of the plan's groups cut a dimension into.
+fn piece_count(plan: Plan, dimension: Size) -> Int {
+  var cuts = Set<Size>()
+  for cell in plan.cells { cuts.extend(cell.group.sides[dimension].flips) }
+  for secret in plan.secrets { cuts.extend(secret.group.sides[dimension].flips) }
+  cuts.size + 1
+}
+
+fn describe_split(plan: Plan) -> Text {
+  var count = Integer.from_int(1), factors = List<Text>()
+  for dimension, name in plan.dimensions {
+    pieces = piece_count(plan, dimension)
+    count = count.mul_int(pieces)
+    if pieces > 1 { factors.push("{pieces} by {name}") }
+  }
+
+  if factors.is_empty() { return "The population is 1 elementary group." }
+  "The population splits into {count} elementary groups: {factors.join(", ")}."
+}
+
+pub fn overview(plan: Plan) -> Text {
+  withheld = plan.cells.count(cell => cell.is_withheld)
+  tables = plan.tables.size.with_noun("table", "tables")
+  published = (plan.cells.size - withheld).with_noun("cell", "cells")
+  "Checked {tables}, with {published} published and {withheld} withheld.\n{describe_split(plan)}\n"
+}
+
+fn multiple(times: Integer, name: Str) -> Text {
+  if times.to_int() == 1 { name } else { "{times} * {name}" }
+}
+
+fn disclosure(plan: Plan, secret: Secret, identity: Identity) -> Text {
+  used = Set.of(identity.terms.map(term => plan.cells[term.cell].table_index))
+  tables = used.map(index => named_at(plan.tables[index].name, plan.tables[index].place))
+  var text = "{named_at(secret.name, secret.place)} is revealed by {tables.join(", ")}:\n"
+  text.add("  {multiple(identity.scale, secret.name)} =\n")
+  for term in identity.terms.sorted_by(term => term.times.negative) {
+    sign = if term.times.negative { "-" } else { "+" }
+    text.add("    {sign} {multiple(term.times.abs(), plan.cells[term.cell].name)}\n")
+  }
+
+  text
+}
+
+pub fn verdict(plan: Plan, audit: Audit) -> Text {
+  var text = "\n"
+  for index, found in audit.identities {
+    if found is some(identity) {
+      text.add("{disclosure(plan, plan.secrets[index], identity)}\n")
+    }
+  }
+
+  revealed = audit.identities.count(found => found is not none)
+  protected = plan.secrets.size.with_noun("protected group", "protected groups")
+  text.add(
+    "{if audit.is_safe() { "Safe" } else { "Not safe" }}: {revealed} of {protected} revealed.\n"
+  )
+  text
+}
