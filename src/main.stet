@@ -7,6 +7,7 @@ import ./audit
 import ./plan { Plan }
 import ./report
 import ./resolve
+import ./suggest
 import ./syntax { Mistake, Statements }
 
 // Checks whether planned census tables would reveal the count of a protected group. All the files
@@ -43,7 +44,10 @@ fn read_plan(files: [cli.File]) -> Plan {
 fn check(plan: Plan) -> u8 {
   findings = audit.run(plan)
   io.write_stdout(report.overview(plan) + report.verdict(plan, findings))
-  if findings.is_safe() { exit_safe } else { exit_revealed }
+  if findings.is_safe() { return exit_safe }
+
+  io.write_stdout(report.suggestion(plan, suggest.cells_to_withhold(plan, findings)))
+  exit_revealed
 }
 
 fn report_error(exit_code: u8, message: Str) -> u8 {

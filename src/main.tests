@@ -50,9 +50,22 @@ test "together they reveal a group" with scenarios {
 
     Not safe: 1 of 1 protected group revealed.
 
+    # Withhold 1 more cell:
+    withhold children[Mill, male]
+    # Checked again, all tables together: no protected group is then revealed.
+
     """
   with_tool(() => {
     expect run_command("ann bob shared") == CommandResult { exit_code: 1, stdout }
+  })
+}
+
+test "the suggestion can be saved as a file of the plan" with scenarios {
+  with_tool(() => {
+    (_, some(suggestion)) =
+      run_command("ann bob shared").stdout.cut_text("revealed.\n") else panic("there's no verdict")
+    write_file("more", suggestion)
+    expect run_command("ann bob shared more").exit_code == 0
   })
 }
 

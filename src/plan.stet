@@ -25,3 +25,10 @@ pub data Plan {
   cells: List<Cell>,
   secrets: List<Secret>,
 }
+
+// Returns the plan with these cells withheld too.
+pub fn Plan.withholding(self, cells: [Size]) -> Plan {
+  var plan = copy self
+  for cell in cells { plan.cells[cell].is_withheld = true }
+  plan
+}

@@ -65,3 +65,11 @@ pub fn verdict(plan: Plan, audit: Audit) -> Text {
   )
   text
 }
+
+// This is written in the plan language, so that it can be pasted into a plan.
+pub fn suggestion(plan: Plan, cells: [Size]) -> Text {
+  var text = "\n# Withhold {cells.size.with_noun("more cell", "more cells")}:\n"
+  for cell in cells { text.add("withhold {plan.cells[cell].name}\n") }
+  text.add("# Checked again, all tables together: no protected group is then revealed.\n")
+  text
+}

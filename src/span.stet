@@ -36,6 +36,12 @@ pub fn Span.add(edit self, source: Size, take remainder: Remainder) {
   @rows.push(Row { source, remainder })
 }
 
+// Undoes the latest `add`.
+pub fn Span.remove_last(edit self) {
+  row = @rows.pop() else panic("nothing was added")
+  @row_by_lead[row.remainder.rest[0].index] = none
+}
+
 // Returns the multiples of known vectors, indexed by source, that add up to a vector of which
 // nothing was left.
 pub fn Span.combination(self, remainder: Remainder) -> Vector {

@@ -1,0 +1,50 @@
+import ./helpers { read_plan }
+import ./model
+
+fn suggested(text: Str) -> List<Text> {
+  plan = read_plan(text)
+  cells_to_withhold(plan, audit.run(plan)).map(cell => plan.cells[cell].name)
+}
+
+const grid = """
+  areas a, b, c, d
+  category job: p, q, r, s
+  category sex: f, m
+  table t by area: each, total by job: each, total
+
+  """
+
+test "a cell in a table with totals is covered by a rectangle" {
+  expect suggested(grid + "protect x where area: b where job: q")
+    == ["t[b, q]", "t[b, s]", "t[d, q]", "t[d, s]"]
+}
+
+test "two protected cells cover each other" {
+  expect suggested(
+    grid + "protect x where area: a where job: p protect y where area: b where job: q"
+  ) == ["t[a, p]", "t[a, q]", "t[b, p]", "t[b, q]"]
+}
+
+test "cells that are already withheld are put to use" {
+  expect suggested(
+    grid + "protect x where area: b where job: q withhold t[a, p] withhold t[a, q] withhold t[b, q]"
+  ) == ["t[b, p]"]
+}
+
+test "a total is withheld if it's itself protected" {
+  expect suggested("areas a, b table t by area: each, total protect x") == ["t[b]", "t[total]"]
+}
+
+test "a count that's in two tables is withheld from both" {
+  expect suggested("areas a, b table t by area table u by area protect x where area: a")
+    == ["t[a]", "u[a]"]
+}
+
+test "in the model, the suggestion is enough, and every cell of it is needed" (seed: u64) {
+  world = model.random_world(seed)
+  names = suggested(world.text)
+  expect not world.revealed(names).has(true)
+  for name in names {
+    expect world.revealed(names.filter(other => other != name)).has(true)
+  }
+}
