@@ -77,28 +77,59 @@ fn distance(a: Group, b: Group) -> Int {
   count
 }
 
-// Totals come first, and then broad cells before detailed ones. Among equals, those near the
-// revealed groups come last, so that the withheld cells share rows and columns and cover each
-// other.
+// Broad cells come before detailed ones. Among equals, those near the revealed groups come last, so
+// that the withheld cells share rows and columns and cover each other.
 fn by_importance(plan: Plan, secrets: [Size]) -> List<Size> {
   danger = surrounding(plan, secrets)
-  var ranked = List<(Int, Int, Int, Size)>()
+  var ranked = List<(Int, Int, Size)>()
   for index, cell in plan.cells {
     if cell.is_withheld { continue }
     detail = cell.group.sides.count(side => not side.is_all())
-    ranked.push((-cell.total_rank, detail, -distance(cell.group, danger), index))
+    ranked.push((detail, -distance(cell.group, danger), index))
   }
 
-  ranked.sorted().map(rank => rank.3)
+  totals_first(plan, ranked.sorted().map(rank => rank.2))
+}
+
+// The sort is stable, so this keeps the order of cells that are totals to the same degree.
+fn totals_first(plan: Plan, take order: List<Size>) -> List<Size> {
+  var cells = order
+  cells.sort_by_int(cell => -plan.cells[cell].total_rank)
+  cells
+}
+
+fn with_table_last(plan: Plan, order: [Size], table_index: Size) -> List<Size> {
+  others = order.filter(cell => plan.cells[cell].table_index != table_index)
+  totals_first(plan, others + order.filter(cell => plan.cells[cell].table_index == table_index))
+}
+
+// Fewer cells are better, and then fewer totals.
+fn loss(plan: Plan, withheld: [Size]) -> (Int, Int) {
+  (withheld.size, withheld.sum(cell => plan.cells[cell].total_rank))
 }
 
 fn search(plan: Plan, findings: Audit) -> List<Size> {
-  var revealed = List<Size>()
-  for secret, identity in findings.identities {
-    if identity is not none { revealed.push(secret) }
+  var revealed = List<Size>(), tables_used = Set<Size>()
+  for secret, found in findings.identities {
+    identity = found else continue
+    revealed.push(secret)
+    for term in identity.terms { tables_used.add(plan.cells[term.cell].table_index) }
   }
 
-  refused_in_order(Matrix(plan), revealed, by_importance(plan, revealed))
+  matrix = Matrix(plan)
+  var order = by_importance(plan, revealed)
+  var best = refused_in_order(matrix, revealed, order)
+
+  // One broad cell can do the job of many detailed ones, so each table that helps to reveal
+  // something gets a turn at bearing the loss.
+  for table_index in tables_used {
+    other_order = with_table_last(plan, order, table_index)
+    if other_order == order { continue }
+    refused = refused_in_order(matrix, revealed, other_order)
+    if loss(plan, refused) < loss(plan, best) { (order, best) = (other_order, refused) }
+  }
+
+  best
 }
 
 // `findings` is the plan's audit.

@@ -40,6 +40,18 @@ test "a count that's in two tables is withheld from both" {
     == ["t[a]", "u[a]"]
 }
 
+test "one broad cell is withheld in place of several detailed ones" {
+  text = """
+    category sex: f, m
+    category car: yes, no
+    table broad by age: 0-17, 18+
+    table sexes by age: 0-15 by sex
+    table cars by age: 0-15 by car
+    protect teens where age: 16-17
+    """
+  expect suggested(text) == ["broad[0-17]"]
+}
+
 test "in the model, the suggestion is enough, and every cell of it is needed" (seed: u64) {
   world = model.random_world(seed)
   names = suggested(world.text)
