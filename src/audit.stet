@@ -6,8 +6,9 @@ import ./fractions { Fraction }
 import ./groups { Point }
 import ./matrix { Matrix }
 import ./plan { Plan }
+import ./shorten { Relations }
 import ./span { Span }
-import ./vectors { Vector }
+import ./vectors { Entry, Vector }
 
 // `identities` has an item for each protected group, which is none if the group is safe. `shift`
 // shows that all of those are.
@@ -19,6 +20,20 @@ fn whole_identity(multiples: Vector) -> Identity {
   scale = fractions.common_denominator(multiples.map(entry => entry.amount))
   terms = multiples.map(entry => Term { cell: entry.index, times: entry.amount.scaled_up(scale) })
   Identity { scale, terms: terms.reversed() }
+}
+
+// `redundant` has the published cells that the known ones already give.
+fn find_identities(matrix: Matrix, known: Span, redundant: [Size]) -> List<Identity?> {
+  sums = matrix.secrets.map(secret => known.solve(secret))
+  var relations = Relations(matrix.cells.size)
+  if sums.any(sum => sum is not none) {
+    for cell in redundant {
+      others = known.solve(matrix.cells[cell]) else panic("the cell was found to be redundant")
+      relations.add(vectors.of(others + [Entry { index: cell, amount: :whole(-1) }]))
+    }
+  }
+
+  sums.map(found => found.map(sum => whole_identity(relations.shorten(sum))))
 }
 
 // Picks at random among the shifts that no known cell shows. It leaves the count of a given safe
@@ -48,21 +63,14 @@ fn Audit.is_right_about(self, plan: Plan) -> Bool {
 
 pub fn run(plan: Plan) -> Audit {
   matrix = Matrix(plan)
-  var known = Span(matrix.points.size)
+  var known = Span(matrix.points.size), redundant = List<Size>()
   for index, cell in plan.cells {
     if cell.is_withheld { continue }
     remainder = known.reduce(matrix.cells[index])
-    if not remainder.rest.is_empty() { known.add(index, remainder) }
+    if remainder.rest.is_empty() { redundant.push(index) } else { known.add(index, remainder) }
   }
 
-  identities = matrix.secrets.map(secret => {
-    remainder = known.reduce(secret)
-    if remainder.rest.is_empty() {
-      some(whole_identity(known.combination(remainder)))
-    } else {
-      none
-    }
-  })
+  identities = find_identities(matrix, known, redundant)
 
   // A shift can be unlucky, but only a bug would make three fail.
   for seed in 0..3 {

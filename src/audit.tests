@@ -36,6 +36,23 @@ test "three overlapping areas give twice a count" {
     == ["2 = 1 t[a or b], -1 t[b or c], 1 t[a or c]"]
 }
 
+test "a published total is used in place of its parts" {
+  text = "areas a, b, c, d, e table t by area: each, total by age: 0-15, 16+, total\n"
+  expect findings(text + "protect p where age: 16+") == ["1 = 1 t[total, 16+]"]
+  expect findings(text + "protect p where area: a or b or c or d")
+    == ["1 = -1 t[e, total], 1 t[total, total]"]
+}
+
+test "a withheld cell is recovered along its shortest line" {
+  text = """
+    areas a, b, c, d, e
+    protect p where area: b where age: 16+
+    withhold t[16+, b]
+    table t by age: 0-15, 16+, total by area: each, total
+    """
+  expect findings(text) == ["1 = -1 t[0-15, b], 1 t[total, b]"]
+}
+
 test "ages have no upper limit" {
   expect findings("table t by age: 0-99, 100-120, all protect p where age: 100-120 or 121+")
     == ["1 = -1 t[0-99], 1 t[all]"]

@@ -42,10 +42,10 @@ pub fn Span.remove_last(edit self) {
   @row_by_lead[row.remainder.rest[0].index] = none
 }
 
-// Returns the multiples of known vectors, indexed by source, that add up to a vector of which
-// nothing was left.
-pub fn Span.combination(self, remainder: Remainder) -> Vector {
-  require remainder.rest.is_empty()
+// Returns the multiples of known vectors, indexed by source, that add up to this one.
+pub fn Span.solve(self, vector: Vector) -> Vector? {
+  remainder = @reduce(vector)
+  if not remainder.rest.is_empty() { return none }
 
   var rows = Sum(remainder.subtracted), sources = List<Entry>()
   while rows.pop() is some(used) {

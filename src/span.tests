@@ -29,22 +29,18 @@ fn dot(vector: Vector, amounts: [Fraction]) -> Fraction {
 
 test "three pairs give each of their members, in halves" {
   span = span_of([sparse([1, 1, 0]), sparse([0, 1, 1]), sparse([1, 0, 1])], 3)
-  multiples = span.combination(span.reduce(sparse([2, 0, 0])))
-  expect multiples == sparse([1, -1, 1])
+  expect span.solve(sparse([2, 0, 0])) == sparse([1, -1, 1])
 }
 
 test "two pairs don't give a member" {
   span = span_of([sparse([1, 1, 0]), sparse([0, 1, 1])], 3)
-  expect not span.reduce(sparse([1, 0, 0])).rest.is_empty()
+  expect span.solve(sparse([1, 0, 0])) is none
 }
 
 test "any combination of known vectors is found" (rows: List<(Dense, Small)>) {
   known = rows.map(row => sparse(row.0.map(amount => Int(amount))))
   target = combine(known, sparse(rows.map(row => Int(row.1))))
-  span = span_of(known, 5)
-  remainder = span.reduce(target)
-  expect remainder.rest.is_empty()
-  expect combine(known, span.combination(remainder)) == target
+  expect span_of(known, 5).solve(target).map(multiples => combine(known, multiples)) == target
 }
 
 test "the orthogonal vector cancels every known one" (rows: [Dense; 3], free: Dense) {
