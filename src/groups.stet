@@ -7,7 +7,7 @@
 // the total from 5 minus the total from 10. A group needs only the totals at its corners, however
 // many elementary groups are inside it. The running totals and the elementary groups' counts
 // determine each other, so the same identities hold either way.
-import ./values { Values }
+import ./values { Edge, Values, one_if }
 
 // A value for each dimension, which describes a person or the corner of a group.
 pub type Point = List<Size>
@@ -22,15 +22,97 @@ pub fn everyone(dimension_count: Size) -> Group {
   Group { sides: List.filled(dimension_count, values.all()) }
 }
 
+pub spec fn value_of(person: [Size], dimension: Int) -> Size { person.get(dimension) else 0 }
+
+pub spec fn is_within(sides: [Values], person: [Size]) -> Bool {
+  every dimension, side in sides { side.has(value_of(person, dimension)) }
+}
+
+pub spec fn Group.has(self, person: [Size]) -> Bool { is_within(@sides, person) }
+
+// Says whether the running total at a point counts this person.
+pub spec fn reaches(person: [Size], point: [Size]) -> Bool {
+  every dimension, least in point { least <= value_of(person, dimension) }
+}
+
+pub spec fn Corner.sign(self) -> Int {
+  if @is_added { 1 } else { -1 }
+}
+
+pub spec fn Corner.weight(self, person: [Size]) -> Int {
+  if reaches(person, @point) { @sign() } else { 0 }
+}
+
+fn Corner.extended(self, edge: Edge) -> Corner {
+  claim result.point.size == @point.size + 1
+  claim every person: Point {
+    result.weight(person) == @weight(person) * edge.weight(value_of(person, @point.size))
+  }
+
+  Corner { point: @point + [edge.at], is_added: @is_added == edge.is_start }
+}
+
+// Adds a dimension to corners that have `dimension` of them so far.
+fn extend_all(corners: [Corner], dimension: Size, side: Values) -> List<Corner> {
+  proved require every corner in corners { corner.point.size == dimension }
+  claim every corner in result { corner.point.size == dimension + 1 }
+  claim every person: Point {
+    result.sum(corner => corner.weight(person))
+      == if side.has(value_of(person, dimension)) {
+        corners.sum(corner => corner.weight(person))
+      } else {
+        0
+      }
+  }
+
+  edges = side.edges()
+  var extended = List<Corner>()
+  for done, corner in corners {
+    invariant every other in extended { other.point.size == dimension + 1 }
+    invariant every person: Point {
+      extended.sum(other => other.weight(person))
+        == if side.has(value_of(person, dimension)) {
+          corners[..done].sum(other => other.weight(person))
+        } else {
+          0
+        }
+    }
+
+    spec before = extended
+    for index, edge in edges {
+      invariant every other in extended { other.point.size == dimension + 1 }
+      invariant every person: Point {
+        extended.sum(other => other.weight(person))
+          == before.sum(other => other.weight(person))
+            + corner.weight(person) * edges[..index].sum(
+              other => other.weight(value_of(person, dimension))
+            )
+      }
+
+      extended.push(corner.extended(edge))
+    }
+  }
+
+  extended
+}
+
 // Returns the running totals that make up the group's count.
 pub fn Group.corners(self) -> List<Corner> {
+  // They count each member of the group once, and nobody else.
+  claim every person: Point {
+    result.sum(corner => corner.weight(person)) == one_if(@has(person))
+  }
+
+  claim every corner in result { corner.point.size == @sides.size }
+
   var corners: List<Corner> = [Corner { point: [], is_added: true }]
-  for side in @sides {
-    edges = side.edges()
-    corners = corners.flat_map(corner => edges.map(edge => Corner {
-      point: corner.point + [edge.at],
-      is_added: corner.is_added == edge.is_start,
-    }))
+  for dimension, side in @sides {
+    invariant every corner in corners { corner.point.size == dimension }
+    invariant every person: Point {
+      corners.sum(corner => corner.weight(person)) == one_if(is_within(@sides[..dimension], person))
+    }
+
+    corners = extend_all(corners, dimension, side)
   }
 
   corners

@@ -4,7 +4,7 @@
 // from its own upward, so that "all values" is the same set in every dimension.
 
 // A set is stored as the places where it starts or stops, which makes `==` compare the members.
-pub data Values { has_zero: Bool, flips: List<Size> }
+pub data Values { has_zero: Bool, flips: List<Size> } where flips.is_sorted()
 
 // A place where a set starts or stops.
 pub data Edge { at: Size, is_start: Bool }
@@ -29,10 +29,33 @@ pub fn Values.is_empty(self) -> Bool { not @has_zero and @flips.is_empty() }
 
 pub fn Values.is_all(self) -> Bool { @has_zero and @flips.is_empty() }
 
+pub spec fn one_if(condition: Bool) -> Int {
+  if condition { 1 } else { 0 }
+}
+
+pub spec fn Edge.weight(self, value: Size) -> Int {
+  if value < @at { 0 } else if @is_start { 1 } else { -1 }
+}
+
 pub fn Values.edges(self) -> List<Edge> {
+  // Up to any value, the set has started once more than it has stopped just if it has that value.
+  claim every value: Size {
+    result.sum(edge => edge.weight(value)) == one_if(@has(value))
+  }
+
   var edges = List<Edge>(), is_inside = @has_zero
   if is_inside { edges.push(Edge { at: 0, is_start: true }) }
-  for flip in @flips {
+  for index, flip in @flips {
+    invariant is_inside == (@has_zero == (index % 2 == 0))
+    invariant every value: Size {
+      edges.sum(edge => edge.weight(value))
+        == one_if(@has_zero == (@flips[..index].count(earlier => earlier <= value) % 2 == 0))
+    }
+
+    prove every value: Size {
+      if flip <= value { @flips[..index].count(earlier => earlier <= value) == index }
+    }
+
     is_inside = not is_inside
     edges.push(Edge { at: flip, is_start: is_inside })
   }
@@ -43,17 +66,17 @@ pub fn Values.edges(self) -> List<Edge> {
 // Returns the values that are in at least `needed` of the sets.
 fn shared_by(sets: [Values], needed: Int) -> Values {
   edges = sets.flat_map(set => set.edges()).sorted_by(edge => edge.at)
-  var common = Values { has_zero: false, flips: [] }, depth = 0, was_inside = false
+  var has_zero = false, flips = List<Size>(), depth = 0, was_inside = false
   for index, edge in edges {
     depth += if edge.is_start { 1 } else { -1 }
     is_last_here = index + 1 == edges.size or edges[index + 1].at != edge.at
     if is_last_here and (depth >= needed) != was_inside {
       was_inside = not was_inside
-      if edge.at == 0 { common.has_zero = true } else { common.flips.push(edge.at) }
+      if edge.at == 0 { has_zero = true } else { flips.push(edge.at) }
     }
   }
 
-  common
+  Values { has_zero, flips }
 }
 
 pub fn union(sets: [Values]) -> Values { shared_by(sets, 1) }
