@@ -1,37 +1,131 @@
 // The evidence for each verdict, and the checks that it has to pass before it's believed. They use
 // only the groups' definitions, and nothing from the search that found the evidence.
 import big { Integer }
-import ./groups { Group, Point }
+import ./groups { Corner, Group, Point, reaches }
 import ./plan { Cell }
+import ./values { one_if }
 
 pub data Term { cell: Size, times: Integer }
 
 // Says that `scale` times a group's count is the sum of the terms.
 pub data Identity { scale: Integer, terms: List<Term> }
 
+pub spec fn count_of(group: Group, people: [Point]) -> Int {
+  people.count(person => group.has(person))
+}
+
+pub spec fn are_published(terms: [Term], cells: [Cell]) -> Bool {
+  every term in terms { term.cell < cells.size and not cells[term.cell].is_withheld }
+}
+
+// A term for a cell that doesn't exist counts nobody. `are_published` rules those out.
+pub spec fn Term.value(self, cells: [Cell], people: [Point]) -> Int {
+  if @cell < cells.size { @times.value() * count_of(cells[@cell].group, people) } else { 0 }
+}
+
+// This is what a disclosure is: published cells give the group's count, whoever lives there.
+pub spec fn Identity.is_disclosure(self, secret: Group, cells: [Cell]) -> Bool {
+  @scale.value() != 0 and are_published(@terms, cells) and every people: List<Point> {
+    @scale.value() * count_of(secret, people) == @terms.sum(term => term.value(cells, people))
+  }
+}
+
+// What one person adds to a term.
+spec fn Term.share(self, cells: [Cell], person: [Size]) -> Int {
+  if @cell < cells.size and cells[@cell].group.has(person) { @times.value() } else { 0 }
+}
+
+spec fn Identity.balances(self, secret: Group, cells: [Cell], person: [Size]) -> Bool {
+  @terms.sum(term => term.share(cells, person))
+    == if secret.has(person) { @scale.value() } else { 0 }
+}
+
+proof fn values_grow_by_shares(terms: [Term], cells: [Cell], people: [Point]) {
+  require people.size > 0
+  claim terms.sum(term => term.value(cells, people))
+    == terms.sum(term => term.value(cells, people[..people.size - 1]))
+      + terms.sum(term => term.share(cells, people[people.size - 1]))
+}
+
+// What holds for each person holds for any population.
+proof fn balances_for_all(identity: Identity, secret: Group, cells: [Cell], people: [Point]) {
+  require every person in people { identity.balances(secret, cells, person) }
+  claim identity.scale.value() * count_of(secret, people)
+    == identity.terms.sum(term => term.value(cells, people))
+
+  if people.size > 0 {
+    balances_for_all(identity, secret, cells, people[..people.size - 1])
+    values_grow_by_shares(identity.terms, cells, people)
+  }
+}
+
 // An amount for each of some running totals.
 pub type Amounts = Map<Point, Integer>
 
+// Adds up the amounts of the running totals that count this person.
+spec fn amount_for(amounts: Amounts, person: [Size]) -> Int {
+  amounts.entry_list()
+    .sum(entry => if reaches(person, entry.key) { entry.value.value() } else { 0 })
+}
+
+fn add_corner(edit amounts: Amounts, corner: Corner, times: Integer) {
+  claim every person: Point {
+    amount_for(amounts, person)
+      == amount_for(old amounts, person) + times.value() * corner.weight(person)
+  }
+
+  before = amounts.get(corner.point) else Integer.from_int(0)
+  amounts[corner.point] = if corner.is_added { before.add(times) } else { before.sub(times) }
+}
+
 fn add_group(edit amounts: Amounts, group: Group, times: Integer) {
-  for corner in group.corners() {
-    before = amounts.get(corner.point) else Integer.from_int(0)
-    amounts[corner.point] = if corner.is_added { before.add(times) } else { before.sub(times) }
+  claim every person: Point {
+    amount_for(amounts, person)
+      == amount_for(old amounts, person) + if group.has(person) { times.value() } else { 0 }
+  }
+
+  corners = group.corners()
+  for index, corner in corners {
+    invariant every person: Point {
+      amount_for(amounts, person)
+        == amount_for(old amounts, person)
+          + times.value() * corners[..index].sum(done => done.weight(person))
+    }
+
+    add_corner(edit amounts, corner, times)
   }
 }
 
 // Checks that the identity gives the group's count, from published cells alone.
 pub fn Identity.reveals(self, secret: Group, cells: [Cell]) -> Bool {
+  claim if result { @is_disclosure(secret, cells) }
+
   if @scale.is_zero() { return false }
 
   var difference = Map<Point, Integer>()
-  for term in @terms {
+  for index, term in @terms {
+    invariant are_published(@terms[..index], cells)
+    invariant every person: Point {
+      amount_for(difference, person) == @terms[..index].sum(done => done.share(cells, person))
+    }
+
     cell = cells.get(term.cell) else return false
     if cell.is_withheld { return false }
     add_group(edit difference, cell.group, term.times)
   }
 
   add_group(edit difference, secret, @scale.neg())
-  difference.all((_, amount) => amount.is_zero())
+  if not difference.all((_, amount) => amount.is_zero()) { return false }
+
+  prove every person: Point { amount_for(difference, person) == 0 }
+  prove every person: Point { @balances(secret, cells, person) }
+  prove every people: List<Point> {
+    @scale.value() * count_of(secret, people) == @terms.sum(term => term.value(cells, people))
+  } by {
+    balances_for_all(self, secret, cells, people)
+  }
+
+  true
 }
 
 // A way to add and remove people, given as how much it changes each running total. If no published
