@@ -1,11 +1,12 @@
 // Finds the protected groups whose counts the published cells give away.
 import big { Integer }
 import random
-import ./evidence { Identity, Shift, Term }
 import ./fractions { Fraction }
 import ./groups { Point }
+import ./identities { Identity, Term }
 import ./matrix { Matrix }
 import ./plan { Plan }
+import ./shifts { Shift }
 import ./shorten { Relations }
 import ./span { Span }
 import ./vectors { Entry, Vector }
@@ -38,13 +39,13 @@ fn find_identities(matrix: Matrix, known: Span, redundant: [Size]) -> List<Ident
 
 // Picks at random among the shifts that no known cell shows. It leaves the count of a given safe
 // group unchanged at most once in 2^40 tries.
-fn random_shift(matrix: Matrix, known: Span, seed: u64) -> Shift {
+fn random_shift(plan: Plan, matrix: Matrix, known: Span, seed: u64) -> Shift {
   var rng = random.new(seed)
   changes = known.orthogonal(matrix.points.map(_ => Fraction.whole(rng.below(1 << 40))))
   scale = fractions.common_denominator(changes)
   var amounts = Map<Point, Integer>()
   for column, point in matrix.points { amounts[point] = changes[column].scaled_up(scale) }
-  Shift { amounts }
+  Shift { dimension_count: plan.dimensions.size, amounts }
 }
 
 fn Audit.is_right_about(self, plan: Plan) -> Bool {
@@ -74,7 +75,7 @@ pub fn run(plan: Plan) -> Audit {
 
   // A shift can be unlucky, but only a bug would make three fail.
   for seed in 0..3 {
-    audit = Audit { identities, shift: random_shift(matrix, known, u64(seed)) }
+    audit = Audit { identities, shift: random_shift(plan, matrix, known, u64(seed)) }
     if audit.is_right_about(plan) { return audit }
   }
 

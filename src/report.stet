@@ -1,7 +1,7 @@
 // The text that the command prints.
 import big { Integer }
 import ./audit { Audit }
-import ./evidence { Identity }
+import ./identities { Identity }
 import ./plan { Place, Plan, Secret }
 
 fn named_at(name: Str, place: Place) -> Text { "{name} ({place.file}:{place.line})" }

@@ -1,9 +1,8 @@
-// The evidence for each verdict, and the checks that it has to pass before it's believed. They use
-// only the groups' definitions, and nothing from the search that found the evidence.
+// The evidence that a group is revealed, and the check that it has to pass before it's believed.
+// The check uses only the groups' definitions, and nothing from the search that found the evidence.
 import big { Integer }
 import ./groups { Corner, Group, Point, reaches }
 import ./plan { Cell }
-import ./values { one_if }
 
 pub data Term { cell: Size, times: Integer }
 
@@ -31,11 +30,11 @@ pub spec fn Identity.is_disclosure(self, secret: Group, cells: [Cell]) -> Bool {
 }
 
 // What one person adds to a term.
-spec fn Term.share(self, cells: [Cell], person: [Size]) -> Int {
+pub spec fn Term.share(self, cells: [Cell], person: [Size]) -> Int {
   if @cell < cells.size and cells[@cell].group.has(person) { @times.value() } else { 0 }
 }
 
-spec fn Identity.balances(self, secret: Group, cells: [Cell], person: [Size]) -> Bool {
+pub spec fn Identity.balances(self, secret: Group, cells: [Cell], person: [Size]) -> Bool {
   @terms.sum(term => term.share(cells, person))
     == if secret.has(person) { @scale.value() } else { 0 }
 }
@@ -59,8 +58,19 @@ proof fn balances_for_all(identity: Identity, secret: Group, cells: [Cell], peop
   }
 }
 
+// What holds for any population holds for a population of one.
+pub proof fn disclosure_balances(identity: Identity, secret: Group, cells: [Cell], person: Point) {
+  require identity.is_disclosure(secret, cells)
+  claim identity.balances(secret, cells, person)
+
+  spec people: List<Point> = [person]
+  prove identity.scale.value() * count_of(secret, people)
+    == identity.terms.sum(term => term.value(cells, people))
+  values_grow_by_shares(identity.terms, cells, people)
+}
+
 // An amount for each of some running totals.
-pub type Amounts = Map<Point, Integer>
+type Amounts = Map<Point, Integer>
 
 // Adds up the amounts of the running totals that count this person.
 spec fn amount_for(amounts: Amounts, person: [Size]) -> Int {
@@ -126,22 +136,4 @@ pub fn Identity.reveals(self, secret: Group, cells: [Cell]) -> Bool {
   }
 
   true
-}
-
-// A way to add and remove people, given as how much it changes each running total. If no published
-// cell shows it, then no arithmetic on those cells can give the count of a group that it changes.
-pub data Shift { amounts: Amounts }
-
-pub fn Shift.changes(self, group: Group) -> Bool {
-  var change = Integer.from_int(0)
-  for corner in group.corners() {
-    amount = @amounts.get(corner.point) else continue
-    change = if corner.is_added { change.add(amount) } else { change.sub(amount) }
-  }
-
-  not change.is_zero()
-}
-
-pub fn Shift.is_invisible(self, cells: [Cell]) -> Bool {
-  cells.all(cell => cell.is_withheld or not @changes(cell.group))
 }

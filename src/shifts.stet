@@ -1,0 +1,220 @@
+// The evidence that a group is safe, and the check that it has to pass before it's believed. The
+// check uses only the groups' definitions, and nothing from the search that found the evidence.
+import big { Integer }
+import ./groups { Corner, Group, Point }
+import ./identities { Identity, Term }
+import ./plan { Cell }
+import ./values { one_if }
+
+// A way to add and remove people, given as how much it changes each running total. If no published
+// cell shows it, then no arithmetic on those cells can give the count of a group that it changes.
+pub data Shift { dimension_count: Size, amounts: Map<Point, Integer> }
+  where every point, _ in amounts { point.size == dimension_count }
+
+pub fn Shift.changes(self, group: Group) -> Bool {
+  require group.sides.size == @dimension_count
+  claim result == (@effect(group) != 0)
+
+  corners = group.corners()
+  var change = Integer.from_int(0)
+  for index, corner in corners {
+    invariant change.value()
+      == corners[..index].sum(done => signed_amount(@amounts.entry_list(), done))
+
+    proof amount_is_looked_up(@amounts, corner)
+    amount = @amounts.get(corner.point) else continue
+    change = if corner.is_added { change.add(amount) } else { change.sub(amount) }
+  }
+
+  proof effect_by_corners(@amounts.entry_list(), group, corners)
+  not change.is_zero()
+}
+
+pub fn Shift.is_invisible(self, cells: [Cell]) -> Bool {
+  claim result == @spares(cells)
+
+  cells.all(cell => cell.is_withheld or not @changes(cell.group))
+}
+
+// This is what safe means: there is no disclosure, with any cells and any multiples of them.
+pub spec fn is_hidden(secret: Group, cells: [Cell]) -> Bool {
+  every identity: Identity { not identity.is_disclosure(secret, cells) }
+}
+
+pub proof fn invisible_shift_hides(shift: Shift, secret: Group, cells: [Cell]) {
+  require shift.spares(cells), shift.effect(secret) != 0
+  claim is_hidden(secret, cells)
+
+  prove every identity: Identity { not identity.is_disclosure(secret, cells) } by {
+    if identity.is_disclosure(secret, cells) {
+      effects_balance(identity, secret, cells, shift.amounts.entry_list())
+      prove every term in identity.terms {
+        term_effect(term, cells, shift.amounts.entry_list()) == 0
+      }
+    }
+  }
+}
+
+// The rest of this file is the proof of the two steps above.
+type Entry = MapEntry<Point, Integer>
+
+// How a group's count changes when one person is added at a point, and people are removed and added
+// just below it, so that only the running total at that point changes. It goes through the first
+// `depth` dimensions.
+spec fn bump(group: Group, point: Point, depth: Int) -> Int {
+  if depth <= 0 or depth > point.size { return one_if(group.has(point)) }
+  here = bump(group, point, depth - 1)
+  if point[depth - 1] == 0 { here } else { here - bump(group, below(point, depth - 1), depth - 1) }
+}
+
+spec fn below(point: Point, dimension: Int) -> Point {
+  if 0 <= dimension < point.size and point[dimension] > 0 {
+    point.with_item_at(dimension, point[dimension] - 1)
+  } else {
+    point
+  }
+}
+
+spec fn effect_of(entries: [Entry], group: Group) -> Int {
+  entries.sum(entry => entry.value.value() * bump(group, entry.key, entry.key.size))
+}
+
+// How much the shift changes a group's count.
+pub spec fn Shift.effect(self, group: Group) -> Int { effect_of(@amounts.entry_list(), group) }
+
+pub spec fn Shift.spares(self, cells: [Cell]) -> Bool {
+  every cell in cells { cell.is_withheld or @effect(cell.group) == 0 }
+}
+
+// First, an identity that holds for every population holds for the effects of a shift too.
+spec fn term_bump(term: Term, cells: [Cell], point: Point, depth: Int) -> Int {
+  if term.cell >= cells.size { return 0 }
+  term.times.value() * bump(cells[term.cell].group, point, depth)
+}
+
+spec fn term_effect(term: Term, cells: [Cell], entries: [Entry]) -> Int {
+  if term.cell >= cells.size { return 0 }
+  term.times.value() * effect_of(entries, cells[term.cell].group)
+}
+
+proof fn bumps_balance(identity: Identity, secret: Group, cells: [Cell], point: Point, depth: Int) {
+  require identity.is_disclosure(secret, cells), 0 <= depth <= point.size
+  claim identity.terms.sum(term => term_bump(term, cells, point, depth))
+    == identity.scale.value() * bump(secret, point, depth)
+
+  if depth == 0 {
+    identities.disclosure_balances(identity, secret, cells, point)
+    sum_same(
+      identity.terms,
+      term => term_bump(term, cells, point, depth),
+      term => term.share(cells, point),
+    )
+  } else {
+    bumps_balance(identity, secret, cells, point, depth - 1)
+    bumps_balance(identity, secret, cells, below(point, depth - 1), depth - 1)
+    term_bumps_deepen(identity.terms, cells, point, depth)
+  }
+}
+
+proof fn term_bumps_deepen(terms: [Term], cells: [Cell], point: Point, depth: Int) {
+  require 0 < depth <= point.size
+  claim terms.sum(term => term_bump(term, cells, point, depth))
+    == terms.sum(term => term_bump(term, cells, point, depth - 1))
+      - if point[depth - 1] == 0 {
+        0
+      } else {
+        terms.sum(term => term_bump(term, cells, below(point, depth - 1), depth - 1))
+      }
+}
+
+proof fn term_effects_grow(terms: [Term], cells: [Cell], entries: [Entry], last: Entry) {
+  claim terms.sum(term => term_effect(term, cells, entries + [last]))
+    == terms.sum(term => term_effect(term, cells, entries))
+      + last.value.value() * terms.sum(term => term_bump(term, cells, last.key, last.key.size))
+}
+
+proof fn effects_balance(identity: Identity, secret: Group, cells: [Cell], entries: [Entry]) {
+  require identity.is_disclosure(secret, cells)
+  claim identity.terms.sum(term => term_effect(term, cells, entries))
+    == identity.scale.value() * effect_of(entries, secret)
+
+  if entries.last() is some(last) {
+    earlier = entries[..entries.size - 1]
+    prove identical(entries, earlier + [last])
+    effects_balance(identity, secret, cells, earlier)
+    bumps_balance(identity, secret, cells, last.key, last.key.size)
+    term_effects_grow(identity.terms, cells, earlier, last)
+  }
+}
+
+// Second, a shift's effect on a group is the sum of its amounts at the group's corners.
+spec fn corner_bump(corner: Corner, point: Point, depth: Int) -> Int {
+  is_counted = corner.point.size == point.size and every at, least in corner.point {
+    if at < depth { least == point[at] } else { least <= point[at] }
+  }
+
+  if is_counted { corner.sign() } else { 0 }
+}
+
+spec fn signed_amount(entries: [Entry], corner: Corner) -> Int {
+  entries.sum(entry => if entry.key == corner.point {
+    corner.sign() * entry.value.value()
+  } else {
+    0
+  })
+}
+
+spec fn are_corners_of(corners: [Corner], group: Group) -> Bool {
+  (every corner in corners { corner.point.size == group.sides.size }) and every person: Point {
+    corners.sum(corner => corner.weight(person)) == one_if(group.has(person))
+  }
+}
+
+proof fn corner_bumps_deepen(corners: [Corner], point: Point, depth: Int) {
+  require 0 < depth <= point.size
+  claim corners.sum(corner => corner_bump(corner, point, depth))
+    == corners.sum(corner => corner_bump(corner, point, depth - 1))
+      - if point[depth - 1] == 0 {
+        0
+      } else {
+        corners.sum(corner => corner_bump(corner, below(point, depth - 1), depth - 1))
+      }
+}
+
+proof fn bump_by_corners(group: Group, corners: [Corner], point: Point, depth: Int) {
+  require are_corners_of(corners, group), point.size == group.sides.size, 0 <= depth <= point.size
+  claim bump(group, point, depth) == corners.sum(corner => corner_bump(corner, point, depth))
+
+  if depth == 0 {
+    sum_same(corners, corner => corner_bump(corner, point, depth), corner => corner.weight(point))
+  } else {
+    bump_by_corners(group, corners, point, depth - 1)
+    bump_by_corners(group, corners, below(point, depth - 1), depth - 1)
+    corner_bumps_deepen(corners, point, depth)
+  }
+}
+
+proof fn signed_amounts_grow(corners: [Corner], entries: [Entry], last: Entry) {
+  claim corners.sum(corner => signed_amount(entries + [last], corner))
+    == corners.sum(corner => signed_amount(entries, corner))
+      + last.value.value() * corners.sum(corner => corner_bump(corner, last.key, last.key.size))
+}
+
+proof fn effect_by_corners(entries: [Entry], group: Group, corners: [Corner]) {
+  require are_corners_of(corners, group),
+    every entry in entries { entry.key.size == group.sides.size }
+  claim effect_of(entries, group) == corners.sum(corner => signed_amount(entries, corner))
+
+  if entries.last() is some(last) {
+    earlier = entries[..entries.size - 1]
+    prove identical(entries, earlier + [last])
+    effect_by_corners(earlier, group, corners)
+    bump_by_corners(group, corners, last.key, last.key.size)
+    signed_amounts_grow(corners, earlier, last)
+  }
+}
+
+proof fn amount_is_looked_up(amounts: Map<Point, Integer>, corner: Corner) {
+  claim signed_amount(amounts.entry_list(), corner)
+    == if amounts.get(corner.point) is some(amount) { corner.sign() * amount.value() } else { 0 }
+}
