@@ -2,11 +2,11 @@
 import big { Integer }
 import random
 import ./fractions { Fraction }
-import ./groups { Point }
+import ./groups { Group, Point }
 import ./identities { Identity, Term }
 import ./matrix { Matrix }
-import ./plan { Plan }
-import ./shifts { Shift }
+import ./plan { Cell, Plan }
+import ./shifts { Shift, is_hidden }
 import ./shorten { Relations }
 import ./span { Span }
 import ./vectors { Entry, Vector }
@@ -48,21 +48,46 @@ fn random_shift(plan: Plan, matrix: Matrix, known: Span, seed: u64) -> Shift {
   Shift { dimension_count: plan.dimensions.size, amounts }
 }
 
+spec fn is_right_verdict(verdict: Identity?, secret: Group, cells: [Cell]) -> Bool {
+  match verdict {
+    some(identity) => identity.is_disclosure(secret, cells)
+    none => is_hidden(secret, cells)
+  }
+}
+
+// Every protected group has a disclosure, or else none exists.
+pub spec fn are_right_verdicts(verdicts: [Identity?], plan: Plan) -> Bool {
+  verdicts.size == plan.secrets.size and every index, secret in plan.secrets {
+    is_right_verdict(verdicts[index], secret.group, plan.cells)
+  }
+}
+
 fn Audit.is_right_about(self, plan: Plan) -> Bool {
+  claim if result { are_right_verdicts(@identities, plan) }
+
   if @identities.size != plan.secrets.size or not @shift.is_invisible(plan.cells) { return false }
   for index, secret in plan.secrets {
+    invariant every done in 0..index {
+      is_right_verdict(@identities[done], plan.secrets[done].group, plan.cells)
+    }
+
     is_shown = match @identities[index] {
       some(identity) => identity.reveals(secret.group, plan.cells)
       none => @shift.changes(secret.group)
     }
 
     if not is_shown { return false }
+    prove if @identities[index] is none { is_hidden(secret.group, plan.cells) } by {
+      shifts.invisible_shift_hides(@shift, secret.group, plan.cells)
+    }
   }
 
   true
 }
 
 pub fn run(plan: Plan) -> Audit {
+  claim are_right_verdicts(result.identities, plan)
+
   matrix = Matrix(plan)
   var known = Span(matrix.points.size), redundant = List<Size>()
   for index, cell in plan.cells {

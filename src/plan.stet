@@ -28,6 +28,11 @@ pub data Plan {
 
 // Returns the plan with these cells withheld too.
 pub fn Plan.withholding(self, cells: [Size]) -> Plan {
+  claim result.secrets == @secrets and result.cells.size == @cells.size
+  claim every index, cell in @cells {
+    result.cells[index] == Cell { ..cell, is_withheld: cell.is_withheld or cells.has(index) }
+  }
+
   var plan = copy self
   for cell in cells { plan.cells[cell].is_withheld = true }
   plan

@@ -7,6 +7,7 @@ import ./audit { Audit }
 import ./groups { Group }
 import ./matrix { Matrix }
 import ./plan { Plan }
+import ./shifts { is_hidden }
 import ./span { Span }
 import ./values
 import ./vectors { Vector }
@@ -134,6 +135,8 @@ fn search(plan: Plan, findings: Audit) -> List<Size> {
 
 // `findings` is the plan's audit.
 pub fn cells_to_withhold(plan: Plan, findings: Audit) -> List<Size> {
+  claim every secret in plan.secrets { is_hidden(secret.group, plan.withholding(result).cells) }
+
   cells = search(plan, findings)
   if not audit.run(plan.withholding(cells)).is_safe() {
     panic("the suggested withholdings failed their check")
