@@ -67,10 +67,6 @@ fn Audit.is_right_about(self, plan: Plan) -> Bool {
 
   if @identities.size != plan.secrets.size or not @shift.is_invisible(plan.cells) { return false }
   for index, secret in plan.secrets {
-    invariant every done in 0..index {
-      is_right_verdict(@identities[done], plan.secrets[done].group, plan.cells)
-    }
-
     is_shown = match @identities[index] {
       some(identity) => identity.reveals(secret.group, plan.cells)
       none => @shift.changes(secret.group)

@@ -68,7 +68,6 @@ fn extend_all(corners: [Corner], dimension: Size, side: Values) -> List<Corner> 
   edges = side.edges()
   var extended = List<Corner>()
   for done, corner in corners {
-    invariant every other in extended { other.point.size == dimension + 1 }
     invariant every person: Point {
       extended.sum(other => other.weight(person))
         == if side.has(value_of(person, dimension)) {
@@ -80,7 +79,6 @@ fn extend_all(corners: [Corner], dimension: Size, side: Values) -> List<Corner> 
 
     spec before = extended
     for index, edge in edges {
-      invariant every other in extended { other.point.size == dimension + 1 }
       invariant every person: Point {
         extended.sum(other => other.weight(person))
           == before.sum(other => other.weight(person))
@@ -107,7 +105,7 @@ pub fn Group.corners(self) -> List<Corner> {
 
   var corners: List<Corner> = [Corner { point: [], is_added: true }]
   for dimension, side in @sides {
-    invariant every corner in corners { corner.point.size == dimension }
+    // These are the corners of the group that only the dimensions so far define.
     invariant every person: Point {
       corners.sum(corner => corner.weight(person)) == one_if(is_within(@sides[..dimension], person))
     }

@@ -66,7 +66,6 @@ pub proof fn disclosure_balances(identity: Identity, secret: Group, cells: [Cell
   spec people: List<Point> = [person]
   prove identity.scale.value() * count_of(secret, people)
     == identity.terms.sum(term => term.value(cells, people))
-  values_grow_by_shares(identity.terms, cells, people)
 }
 
 // An amount for each of some running totals.
@@ -127,7 +126,6 @@ pub fn Identity.reveals(self, secret: Group, cells: [Cell]) -> Bool {
   add_group(edit difference, secret, @scale.neg())
   if not difference.all((_, amount) => amount.is_zero()) { return false }
 
-  prove every person: Point { amount_for(difference, person) == 0 }
   prove every person: Point { @balances(secret, cells, person) }
   prove every people: List<Point> {
     @scale.value() * count_of(secret, people) == @terms.sum(term => term.value(cells, people))

@@ -21,7 +21,6 @@ pub fn Shift.changes(self, group: Group) -> Bool {
     invariant change.value()
       == corners[..index].sum(done => signed_amount(@amounts.entry_list(), done))
 
-    proof amount_is_looked_up(@amounts, corner)
     amount = @amounts.get(corner.point) else continue
     change = if corner.is_added { change.add(amount) } else { change.sub(amount) }
   }
@@ -55,7 +54,9 @@ pub proof fn invisible_shift_hides(shift: Shift, secret: Group, cells: [Cell]) {
   }
 }
 
-// The rest of this file is the proof of the two steps above.
+// The rest of this file defines a shift's effect, and proves the two facts about it that are used
+// above.
+
 type Entry = MapEntry<Point, Integer>
 
 // How a group's count changes when one person is added at a point, and people are removed and added
@@ -140,7 +141,6 @@ proof fn effects_balance(identity: Identity, secret: Group, cells: [Cell], entri
 
   if entries.last() is some(last) {
     earlier = entries[..entries.size - 1]
-    prove identical(entries, earlier + [last])
     effects_balance(identity, secret, cells, earlier)
     bumps_balance(identity, secret, cells, last.key, last.key.size)
     term_effects_grow(identity.terms, cells, earlier, last)
@@ -185,9 +185,7 @@ proof fn bump_by_corners(group: Group, corners: [Corner], point: Point, depth: I
   require are_corners_of(corners, group), point.size == group.sides.size, 0 <= depth <= point.size
   claim bump(group, point, depth) == corners.sum(corner => corner_bump(corner, point, depth))
 
-  if depth == 0 {
-    sum_same(corners, corner => corner_bump(corner, point, depth), corner => corner.weight(point))
-  } else {
+  if depth > 0 {
     bump_by_corners(group, corners, point, depth - 1)
     bump_by_corners(group, corners, below(point, depth - 1), depth - 1)
     corner_bumps_deepen(corners, point, depth)
@@ -207,14 +205,8 @@ proof fn effect_by_corners(entries: [Entry], group: Group, corners: [Corner]) {
 
   if entries.last() is some(last) {
     earlier = entries[..entries.size - 1]
-    prove identical(entries, earlier + [last])
     effect_by_corners(earlier, group, corners)
     bump_by_corners(group, corners, last.key, last.key.size)
     signed_amounts_grow(corners, earlier, last)
   }
-}
-
-proof fn amount_is_looked_up(amounts: Map<Point, Integer>, corner: Corner) {
-  claim signed_amount(amounts.entry_list(), corner)
-    == if amounts.get(corner.point) is some(amount) { corner.sign() * amount.value() } else { 0 }
 }
