@@ -19,18 +19,18 @@ fn describe_split(plan: Plan) -> Text {
   for dimension, name in plan.dimensions {
     pieces = piece_count(plan, dimension)
     count = count.mul_int(pieces)
-    if pieces > 1 { factors.push("{pieces} by {name}") }
+    if pieces > 1 { factors.push("{pieces.with_commas()} by {name}") }
   }
 
   if factors.is_empty() { return "The population is 1 elementary group." }
-  "The population splits into {count} elementary groups: {factors.join(", ")}."
+  "The population splits into {count.decimal().with_commas()} elementary groups: {factors.join(", ")}."
 }
 
 pub fn overview(plan: Plan) -> Text {
   withheld = plan.cells.count(cell => cell.is_withheld)
   tables = plan.tables.size.with_noun("table", "tables")
   published = (plan.cells.size - withheld).with_noun("cell", "cells")
-  "Checked {tables}, with {published} published and {withheld} withheld.\n{describe_split(plan)}\n"
+  "Checked {tables}, with {published} published and {withheld.with_commas()} withheld.\n{describe_split(plan)}\n"
 }
 
 fn multiple(times: Integer, name: Str) -> Text {
@@ -58,7 +58,7 @@ pub fn verdict(plan: Plan, audit: Audit) -> Text {
     }
   }
 
-  revealed = audit.identities.count(found => found is not none)
+  revealed = audit.identities.count(found => found is not none).with_commas()
   protected = plan.secrets.size.with_noun("protected group", "protected groups")
   text.add(
     "{if audit.is_safe() { "Safe" } else { "Not safe" }}: {revealed} of {protected} revealed.\n"

@@ -1,0 +1,52 @@
+import ./helpers { read_plan }
+import ./model { Count }
+
+// Reads `name` or `3 * name`, and adds that multiple of the count to each kind of person's balance.
+fn add_multiple(edit balance: Map<Int, Int>, sign: Int, text: Str, counts: [Count]) {
+  (before, after) = text.cut_text(" * ")
+  times = if after is none { 1 } else { before.to_int() else panic("not a number: {text}") }
+  name = after else before
+  count = counts.first_where(count => count.name == name) else panic("no such count: {name}")
+  expect times > 0 and not count.is_withheld
+  for kind, is_counted in count.kinds {
+    balance.get_or_insert(kind, 0) += sign * times * is_counted
+  }
+}
+
+// The proofs stop at the identities, so this reads the printed text back.
+test "the printed arithmetic is true in the model, and uses no withheld cell" (seed: u64) {
+  world = model.random_world(seed)
+  plan = read_plan(world.text)
+  var printed = List<Text>()
+  for paragraph in verdict(plan, audit.run(plan)).trim().split_text("\n\n") {
+    lines = paragraph.lines()
+    if lines.size == 1 { continue }
+
+    var balance = Map<Int, Int>()
+    printed.push(lines[0].cut_text(" (").0)
+    add_multiple(edit balance, -1, lines[1].trim().trim_suffix(" ="), world.secrets)
+    for line in lines[2..] {
+      (sign, some(term)) = line.trim().cut(' ') else panic("not a term: {line}")
+      add_multiple(edit balance, if sign == "+" { 1 } else { -1 }, term, world.cells)
+    }
+
+    expect balance.all((_, amount) => amount == 0)
+  }
+
+  for index, is_revealed in world.revealed([]) {
+    expect printed.has(world.secrets[index].name) == is_revealed
+  }
+}
+
+test "elementary groups are counted, even when an Int can't hold their number" {
+  var text = "protect p\n"
+  for n in 0..20 {
+    text.add("category c{n}: a, b, c, d, e, f, g, h, i, j table t{n} by c{n}\n")
+  }
+
+  plan = read_plan(text)
+  expect overview(plan).contains("splits into 100,000,000,000,000,000,000 elementary groups")
+  expect not audit.run(plan).is_safe()
+  expect overview(read_plan("table t protect p"))
+    .ends_with("The population is 1 elementary group.\n")
+}
