@@ -1,3 +1,4 @@
+import random
 import ./helpers { read_plan }
 import ./model
 
@@ -57,6 +58,16 @@ test "ages have no upper limit" {
   expect findings("table t by age: 0-99, 100-120, all protect p where age: 100-120 or 121+")
     == ["1 = -1 t[0-99], 1 t[all]"]
   expect findings("table t by age: 0-99, 100-120 protect p where age: 100+") == ["safe"]
+}
+
+test "multiples that don't fit in an Int are still exact" {
+  var rng = random.new(1)
+  areas = List.filled_by(60, n => "a{n}")
+  zones = areas.map(_ => areas.filter(_ => rng.below(2) == 0).join(" or "))
+  plan = read_plan(
+    "areas {areas.join(", ")} table t by area: {zones.join(", ")} protect p where area: a0"
+  )
+  expect run(plan).identities is [some(identity)] and identity.scale.to_int() is none
 }
 
 test "a wrong verdict fails the check" {
