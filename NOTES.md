@@ -16,3 +16,17 @@
 4. If I withhold the suggested cells, no protected count can be worked out from what's left.
 5. I'm never told to withhold a cell that could be published with the rest.
 6. A plan with a mistake in it is refused, with the place, and is never called safe.
+
+## Other rules
+- Files with no `table`, or no `protect`, are refused, since a file was probably left out.
+- Only the first mistake is reported, as `FILE:LINE:COLUMN: message` on standard error.
+- Tables and protected groups share one set of names. Each dimension has its own for its values.
+- A table or a `protect` has at most one `where` and one `by` for each dimension, and no two rows of
+  a `by` have the same label.
+- A `where` drops the rows of `each` or of a list that it leaves empty. Writing out such a row is a
+  mistake. A row that it only partly rules out counts just the people who are left.
+- A `withhold` spells a row as its table does, so `a or b` doesn't match `b or a`. Withholding a cell
+  twice is allowed.
+- Ages have no upper limit, so `0-120` isn't everyone.
+- The same files in the same order give the same report. Their order can change which identity and
+  which suggestion are printed, but not which groups are revealed.

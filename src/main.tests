@@ -102,6 +102,22 @@ test "a plan with nothing to check isn't called safe" with scenarios {
   })
 }
 
+const readme: [u8] = embed "../README.md"
+const examples = embed "../examples/"
+
+test "the examples in the README work as they're written" with scenarios {
+  blocks = readme.utf8_lossy().split_text("```\n").map(block => copy block)
+  files = examples.map(((name, _)) => "examples/{name}").sorted()
+  with_tool(() => {
+    for (name, contents) in examples { write_file("examples/{name}", contents) }
+    expect run_command(files.join(" "))
+      == CommandResult { exit_code: 1, stdout: blocks[1].cut('\n').1 else "" }
+
+    write_file("language", blocks[3])
+    expect run_command("language").exit_code == 0
+  })
+}
+
 const every_statement = """
   areas a, b, c
   category sex: f, m

@@ -1,0 +1,4 @@
+table children
+  where age: 0-15
+  by area
+  by sex
