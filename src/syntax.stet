@@ -54,6 +54,12 @@ fn is_word_char(c: Char) -> Bool {
 fn tokens_of(file: Str, text: Str) -> List<Word> {
   var tokens = List<Word>(), end = Place { file, line: 1, column: 1 }
   for index, line in text.trim_prefix("\u{FEFF}").lines() {
+    // An editor may show a lone CR as a line break, and a comment would then hide what follows it.
+    if line.has('\r') {
+      place = Place { file, line: index + 1, column: line.cut('\r').0.char_count() + 1 }
+      fail Mistake { place, message: "lines have to end with LF or CR LF, and not with CR alone" }
+    }
+
     var input = scan.new(line.cut('#').0), column = 1
     while input.peek() is some(c) {
       place = Place { file, line: index + 1, column }

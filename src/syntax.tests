@@ -49,4 +49,9 @@ test "a comma can't be mistaken for `or`" {
   expect mistake_in("protect p where area: a, b").starts_with("1:24: expected areas")
 }
 
+test "a comment can't swallow a file whose lines end with CR" {
+  expect mistake_in("# mine\rtable t\r")
+    == "1:7: lines have to end with LF or CR LF, and not with CR alone"
+}
+
 test "any text is read or refused" (text: Text) { _ = mistake_in(text) }
