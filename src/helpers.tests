@@ -4,11 +4,13 @@ import ./resolve
 import ./syntax { Statements }
 import ./values
 
-pub fn read_plan(text: Str) -> Plan {
+pub fn parse(text: Str) -> Statements {
   var statements = Statements {}
   statements.add_file("plan", text)
-  resolve.plan_of(statements)
+  statements
 }
+
+pub fn read_plan(text: Str) -> Plan { resolve.plan_of(parse(text)) }
 
 pub fn ages(first: Size, end: Size?) -> Group { Group { sides: [values.range(first, end)] } }
 

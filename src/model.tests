@@ -33,11 +33,19 @@ fn label_of(dimension: Size, mask: Int) -> Text {
   names.join(" or ")
 }
 
+fn value_of(kind: Int, dimension: Size) -> Int {
+  [kind / 12, kind / 4 % 3, kind / 2 % 2, kind % 2][dimension]
+}
+
+// Returns the name of the value that each kind of person has in this dimension.
+pub fn values_by_kind(dimension_name: Str) -> List<Text> {
+  dimension = dimensions.find_where(other => other.0 == dimension_name)
+    else panic("the model has no {dimension_name}")
+  List.filled_by(kind_count, kind => dimensions[dimension].1[value_of(kind, dimension)])
+}
+
 fn narrowed(kinds: [Int], dimension: Size, mask: Int) -> List<Int> {
-  List.filled_by(kind_count, kind => {
-    value = [kind / 12, kind / 4 % 3, kind / 2 % 2, kind % 2][dimension]
-    kinds[kind] * ((mask >> value) & 1)
-  })
+  List.filled_by(kind_count, kind => kinds[kind] * ((mask >> value_of(kind, dimension)) & 1))
 }
 
 // Returns the text after a `by`'s dimension, and the label and values of each row.

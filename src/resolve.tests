@@ -1,4 +1,5 @@
-import ./helpers { read_plan }
+import ./helpers { parse, read_plan }
+import ./model { Count }
 import ./syntax
 import ./values
 
@@ -62,4 +63,46 @@ test "mistakes in a table or a protected group are refused" {
   expect mistake_in("protect p where sex: x") == "22: unknown sex `x`"
   expect mistake_in("list sex unused = f, x") == "22: unknown sex `x`"
   expect read_plan("table t by area") fails syntax.Mistake { message: "no areas are declared", .. }
+}
+
+// Returns the number that the program uses for each of the model's kinds of person, in each
+// dimension. A band of ages is represented by its first.
+fn numbering(statements: Statements) -> List<List<Size>> {
+  Vocabulary(statements).dimensions.map(dimension => {
+    model.values_by_kind(dimension.name).map(name => {
+      if not dimension.is_age() {
+        return dimension.value_names.find(name) else panic("no {name}")
+      }
+
+      Size(name.cut('-').0.trim_suffix("+").to_int() else panic("not an age: {name}"))
+    })
+  })
+}
+
+fn kinds_in(group: Group, numbers: [List<Size>]) -> List<Int> {
+  var kinds = List.filled(numbers[0].size, 1)
+  for dimension, side in group.sides {
+    // Otherwise the group would tell apart two people whom the model takes to be alike.
+    expect side.flips.all(flip => numbers[dimension].has(flip))
+    for kind, number in numbers[dimension] {
+      if not side.has(number) { kinds[kind] = 0 }
+    }
+  }
+
+  kinds
+}
+
+// A wrong cell often leaves the verdict as it was, so this looks at the cells themselves.
+test "each cell and protected group counts the same people as in the model" (seed: u64) {
+  world = model.random_world(seed)
+  statements = parse(world.text)
+  (plan, numbers) = (plan_of(statements), numbering(statements))
+  expect world.cells == plan.cells.map(cell => {
+    Count { name: cell.name, kinds: kinds_in(cell.group, numbers), is_withheld: cell.is_withheld }
+  })
+
+  expect world.secrets == plan.secrets.map(secret => Count {
+    name: secret.name,
+    kinds: kinds_in(secret.group, numbers),
+  })
 }
