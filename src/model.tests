@@ -1,40 +1,27 @@
 // A slow, plain model of the spec, which uses none of the program's code. It lists every kind of
 // person in a small world, and writes each count as a 0 or a 1 for each kind.
+//
+// A random plan is made by choosing what each count means, and then finding some way to write it.
 import random
 
-// The last age stands for that age and all older ones.
 const dimensions: List<(Text, List<Text>)> = [
   ("area", ["a", "b", "c", "d"]),
-  ("age", ["0-15", "16", "17+"]),
+  ("age", ["0-15", "16", "17", "18", "19", "20+"]),
   ("sex", ["f", "m"]),
   ("car", ["yes", "no"]),
 ]
 
+const age = 1
 const header = "areas a, b, c, d\ncategory sex: f, m\ncategory car: yes, no\n"
-const kind_count = 4 * 3 * 2 * 2
+const kind_count = 4 * 6 * 2 * 2
 
 pub data Count { name: Text, kinds: List<Int>, is_withheld: Bool = false }
 
 // A plan's text, and what it means.
 pub data World { text: Text, cells: List<Count>, secrets: List<Count> }
 
-// Some of a dimension's values, as one bit for each.
-fn random_mask(dimension: Size, edit rng: random.Rng) -> Int {
-  size = dimensions[dimension].1.size
-  if rng.below(2) == 0 { 1 << rng.below(size) } else { 1 + rng.below((1 << size) - 1) }
-}
-
-fn label_of(dimension: Size, mask: Int) -> Text {
-  var names = List<Text>()
-  for value, name in dimensions[dimension].1 {
-    if ((mask >> value) & 1) == 1 { names.push(name) }
-  }
-
-  names.join(" or ")
-}
-
 fn value_of(kind: Int, dimension: Size) -> Int {
-  [kind / 12, kind / 4 % 3, kind / 2 % 2, kind % 2][dimension]
+  [kind / 24, kind / 4 % 6, kind / 2 % 2, kind % 2][dimension]
 }
 
 // Returns the name of the value that each kind of person has in this dimension.
@@ -44,78 +31,212 @@ pub fn values_by_kind(dimension_name: Str) -> List<Text> {
   List.filled_by(kind_count, kind => dimensions[dimension].1[value_of(kind, dimension)])
 }
 
+// A mask is some of a dimension's values, as one bit for each.
+fn everything(dimension: Size) -> Int { (1 << dimensions[dimension].1.size) - 1 }
+
+fn has_bit(mask: Int, value: Int) -> Bool { ((mask >> value) & 1) == 1 }
+
 fn narrowed(kinds: [Int], dimension: Size, mask: Int) -> List<Int> {
-  List.filled_by(kind_count, kind => kinds[kind] * ((mask >> value_of(kind, dimension)) & 1))
+  List.filled_by(kind_count, kind => kinds[kind] * Int(has_bit(mask, value_of(kind, dimension))))
 }
 
-// Returns the text after a `by`'s dimension, and the label and values of each row.
-fn random_rows(dimension: Size, edit rng: random.Rng) -> (Text, List<(Text, Int)>) {
-  names = dimensions[dimension].1
-  everything = (1 << names.size) - 1
-  var masks = List<Int>()
-  is_complete = rng.below(2) == 0
-  if is_complete {
-    for value in 0..names.size { masks.push(1 << value) }
-  } else {
-    for _ in 0..=rng.below(3) { masks.push_unique(random_mask(dimension, edit rng)) }
-  }
+data Row { label: Text, mask: Int }
 
-  var rows = masks.map(mask => (label_of(dimension, mask), mask))
-  if rng.below(2) == 0 {
-    rows.push((if is_complete { "total" } else { "all" }, everything))
-  }
+// Some items of a `by`, and their rows.
+data Items { text: Text, rows: List<Row> }
 
-  (rows.map(row => row.0).join(", "), rows)
+fn one_row(label: Str, mask: Int) -> Items { Items { text: label, rows: [Row { label, mask }] } }
+
+// Each `step` that the model's ages allow, with the label and the mask of its rows.
+const steps: List<(Text, List<(Text, Int)>)> = [
+  ("16-19 step 1", [("16", 0b10), ("17", 0b100), ("18", 0b1000), ("19", 0b10000)]),
+  ("17-18 step 1", [("17", 0b100), ("18", 0b1000)]),
+  ("19 step 1", [("19", 0b10000)]),
+  ("16-19 step 2", [("16-17", 0b110), ("18-19", 0b11000)]),
+  ("17-19 step 3", [("17-19", 0b11100)]),
+  ("0-15 step 16", [("0-15", 0b1)]),
+]
+
+// `defined` has each name that a `define` or a `list` has used, by dimension. A list's has no mask.
+type Author { rng: random.Rng, world: World, defined: List<List<(Text, Int?)>> }
+
+fn Author.one_in(edit self, odds: Int) -> Bool { @rng.below(odds) == 0 }
+
+fn Author.write(edit self, statement: Str) { @world.text.add("{statement}\n") }
+
+fn Author.mask(edit self, dimension: Size) -> Int {
+  if @one_in(2) { return 1 << @rng.below(dimensions[dimension].1.size) }
+  1 + @rng.below(everything(dimension))
 }
 
-// Adds a `table` or a `protect` to the text, and returns its counts. Each dimension has a `where`
-// or a `by` with the given chances in six.
-fn random_layout(
-  name: Str,
-  where_chance: Int,
-  by_chance: Int,
-  edit text: Text,
-  edit rng: random.Rng,
-) -> List<Count> {
-  var counts: List<(List<Text>, List<Int>)> = [([], List.filled(kind_count, 1))]
-  for dimension in 0..dimensions.size {
-    roll = rng.below(6)
-    if roll < where_chance {
-      mask = random_mask(dimension, edit rng)
-      text.add("  where {dimensions[dimension].0}: {label_of(dimension, mask)}\n")
-      counts = counts.map(count => (count.0, narrowed(count.1, dimension, mask)))
-    } else if roll < where_chance + by_chance {
-      (items, rows) = random_rows(dimension, edit rng)
-      text.add("  by {dimensions[dimension].0}: {items}\n")
-      counts = counts.flat_map(count => {
-        rows.map(row => (count.0 + [row.0], narrowed(count.1, dimension, row.1)))
-      })
+// Every dimension uses the same names, each for something different.
+fn Author.declare(edit self, keyword: Str, dimension: Size, meaning: Str, mask: Int?) -> Text {
+  name = "n{@defined[dimension].size}"
+  @defined[dimension].push((name, mask))
+  @write("{keyword} {dimensions[dimension].0} {name} = {meaning}")
+  name
+}
+
+// Names each value, or for ages sometimes a band of several.
+fn Author.plain_words(edit self, dimension: Size, mask: Int) -> List<Text> {
+  var words = List<Text>()
+  for value, name in dimensions[dimension].1 {
+    if not has_bit(mask, value) { continue }
+    if dimension == age and value > 0 and has_bit(mask, value - 1) and not @one_in(3) {
+      start = words[words.size - 1].cut('-').0
+      words[words.size - 1] = if name == "20+" { "{start}+" } else { "{start}-{name}" }
+    } else {
+      words.push(name)
     }
   }
 
-  counts.map(((labels, kinds)) => Count {
-    name: if labels.is_empty() { "{name}" } else { "{name}[{labels.join(", ")}]" },
-    kinds,
-  })
+  words
+}
+
+// Writes these values joined by `or`. Its words may overlap, and may be names that use others.
+fn Author.choice(edit self, dimension: Size, mask: Int) -> Text {
+  if mask == everything(dimension) and @one_in(2) { return "all" }
+
+  var words = List<Text>(), named = 0
+  part = mask & @mask(dimension)
+  if part != 0 and @one_in(3) {
+    known = @defined[dimension].first_where(other => other.1 == part).map(other => other.0)
+    words.push(known else @declare("define", dimension, @choice(dimension, part), part))
+    named = part
+  }
+
+  words.append(@plain_words(dimension, if @one_in(4) { mask } else { mask & ~named }))
+  @rng.shuffle(edit words)
+  words.join(" or ")
+}
+
+// Returns an item that isn't a list or a total.
+fn Author.item(edit self, dimension: Size) -> Items {
+  if @one_in(2) {
+    mask = @mask(dimension)
+    return one_row(@choice(dimension, mask), mask)
+  }
+
+  if dimension == age {
+    (text, bands) = steps[@rng.below(steps.size)]
+    return Items { text, rows: bands.map(((label, mask)) => Row { label, mask }) }
+  }
+
+  names = dimensions[dimension].1
+  Items {
+    text: "each",
+    rows: List.filled_by(names.size, at => Row { label: names[at], mask: 1 << at }),
+  }
+}
+
+fn joined(items: [Items]) -> Items {
+  Items { text: items.map(item => item.text).join(", "), rows: items.flat_map(item => item.rows) }
+}
+
+fn Author.list(edit self, dimension: Size) -> Items {
+  items = joined(List.filled_by(1 + @rng.below(3), _ => @item(dimension)))
+  Items { ..items, text: @declare("list", dimension, items.text, none) }
+}
+
+// Returns the items of a `by`, in a table whose `where` keeps only the `allowed` values. It draws
+// items at random, and leaves out those that would be mistakes.
+fn Author.breakdown(edit self, dimension: Size, allowed: Int) -> Items {
+  var items = List<Items>(), labels = Set<Text>(), covered = 0
+  while items.is_empty() or @one_in(3) {
+    is_list = @one_in(4)
+    item = if is_list { @list(dimension) } else { @item(dimension) }
+    rows =
+      item.rows.map(row => Row { ..row, mask: row.mask & allowed }).filter(row => row.mask != 0)
+    drops_rows = is_list or item.text == "each"
+    if rows.is_empty() or (rows.size < item.rows.size and not drops_rows) { continue }
+
+    more_labels = labels.union(Set.of(rows.map(row => row.label)))
+    if more_labels.size < labels.size + rows.size { continue }
+    labels = more_labels
+    items.push(Items { ..item, rows })
+    for row in rows { covered |= row.mask }
+  }
+
+  if @one_in(2) and not labels.has("all") {
+    label = if covered == allowed { "total" } else { "all" }
+    text = if @one_in(4) { @declare("list", dimension, label, none) } else { copy label }
+    items.insert(@rng.below(items.size + 1), Items { ..one_row(label, allowed), text })
+  }
+
+  joined(items)
+}
+
+data Slot { labels: List<Text>, kinds: List<Int> }
+
+fn name_of(table_name: Str, labels: [Text]) -> Text {
+  if labels.is_empty() { "{table_name}" } else { "{table_name}[{labels.join(", ")}]" }
+}
+
+// Writes a `table` or a `protect`, and returns its counts. Each dimension has a `where` and a `by`
+// with the given chances in six.
+fn Author.layout(edit self, start: Str, where_chance: Int, by_chance: Int) -> List<Slot> {
+  var slots: List<Slot> = [Slot { labels: [], kinds: List.filled(kind_count, 1) }]
+  var clauses = List<Text>(), order: List<Size> = [0, 1, 2, 3]
+  @rng.shuffle(edit order)
+  for dimension in order {
+    name = dimensions[dimension].0
+    var allowed = everything(dimension)
+    if @rng.below(6) < where_chance {
+      allowed = @mask(dimension)
+      condition = "  where {name}: {@choice(dimension, allowed)}"
+      clauses.insert(@rng.below(clauses.size + 1), condition)
+      for edit slot in slots { slot.kinds = narrowed(slot.kinds, dimension, allowed) }
+    }
+
+    if @rng.below(6) < by_chance {
+      items = @breakdown(dimension, allowed)
+      is_short = items.text == "each" and @one_in(2)
+      clauses.push(if is_short { "  by {name}" } else { "  by {name}: {items.text}" })
+      slots = slots.flat_map(slot => items.rows.map(row => {
+        Slot { labels: slot.labels + [row.label], kinds: narrowed(slot.kinds, dimension, row.mask) }
+      }))
+    }
+  }
+
+  clauses.insert(0, start)
+  @write(clauses.join("\n"))
+  slots
+}
+
+fn Author.add_table(edit self, name: Str) {
+  slots = @layout("table {name}", @rng.below(3), 3)
+  var patterns = slots.filter(_ => @one_in(6)).map(slot => slot.labels)
+  while @one_in(3) {
+    labels = slots[@rng.below(slots.size)].labels
+    patterns.push(labels.map(label => if @one_in(2) { "*" } else { label }))
+  }
+
+  for pattern in patterns { @write("withhold {name_of(name, pattern)}") }
+  for slot in slots {
+    is_withheld = patterns.any(pattern => {
+      every at, label in pattern { label == "*" or label == slot.labels[at] }
+    })
+
+    @world.cells.push(Count { name: name_of(name, slot.labels), kinds: slot.kinds, is_withheld })
+  }
+}
+
+fn Author.add_protection(edit self, name: Str) {
+  for slot in @layout("protect {name}", 2, 1) {
+    @world.secrets.push(Count { name: name_of(name, slot.labels), kinds: slot.kinds })
+  }
 }
 
 pub fn random_world(seed: u64) -> World {
-  var rng = random.new(seed), world = World { text: header, cells: [], secrets: [] }
-  for number in 0..=rng.below(5) {
-    world.text.add("table t{number}\n")
-    for cell in random_layout("t{number}", rng.below(2), 3, edit world.text, edit rng) {
-      is_withheld = rng.below(5) == 0
-      if is_withheld { world.text.add("withhold {cell.name}\n") }
-      world.cells.push(Count { ..cell, is_withheld })
-    }
+  var author = Author {
+    rng: random.new(seed),
+    world: World { text: header, cells: [], secrets: [] },
+    defined: List.filled(dimensions.size, List<(Text, Int?)>()),
   }
 
-  for number in 0..=rng.below(3) {
-    world.text.add("protect p{number}\n")
-    world.secrets.append(random_layout("p{number}", 2, 1, edit world.text, edit rng))
-  }
-
-  world
+  for number in 0..=author.rng.below(5) { author.add_table("t{number}") }
+  for number in 0..=author.rng.below(3) { author.add_protection("p{number}") }
+  author.world
 }
 
 // Subtracts multiples of the rows until the vector is 0 wherever one of them starts.

@@ -106,3 +106,19 @@ test "each cell and protected group counts the same people as in the model" (see
     kinds: kinds_in(secret.group, numbers),
   })
 }
+
+// Says whether a table has a `where` and a `by` for the same dimension.
+fn narrows_a_breakdown(layout: Layout) -> Bool {
+  layout.conditions.any(condition => {
+    layout.breakdowns.any(breakdown => breakdown.dimension.text == condition.dimension.text)
+  })
+}
+
+test "the model's worlds use the whole language" {
+  texts = List.filled_by(50, seed => model.random_world(u64(seed)).text)
+  for part in ["define ", "list ", " step ", "*", " each", " total", " all", " or ", "= n0"] {
+    expect texts.count(text => text.contains(part)) >= 10
+  }
+
+  expect texts.count(text => parse(text).tables.any(narrows_a_breakdown)) >= 10
+}
