@@ -1,6 +1,7 @@
 // These tests run the real main on a simulated machine.
 import tasks
 import server/scenarios { CommandResult, run_command, write_file }
+import ./model
 
 const shared_plan = """
   areas Mill, Quay
@@ -99,6 +100,43 @@ test "a plan with nothing to check isn't called safe" with scenarios {
     write_file("open", "table everyone")
     expect run_command("shared") == refusal("tablecheck: {Incomplete.no_tables.message}")
     expect run_command("open") == refusal("tablecheck: {Incomplete.no_protections.message}")
+  })
+}
+
+// Saves each text as a file, and returns their names.
+fn write_files(texts: [Text]) -> List<Text> {
+  names = List.filled_by(texts.size, index => "file{index}")
+  for index, text in texts { write_file(names[index], text) }
+  names
+}
+
+fn revealed_in(output: Str) -> List<Text> {
+  headings = output.lines().filter(line => line.contains(" is revealed by "))
+  headings.map(line => copy line.cut_text(" (").0).sorted()
+}
+
+test "the files of a random plan get the model's verdict, in any order" (seed: u64) with scenarios {
+  world = model.random_world(seed)
+  var revealed = List<Text>()
+  for index, is_revealed in world.revealed([]) {
+    if is_revealed { revealed.push(world.secrets[index].name) }
+  }
+
+  with_tool(() => {
+    names = write_files(world.files)
+    for order in [names, names.reversed()] {
+      run = run_command(order.join(" "))
+      expect run == run_command(order.join(" "))
+      expect run.exit_code == if revealed.is_empty() { 0 } else { 1 }
+      expect run.stdout.contains("\nSafe: ") == revealed.is_empty()
+      expect revealed_in(run.stdout) == revealed.sorted()
+
+      // The printed suggestion is enough in the model, and the command accepts it.
+      lines = run.stdout.lines().filter(line => line.starts_with("withhold "))
+      expect not world.revealed(lines.map(line => copy line.trim_prefix("withhold "))).has(true)
+      write_file("more", lines.join("\n"))
+      expect run_command("more {order.join(" ")}").exit_code == 0
+    }
   })
 }
 

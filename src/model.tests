@@ -12,13 +12,14 @@ const dimensions: List<(Text, List<Text>)> = [
 ]
 
 const age = 1
-const header = "areas a, b, c, d\ncategory sex: f, m\ncategory car: yes, no\n"
 const kind_count = 4 * 6 * 2 * 2
 
 pub data Count { name: Text, kinds: List<Int>, is_withheld: Bool = false }
 
-// A plan's text, and what it means.
-pub data World { text: Text, cells: List<Count>, secrets: List<Count> }
+// A plan's text, and what it means. `files` has the same text, cut into pieces between statements.
+pub data World { text: Text, files: List<Text>, cells: List<Count>, secrets: List<Count> }
+
+data Statement { text: Text, cells: List<Count> = [], secrets: List<Count> = [] }
 
 fn value_of(kind: Int, dimension: Size) -> Int {
   [kind / 24, kind / 4 % 6, kind / 2 % 2, kind % 2][dimension]
@@ -58,11 +59,20 @@ const steps: List<(Text, List<(Text, Int)>)> = [
 ]
 
 // `defined` has each name that a `define` or a `list` has used, by dimension. A list's has no mask.
-type Author { rng: random.Rng, world: World, defined: List<List<(Text, Int?)>> }
+type Author { rng: random.Rng, statements: List<Statement>, defined: List<List<(Text, Int?)>> }
 
 fn Author.one_in(edit self, odds: Int) -> Bool { @rng.below(odds) == 0 }
 
-fn Author.write(edit self, statement: Str) { @world.text.add("{statement}\n") }
+// A statement goes anywhere, so a name is often used before it's declared.
+fn Author.insert(edit self, take statement: Statement) {
+  @statements.insert(@rng.below(@statements.size + 1), statement)
+}
+
+fn Author.write(edit self, text: Str) { @insert(Statement { text }) }
+
+fn Author.gap(edit self) -> Text {
+  @rng.choice([" ", "\t", "\n", "\n\n  ", "\r\n", "# by sex\n"]) else panic("there are choices")
+}
 
 fn Author.mask(edit self, dimension: Size) -> Int {
   if @one_in(2) { return 1 << @rng.below(dimensions[dimension].1.size) }
@@ -142,7 +152,8 @@ fn Author.list(edit self, dimension: Size) -> Items {
 // items at random, and leaves out those that would be mistakes.
 fn Author.breakdown(edit self, dimension: Size, allowed: Int) -> Items {
   var items = List<Items>(), labels = Set<Text>(), covered = 0
-  while items.is_empty() or @one_in(3) {
+  is_complete = @one_in(2)
+  while items.is_empty() or (is_complete and covered != allowed) or @one_in(4) {
     is_list = @one_in(4)
     item = if is_list { @list(dimension) } else { @item(dimension) }
     rows =
@@ -172,9 +183,9 @@ fn name_of(table_name: Str, labels: [Text]) -> Text {
   if labels.is_empty() { "{table_name}" } else { "{table_name}[{labels.join(", ")}]" }
 }
 
-// Writes a `table` or a `protect`, and returns its counts. Each dimension has a `where` and a `by`
-// with the given chances in six.
-fn Author.layout(edit self, start: Str, where_chance: Int, by_chance: Int) -> List<Slot> {
+// Returns what follows the name of a `table` or a `protect`, and its counts. Each dimension has a
+// `where` and a `by` with the given chances in six.
+fn Author.layout(edit self, where_chance: Int, by_chance: Int) -> (Text, List<Slot>) {
   var slots: List<Slot> = [Slot { labels: [], kinds: List.filled(kind_count, 1) }]
   var clauses = List<Text>(), order: List<Size> = [0, 1, 2, 3]
   @rng.shuffle(edit order)
@@ -183,7 +194,7 @@ fn Author.layout(edit self, start: Str, where_chance: Int, by_chance: Int) -> Li
     var allowed = everything(dimension)
     if @rng.below(6) < where_chance {
       allowed = @mask(dimension)
-      condition = "  where {name}: {@choice(dimension, allowed)}"
+      condition = "where {name}: {@choice(dimension, allowed)}"
       clauses.insert(@rng.below(clauses.size + 1), condition)
       for edit slot in slots { slot.kinds = narrowed(slot.kinds, dimension, allowed) }
     }
@@ -191,20 +202,18 @@ fn Author.layout(edit self, start: Str, where_chance: Int, by_chance: Int) -> Li
     if @rng.below(6) < by_chance {
       items = @breakdown(dimension, allowed)
       is_short = items.text == "each" and @one_in(2)
-      clauses.push(if is_short { "  by {name}" } else { "  by {name}: {items.text}" })
+      clauses.push(if is_short { "by {name}" } else { "by {name}: {items.text}" })
       slots = slots.flat_map(slot => items.rows.map(row => {
         Slot { labels: slot.labels + [row.label], kinds: narrowed(slot.kinds, dimension, row.mask) }
       }))
     }
   }
 
-  clauses.insert(0, start)
-  @write(clauses.join("\n"))
-  slots
+  (clauses.map(clause => @gap() + clause).join(""), slots)
 }
 
 fn Author.add_table(edit self, name: Str) {
-  slots = @layout("table {name}", @rng.below(3), 3)
+  (clauses, slots) = @layout(@rng.below(2), 3)
   var patterns = slots.filter(_ => @one_in(6)).map(slot => slot.labels)
   while @one_in(3) {
     labels = slots[@rng.below(slots.size)].labels
@@ -212,31 +221,50 @@ fn Author.add_table(edit self, name: Str) {
   }
 
   for pattern in patterns { @write("withhold {name_of(name, pattern)}") }
-  for slot in slots {
+  cells = slots.map(slot => {
     is_withheld = patterns.any(pattern => {
       every at, label in pattern { label == "*" or label == slot.labels[at] }
     })
 
-    @world.cells.push(Count { name: name_of(name, slot.labels), kinds: slot.kinds, is_withheld })
-  }
+    Count { name: name_of(name, slot.labels), kinds: slot.kinds, is_withheld }
+  })
+
+  @insert(Statement { text: "table {name}{clauses}", cells })
 }
 
 fn Author.add_protection(edit self, name: Str) {
-  for slot in @layout("protect {name}", 2, 1) {
-    @world.secrets.push(Count { name: name_of(name, slot.labels), kinds: slot.kinds })
+  (clauses, slots) = @layout(2, 1)
+  secrets = slots.map(slot => Count { name: name_of(name, slot.labels), kinds: slot.kinds })
+  @insert(Statement { text: "protect {name}{clauses}", secrets })
+}
+
+fn Author.world(edit self) -> World {
+  var files: List<Text> = [""]
+  for statement in copy @statements {
+    if @one_in(8) { files.push("") }
+    files[files.size - 1].add(statement.text + @gap())
+  }
+
+  World {
+    text: files.join(""),
+    files,
+    cells: @statements.flat_map(statement => statement.cells),
+    secrets: @statements.flat_map(statement => statement.secrets),
   }
 }
 
 pub fn random_world(seed: u64) -> World {
   var author = Author {
     rng: random.new(seed),
-    world: World { text: header, cells: [], secrets: [] },
+    statements: ["areas a", "areas b, c, d"].map(text => Statement { text }),
     defined: List.filled(dimensions.size, List<(Text, Int?)>()),
   }
 
+  author.write("category sex: f, m")
+  author.write("category car: yes, no")
   for number in 0..=author.rng.below(5) { author.add_table("t{number}") }
   for number in 0..=author.rng.below(3) { author.add_protection("p{number}") }
-  author.world
+  author.world()
 }
 
 // Subtracts multiples of the rows until the vector is 0 wherever one of them starts.

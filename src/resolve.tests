@@ -115,7 +115,10 @@ fn narrows_a_breakdown(layout: Layout) -> Bool {
 }
 
 test "the model's worlds use the whole language" {
-  texts = List.filled_by(50, seed => model.random_world(u64(seed)).text)
+  worlds = List.filled_by(50, seed => model.random_world(u64(seed)))
+  expect worlds.count(world => world.files.size >= 3) >= 10
+
+  texts = worlds.map(world => world.text)
   for part in ["define ", "list ", " step ", "*", " each", " total", " all", " or ", "= n0"] {
     expect texts.count(text => text.contains(part)) >= 10
   }
