@@ -1,14 +1,18 @@
 import ./groups { Group }
 import ./plan { Cell, Plan }
+import ./reader { Count, Meaning }
 import ./resolve
 import ./syntax { Statements }
 import ./values
+import ./vocabulary { Vocabulary }
 
-pub fn parse(text: Str) -> Statements {
+pub fn parse_files(texts: [Text]) -> Statements {
   var statements = Statements {}
-  statements.add_file("plan", text)
+  for text in texts { statements.add_file("plan", text) }
   statements
 }
+
+pub fn parse(text: Str) -> Statements { parse_files([copy text]) }
 
 pub fn read_plan(text: Str) -> Plan { resolve.plan_of(parse(text)) }
 
@@ -16,4 +20,39 @@ pub fn ages(first: Size, end: Size?) -> Group { Group { sides: [values.range(fir
 
 pub fn cell(group: Group, is_withheld: Bool = false) -> Cell {
   Cell { name: "", table_index: 0, group, total_rank: 0, is_withheld }
+}
+
+// Names the values that a group has in each dimension, as the plain reader does.
+fn members_of(group: Group, words: Vocabulary, ages: List<Text>) -> Map<Text, Set<Text>> {
+  var members = Map<Text, Set<Text>>()
+  for at, dimension in words.dimensions {
+    var names = if dimension.is_age() { copy ages } else { copy dimension.value_names }
+    if names.is_empty() { names.push(reader.anywhere) }
+
+    // The last name stands for every number from its own upward.
+    expect group.sides[at].flips.all(flip => flip < names.size)
+    members[dimension.name] = Set()
+    for number, name in names {
+      if group.sides[at].has(number) { members[dimension.name].add(name) }
+    }
+  }
+
+  members
+}
+
+pub fn expect_meaning(texts: [Text], meaning: Meaning) {
+  statements = parse_files(texts)
+  (plan, words) = (resolve.plan_of(statements), Vocabulary(statements))
+  every_age = meaning.values["age"]
+  expect meaning.cells == plan.cells.map(cell => {
+    Count {
+      name: cell.name,
+      members: members_of(cell.group, words, every_age),
+      is_withheld: cell.is_withheld,
+    }
+  })
+
+  expect meaning.secrets == plan.secrets.map(secret => {
+    Count { name: secret.name, members: members_of(secret.group, words, every_age) }
+  })
 }

@@ -1,7 +1,9 @@
 // These tests run the real main on a simulated machine.
-import tasks
+import random
 import server/scenarios { CommandResult, run_command, write_file }
+import ./helpers { expect_meaning }
 import ./model
+import ./reader
 
 const shared_plan = """
   areas Mill, Quay
@@ -156,6 +158,21 @@ test "the examples in the README work as they're written" with scenarios {
   })
 }
 
+// Expects a refusal if the plain reader finds a mistake, and otherwise the cells that it finds.
+// Returns whether the plan was accepted.
+fn expect_right_reading(texts: [Text]) -> Bool {
+  run = run_command(write_files(texts).join(" "))
+  meaning = reader.read_files(texts) catch _ {
+    expect (texts, run.exit_code, run.stdout) == (texts, 2, "")
+    expect run.stderr.starts_with("file") or run.stderr.ends_with("there's nothing to check\n")
+    return false
+  }
+
+  expect run.stderr == "" and run.exit_code is 0 | 1
+  expect_meaning(texts, meaning)
+  true
+}
+
 const every_statement = """
   areas a, b, c
   category sex: f, m
@@ -167,13 +184,56 @@ const every_statement = """
   """
 
 // Changes one byte of a valid plan, or truncates the plan there.
-test "a damaged plan is checked or refused" (position: u16, new_byte: u8?) {
+test "a damaged plan is refused, or read as it now stands" (position: u16, new_byte: u8?)
+    with scenarios {
   var input = copy every_statement.bytes
   index = Int(position) % input.size
   if new_byte is some(byte) { input[index] = byte } else { input.truncate(index) }
-  _ = tasks.isolated(limits: tasks.Limits { cpu: :total(5s), memory: 1 << 28 }, () => {
-    var statements = Statements {}
-    statements.add_file("plan", input.utf8_lossy()) catch _ { return false }
-    audit.run(resolve.plan_of(statements) catch _ { return false }).is_safe()
+  with_tool(() => _ = expect_right_reading([input.utf8_lossy()]))
+}
+
+test "no slip of one character is wrongly accepted or refused" with scenarios {
+  slip = each("", " ", "\n", "\r", "#", ",", "*", "+", "-", "0", "4", "c")
+  with_tool(() => {
+    for at in 0..every_statement.size {
+      _ = expect_right_reading([every_statement[..at] + slip + every_statement[at + 1..]])
+    }
+  })
+}
+
+// Drops, repeats, swaps or replaces a word in one of a random plan's files.
+fn damaged_files(seed: u64) -> List<Text> {
+  world = model.random_world(seed)
+  var rng = random.new(seed +% 1), files = world.files.map(file => reader.words_of(file))
+  files.retain(words => words.size >= 2)
+  others = files.flat_map(words => words) + reader.keywords
+  chosen = rng.below(files.size)
+  edit words = files[chosen]
+  at = rng.below(words.size - 1)
+  match rng.below(6) {
+    0 => _ = words.remove(at)
+    1 => words.insert(at, words[at])
+    2 => words.swap(at, at + 1)
+    3 => words[at] = others[rng.below(others.size)]
+
+    // A word that follows the same word elsewhere is likely to make sense, with a new meaning.
+    else => {
+      places = List.filled_by(others.size - 1, n => n).filter(n => others[n] == words[at])
+      words[at + 1] = others[(rng.choice(places) else panic("the word is in the plan")) + 1]
+    }
+  }
+
+  files.map(file => file.join(" "))
+}
+
+test "a random plan with a wrong word is refused, or read as it now stands" (seed: u64)
+    with scenarios {
+  with_tool(() => _ = expect_right_reading(damaged_files(seed)))
+}
+
+test "plenty of plans with a wrong word are accepted, and plenty are refused" with scenarios {
+  with_tool(() => {
+    accepted = List.filled_by(200, seed => expect_right_reading(damaged_files(u64(seed))))
+    expect 30 <= accepted.count(is_accepted => is_accepted) <= 170
   })
 }
