@@ -237,3 +237,62 @@ test "plenty of plans with a wrong word are accepted, and plenty are refused" wi
     expect 30 <= accepted.count(is_accepted => is_accepted) <= 170
   })
 }
+
+// Each is wrong in any of the model's worlds, at the place that `^` marks.
+const mistakes: List<Text> = [
+  "areas x, ^x",
+  "category ^area: x",
+  "category k: x category ^k: y",
+  "category k: x, y define k ^y = x",
+  "define ^job x = a",
+  "define area x = a or ^f",
+  "define area x = y define area y = ^x",
+  "define age ^5a = 5",
+  "define age x = ^9-5",
+  "define age x = ^72057594037927936",
+  "list sex x = f, ^a",
+  "list area x = a list area y = ^x",
+  "list age x = 0-9 step ^3",
+  "list age x = ^each",
+  "table x protect ^x",
+  "table x by ^age",
+  "table x by ^job",
+  "table x by sex by ^sex",
+  "table x by area: each, ^a",
+  "table x by area: a, b, c, ^total",
+  "table x by area: ^a step 1",
+  "table x by age: ^5+ step 1",
+  "table x where sex: f by sex: f, ^m",
+  "table x where age: 5+ by age: ^0-9 step 5",
+  "table x where sex: f by ^sex: y list sex y = m",
+  "protect x where sex: f where ^sex: m",
+  "protect x where area: ^y list area y = a",
+  "protect x where area: a^, b",
+  "protect x where area ^a",
+  "protect ^total",
+  "protect x ^(by sex)",
+  "protect x withhold ^x",
+  "table x by sex withhold ^x",
+  "table x by sex withhold ^x[f, *]",
+  "table x by sex withhold x[^total]",
+  "table x by area: a or b withhold x[^b or a]",
+]
+
+test "a mistake in any file of a random plan is refused, with its place" (seed: u64)
+    with scenarios {
+  world = model.random_world(seed)
+  var rng = random.new(seed +% 1)
+  with_tool(() => {
+    for marked in mistakes {
+      var files = copy world.files
+      at = rng.below(files.size)
+      lines_before = (files[at] + marked.cut('^').0).split('\n').map(line => line.size)
+      place = "file{at}:{lines_before.size}:{lines_before[lines_before.size - 1] + 1}: "
+      files[at].add(marked.replace("^", ""))
+
+      run = run_command(write_files(files).join(" "))
+      expect (marked, run.exit_code, run.stdout) == (marked, 2, "")
+      expect (marked, run.stderr.first_bytes(place.size)) == (marked, place)
+    }
+  })
+}
