@@ -20,7 +20,8 @@
 ## Other rules
 - Files with no `table`, or no `protect`, are refused, since a file was probably left out.
 - Only the first mistake is reported, as `FILE:LINE:COLUMN: message` on standard error.
-- Files are UTF-8, and lines end with LF or CR LF. A lone CR is a mistake, even in a comment.
+- Files are UTF-8, and lines end with LF or CR LF. Anything else that an editor may show as a line
+  break is a mistake, even in a comment: a lone CR, VT, FF, U+0085, U+2028 or U+2029.
 - Tables and protected groups share one set of names. Each dimension has its own for its values.
 - A table or a `protect` has at most one `where` and one `by` for each dimension, and no two rows of
   a `by` have the same label.

@@ -35,7 +35,7 @@ fn is_name(word: Text) -> Bool {
 
 pub fn words_of(file: Str) -> Words {
   text = file.replace("\r\n", "\n")
-  need(not text.has('\r'))
+  need(not text.chars.any(c => "\r\u{B}\u{C}\u{85}\u{2028}\u{2029}".chars.has(c)))
 
   var code = text.lines().map(line => line.cut('#').0).join(" ").replace("\t", " ")
   for mark in [",", ":", "=", "[", "]", "*"] { code = code.replace(mark, " {mark} ") }

@@ -50,14 +50,24 @@ fn is_word_char(c: Char) -> Bool {
   c is '0'..='9' | '_' | '-' | '+' | '.' | '\'' or unicode.is_letter(c) or is_accent
 }
 
+// An editor may start a new line at any of these, and a comment would then hide what follows it.
+fn looks_like_line_break(c: Char) -> Bool {
+  c is '\r' | '\u{B}' | '\u{C}' | '\u{85}' | '\u{2028}' | '\u{2029}'
+}
+
+fn code_point(c: Char) -> Text { "U+{Int(c).hex(4).upper_ascii()}" }
+
 // A token is a word or one character of punctuation, and the last is empty.
 fn tokens_of(file: Str, text: Str) -> List<Word> {
   var tokens = List<Word>(), end = Place { file, line: 1, column: 1 }
   for index, line in text.trim_prefix("\u{FEFF}").lines() {
-    // An editor may show a lone CR as a line break, and a comment would then hide what follows it.
-    if line.has('\r') {
-      place = Place { file, line: index + 1, column: line.cut('\r').0.char_count() + 1 }
-      fail Mistake { place, message: "lines have to end with LF or CR LF, and not with CR alone" }
+    chars = line.char_list()
+    if chars.find_where(looks_like_line_break) is some(at) {
+      shown = if chars[at] == '\r' { "CR alone" } else { code_point(chars[at]) }
+      fail Mistake {
+        place: Place { file, line: index + 1, column: at + 1 },
+        message: "lines have to end with LF or CR LF, and not with {shown}",
+      }
     }
 
     var input = scan.new(line.cut('#').0), column = 1
@@ -69,7 +79,7 @@ fn tokens_of(file: Str, text: Str) -> List<Word> {
       column += token.char_count()
       if c is ' ' | '\t' { continue }
       if not is_word_char(c) and c is not ',' | ':' | '=' | '[' | ']' | '*' {
-        shown = if c is '!'..='~' { "`{c}`" } else { "U+{Int(c).hex(4).upper_ascii()}" }
+        shown = if c is '!'..='~' { "`{c}`" } else { code_point(c) }
         fail Mistake { place, message: "unexpected character {shown}" }
       }
 

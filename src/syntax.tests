@@ -54,4 +54,16 @@ test "a comment can't swallow a file whose lines end with CR" {
     == "1:7: lines have to end with LF or CR LF, and not with CR alone"
 }
 
+test "a comment can't swallow a table that follows another kind of line break" {
+  (line_break, name) = each(
+    ("\u{B}", "U+000B"),
+    ("\u{C}", "U+000C"),
+    ("\u{85}", "U+0085"),
+    ("\u{2028}", "U+2028"),
+    ("\u{2029}", "U+2029"),
+  )
+  expect mistake_in("# Zoë{line_break}table t")
+    == "1:6: lines have to end with LF or CR LF, and not with {name}"
+}
+
 test "any text is read or refused" (text: Text) { _ = mistake_in(text) }
