@@ -8,6 +8,8 @@
   twice a count gives the count away. So `2 * group = a + b - c` is a disclosure.
 - **What about facts that aren't in the definitions,** such as that no child is married, or that a
   cell turns out to be 0? A disclosure has to be true whatever the counts are, so these aren't used.
+- **How large may a plan be?** The spec gives no limit, but a few lines can need more memory than any
+  machine has. So a plan that could take more than about 7 GB is refused, unless `--max-size` allows it.
 
 ## Rules that must always hold
 1. Every disclosure that I'm shown is an exact identity, true whatever the counts are.
@@ -19,7 +21,8 @@
 
 ## Other rules
 - Files with no `table`, or no `protect`, are refused, since a file was probably left out.
-- Only the first mistake is reported, as `FILE:LINE:COLUMN: message` on standard error.
+- Only one mistake is reported, as `FILE:LINE:COLUMN: message` on standard error. It may not be the
+  earliest in the files.
 - Files are UTF-8, and lines end with LF or CR LF. Anything else that an editor may show as a line
   break is a mistake, even in a comment: a lone CR, VT, FF, U+0085, U+2028 or U+2029.
 - Tables and protected groups share one set of names. Each dimension has its own for its values.

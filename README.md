@@ -30,9 +30,16 @@ withhold children[Moor, female]
 # Checked again, all tables together: no protected group is then revealed.
 ```
 
-To accept a suggestion, paste its lines into any of the files. The exit code is 0 if the plan is
-safe, 1 if a group is revealed, 2 for a mistake or a file that can't be read, and 3 if the report
-couldn't be written.
+To accept a suggestion, paste its lines into any of the files.
+
+| Exit code | Meaning |
+|-|-|
+| 0 | The plan is safe, or `--help` was printed |
+| 1 | A group is revealed |
+| 2 | A mistake, a plan that's too large (see Limits), or a file that can't be read |
+| 3 | The report couldn't be written |
+| 101 | A bug stopped the program, such as a result that failed its check |
+| 102 | Memory ran out. The system may kill the program first, which a shell shows as 137 |
 
 ## The language
 
@@ -100,7 +107,17 @@ The proofs start from the cells' definitions in memory and end before the report
   turns out to be 0, or what follows from outside knowledge, such as that no child is married.
 - A suggestion favors keeping totals, and may not be the smallest possible. A printed identity may
   not be the shortest.
-- Elementary groups are never listed one by one (src/groups.stet says how), so time mostly follows
-  the number of cells. 40,000 take a second or two, and 400,000 about 20 seconds and 1.2 GB.
-  Several geographies whose zones are scattered at random over hundreds of areas can take minutes,
-  because the exact multiples grow very large.
+- Elementary groups are never listed one by one (src/groups.stet says how). Memory mostly follows
+  the plan's *size*, which is the number of corners of all its cells and protected groups. To count
+  a cell's corners, count the places where its values start or stop in each dimension, in the order
+  that they were declared, and multiply. `5-9` has 2, `85+` has 1, and `x or z` of `x, y, z, w`
+  has 4. So one group with such an `or` in each of 12 categories has 16,777,216 corners.
+- A typical cell has about 5 corners. 40,000 such cells take a second or two, and 400,000 about
+  20 seconds and 1 GB. Allow 700 bytes for each corner, and more with dozens of categories.
+- A plan whose size is over 10,000,000 is refused, with its size and its largest part. Declaring
+  values next to those that they're joined with makes it smaller. If you have the memory, raise the
+  limit with `--max-size N`. A `step` can't make more than 1,000,000 bands.
+- A plan within those limits can still run out of memory, or be slow. One table that crosses 12
+  categories of two values takes about a minute, though it has only 4,096 cells. Several geographies
+  whose zones are scattered at random over hundreds of areas can take minutes, because the exact
+  multiples grow very large.

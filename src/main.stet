@@ -12,11 +12,14 @@ import ./syntax { Mistake, Statements }
 
 // Checks whether planned census tables would reveal the count of a protected group. All the files
 // are checked together. Exits with 0 if they're safe, 1 if they aren't, and 2 for a mistake.
-data Options { files: Files }
+data Options {
+  files: Files,
+  max_size: Size = resolve.default_max_size,  // refuse a larger plan, which could run out of memory
+}
 
 type Files = List<cli.File> where it.size > 0
 
-Options is cli.Cli { files as "FILE" }
+Options is cli.Cli { files as "FILE", max_size as "--max-size N" }
 
 const exit_safe: u8 = 0
 const exit_revealed: u8 = 1
@@ -29,13 +32,13 @@ table Incomplete | message: Str {
   no_protections | "there is no `protect` in these files, so there's nothing to check"
 }
 
-fn read_plan(files: [cli.File]) -> Plan {
+fn read_plan(files: [cli.File], max_size: Size) -> Plan {
   var statements = Statements {}
   for file in files {
     statements.add_file(printf.replace_control_chars(file.text()), io.read_text(file.path()))
   }
 
-  plan = resolve.plan_of(statements)
+  plan = resolve.plan_of(statements, max_size)
   if plan.tables.is_empty() { fail Incomplete.no_tables }
   if plan.secrets.is_empty() { fail Incomplete.no_protections }
   plan
@@ -56,7 +59,7 @@ fn report_error(exit_code: u8, message: Str) -> u8 {
 
 fn main() -> u8 {
   options = cli.read<Options>("tablecheck") catch e { return cli.report(e) }
-  plan = read_plan(options.files) catch e {
+  plan = read_plan(options.files, options.max_size) catch e {
     return report_error(exit_refused, match e {
       Mistake(mistake) => {
         place = mistake.place

@@ -105,6 +105,16 @@ test "a plan with nothing to check isn't called safe" with scenarios {
   })
 }
 
+test "a plan that's too large is refused, unless a larger size is allowed" with scenarios {
+  with_tool(() => {
+    expect run_command("shared ann --max-size 12") == refusal(
+      "ann:1:7: the plan's size is 13, and `minors` is its largest part. To allow more than 12, "
+        + "use --max-size"
+    )
+    expect run_command("shared ann --max-size 13").exit_code == 0
+  })
+}
+
 // Saves each text as a file, and returns their names.
 fn write_files(texts: [Text]) -> List<Text> {
   names = List.filled_by(texts.size, index => "file{index}")

@@ -1,15 +1,16 @@
 // Turns statements into a plan, with a cell for each combination of a table's rows.
+import big { Integer }
 import ./groups { Group }
 import ./plan { Cell, Plan, Secret, Table }
 import ./rows { Row }
-import ./syntax { Layout, Statements, Withholding }
+import ./syntax { Layout, Statements, Withholding, Word }
 import ./vocabulary { Declared, Vocabulary }
 
 type Axis { dimension: Size, rows: List<Row>, row_by_label: Map<Text, Size> }
 
 // A table or a family of protected groups. Its cells are in reading order, so the last axis changes
 // fastest.
-type Grid { name: Text, population: Group, axes: List<Axis> }
+type Grid { name: Word, population: Group, axes: List<Axis> }
 
 fn Grid.new(layout: Layout, words: Vocabulary) -> Grid {
   var population = groups.everyone(words.dimensions.size), limited = Set<Size>()
@@ -35,7 +36,7 @@ fn Grid.new(layout: Layout, words: Vocabulary) -> Grid {
     axes.push(Axis { dimension: at, rows: found, row_by_label })
   }
 
-  Grid { name: layout.name.text, population, axes }
+  Grid { name: layout.name, population, axes }
 }
 
 type Slot { labels: List<Text>, group: Group, total_rank: Size }
@@ -57,14 +58,14 @@ fn Grid.slots(self) -> List<Slot> {
 
 // This is also how a `withhold` names the cell.
 fn Grid.name_of(self, slot: Slot) -> Text {
-  if @axes.is_empty() { @name } else { "{@name}[{slot.labels.join(", ")}]" }
+  if @axes.is_empty() { @name.text } else { "{@name.text}[{slot.labels.join(", ")}]" }
 }
 
 // Returns the positions of the cells that a `withhold` names.
 fn Grid.positions(self, withholding: Withholding, words: Vocabulary) -> List<Size> {
   dimensions = @axes.map(axis => words.dimensions[axis.dimension].name)
   if withholding.labels.size != @axes.size {
-    form = if @axes.is_empty() { @name } else { "{@name}[{dimensions.join(", ")}]" }
+    form = if @axes.is_empty() { @name.text } else { "{@name.text}[{dimensions.join(", ")}]" }
     fail withholding.table_name.mistake("a cell of this table is written as {form}")
   }
 
@@ -73,7 +74,7 @@ fn Grid.positions(self, withholding: Withholding, words: Vocabulary) -> List<Siz
     chosen: List<Size> = if withholding.labels[at] is some(choice) {
       label = rows.label_of(choice)
       row = axis.row_by_label.get(label)
-        else fail choice[0].mistake("`{@name}` has no {dimensions[at]} row `{label}`")
+        else fail choice[0].mistake("`{@name.text}` has no {dimensions[at]} row `{label}`")
       [row]
     } else {
       axis.row_by_label.values()
@@ -85,6 +86,39 @@ fn Grid.positions(self, withholding: Withholding, words: Vocabulary) -> List<Siz
   positions
 }
 
+// Counts the corners of all the cells, without listing them. Memory mostly follows this number.
+fn Grid.size(self) -> Integer {
+  var size = Integer.from_int(1)
+  for dimension, side in @population.sides {
+    size = size.mul_int(match @axes.first_where(axis => axis.dimension == dimension) {
+      some(axis) => axis.rows.sum(row => row.members.edges().size)
+      none => side.edges().size
+    })
+  }
+
+  size
+}
+
+// A plan of this size can take 7 GB.
+pub const default_max_size = 10_000_000
+
+// A few lines can describe more than any machine holds, so this comes before any cell is made.
+fn check_size(grids: [Grid], max_size: Size) {
+  sizes = grids.map(grid => grid.size())
+  var size = Integer.from_int(0), largest_at = 0
+  for at, part in sizes {
+    size = size.add(part)
+    if part.compare(sizes[largest_at]) > 0 { largest_at = at }
+  }
+
+  if size.to_int() is some(small) and small <= max_size { return }
+  largest = grids[largest_at]
+  fail largest.name.mistake(
+    "the plan's size is {size.decimal().with_commas()}, and `{largest.name.text}` is its largest "
+      + "part. To allow more than {max_size.with_commas()}, use --max-size"
+  )
+}
+
 // Finds the mistakes in lists that no table uses.
 fn check_lists(statements: Statements, words: Vocabulary) {
   for definition in statements.definitions {
@@ -94,16 +128,20 @@ fn check_lists(statements: Statements, words: Vocabulary) {
   }
 }
 
-pub fn plan_of(statements: Statements) -> Plan {
+pub fn plan_of(statements: Statements, max_size: Size = default_max_size) -> Plan {
   words = Vocabulary(statements)
   check_lists(statements, words)
 
   // Tables and protected groups appear in the same equations, so they can't share a name.
   var declared = Declared()
+  for layout in statements.tables + statements.protections { declared.add(layout.name) }
+
+  table_grids = statements.tables.map(layout => Grid(layout, words))
+  protected_grids = statements.protections.map(layout => Grid(layout, words))
+  check_size(table_grids + protected_grids, max_size)
+
   var tables = List<Table>(), cells = List<Cell>(), grids = Map<Text, (Grid, Size)>()
-  for table_index, layout in statements.tables {
-    declared.add(layout.name)
-    grid = Grid(layout, words)
+  for table_index, grid in table_grids {
     first_cell = cells.size
     for slot in grid.slots() {
       name = grid.name_of(slot)
@@ -116,8 +154,8 @@ pub fn plan_of(statements: Statements) -> Plan {
       })
     }
 
-    tables.push(Table { name: grid.name, place: layout.name.place })
-    grids[layout.name.text] = (grid, first_cell)
+    tables.push(Table { name: grid.name.text, place: grid.name.place })
+    grids[grid.name.text] = (grid, first_cell)
   }
 
   for withholding in statements.withholdings {
@@ -129,11 +167,9 @@ pub fn plan_of(statements: Statements) -> Plan {
   }
 
   var secrets = List<Secret>()
-  for layout in statements.protections {
-    declared.add(layout.name)
-    grid = Grid(layout, words)
+  for grid in protected_grids {
     for slot in grid.slots() {
-      secrets.push(Secret { name: grid.name_of(slot), place: layout.name.place, group: slot.group })
+      secrets.push(Secret { name: grid.name_of(slot), place: grid.name.place, group: slot.group })
     }
   }
 

@@ -125,3 +125,12 @@ test "the model's worlds use the whole language" {
 
   expect texts.count(text => parse(text).tables.any(narrows_a_breakdown)) >= 10
 }
+
+test "a plan is refused just when its cells and groups have too many corners" (seed: u64) {
+  statements = parse(model.random_world(seed).text)
+  plan = plan_of(statements)
+  size = plan.cells.sum(cell => cell.group.corners().size)
+    + plan.secrets.sum(secret => secret.group.corners().size)
+  expect plan_of(statements, max_size: size) == plan
+  expect plan_of(statements, max_size: size - 1) fails syntax.Mistake { .. }
+}

@@ -10,6 +10,9 @@ pub fn label_of(choice: Choice) -> Text { choice.map(word => word.text).join(" o
 
 fn Row.mistake(self, message: Str) -> Mistake { Mistake { place: @place, message } }
 
+// Bands are listed before the plan's size is known, so they need a limit of their own.
+const max_bands = 1_000_000
+
 fn equal_bands(dimension: Dimension, range: Word, width: Word) -> List<Row> {
   if not dimension.is_age() { fail range.mistake("only ages can be split with `step`") }
   (first, some(end)) = vocabulary.parse_ages(range)
@@ -19,7 +22,12 @@ fn equal_bands(dimension: Dimension, range: Word, width: Word) -> List<Row> {
     fail width.mistake("{range.text} doesn't divide into bands of {years} years")
   }
 
-  List.filled_by((end - first) / years, index => {
+  count = (end - first) / years
+  if count > max_bands {
+    fail range.mistake("a `step` can't make more than {max_bands.with_commas()} bands")
+  }
+
+  List.filled_by(count, index => {
     start = first + index * years
     Row {
       label: if years == 1 { "{start}" } else { "{start}-{start + years - 1}" },

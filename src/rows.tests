@@ -49,5 +49,7 @@ test "rows that make no sense are refused" {
   expect rows_in("by age: 0-84 step 0") == "0-84 doesn't divide into bands of 0 years"
   expect rows_in("by age: 0-84 step -5") == "expected a number of years"
   expect rows_in("by age: 0+ step 5") == "`step` needs ages with an end, such as 0-84"
+  expect rows_in("by age: 0-1000000 step 1") == "a `step` can't make more than 1,000,000 bands"
+  expect rows_in("by age: 0-1999999 step 1000000") == "0-999999, 1000000-1999999"
   expect rows_in("by area: north step 2") == "only ages can be split with `step`"
 }

@@ -30,6 +30,28 @@ if [ -w /dev/full ]; then
   expect_exit 3 sh -c '"$PROGRAM" privacy.plan ann.plan > /dev/full'
 fi
 
+# Plans of a few lines that would use up the machine's memory are refused.
+scattered() {
+  echo 'table t by c1 protect p'
+  for n in $(seq "$1"); do echo "where c$n: x or z"; done
+  for n in $(seq "$1"); do echo "category c$n: x, y, z, w"; done
+}
+
+scattered 12 > scattered.plan
+expect_exit 2 "$PROGRAM" scattered.plan
+expect_text err "scattered.plan:1:23: the plan's size is 16,777,223"
+
+scattered 40 > scattered.plan
+expect_exit 2 "$PROGRAM" scattered.plan
+expect_text err "the plan's size is 1,208,925,819,614,629,174,706,183"
+
+scattered 9 > scattered.plan
+expect_exit 0 "$PROGRAM" scattered.plan
+
+echo 'table t by age: 0-999999999999 step 1' > bands.plan
+expect_exit 2 "$PROGRAM" privacy.plan bands.plan
+expect_text err 'bands.plan:1:17: a `step` can'
+
 expect_exit 2 "$PROGRAM" missing
 expect_text err 'no such file or folder'
 
