@@ -62,6 +62,11 @@ pub spec fn are_right_verdicts(verdicts: [Identity?], plan: Plan) -> Bool {
   }
 }
 
+// No protected count can be worked out from the published cells.
+pub spec fn hides_everything(plan: Plan) -> Bool {
+  every secret in plan.secrets { is_hidden(secret.group, plan.cells) }
+}
+
 fn Audit.is_right_about(self, plan: Plan) -> Bool {
   claim if result { are_right_verdicts(@identities, plan) }
 
@@ -83,6 +88,7 @@ fn Audit.is_right_about(self, plan: Plan) -> Bool {
 
 pub fn run(plan: Plan) -> Audit {
   claim are_right_verdicts(result.identities, plan)
+  claim result.is_safe() == hides_everything(plan)
 
   matrix = Matrix(plan)
   var known = Span(matrix.points.size), redundant = List<Size>()

@@ -3,7 +3,7 @@ import cli
 import io
 import printf
 import system
-import ./audit
+import ./audit { hides_everything }
 import ./plan { Plan }
 import ./report
 import ./resolve
@@ -33,6 +33,17 @@ table Incomplete | message: Str {
 }
 
 fn read_plan(files: [cli.File], max_size: Size) -> Plan {
+  // No file is skipped, and no mistake is passed over.
+  claim if succeeds {
+    io.read_text.calls.size == files.size
+      and io.read_text never failed
+      and Statements.add_file.calls.size == files.size
+      and Statements.add_file never failed
+      and any resolve.plan_of(_, _) returned plan { identical(result, plan) }
+  }
+
+  claim if succeeds { result.tables.size > 0 and result.secrets.size > 0 }
+
   var statements = Statements {}
   for file in files {
     statements.add_file(printf.replace_control_chars(file.text()), io.read_text(file.path()))
@@ -45,6 +56,12 @@ fn read_plan(files: [cli.File], max_size: Size) -> Plan {
 }
 
 fn check(plan: Plan) -> u8 {
+  claim if succeeds {
+    result == if hides_everything(plan) { 0 } else { 1 }
+  }
+
+  claim if succeeds { io.write_stdout never failed }
+
   findings = audit.run(plan)
   io.write_stdout(report.overview(plan) + report.verdict(plan, findings))
   if findings.is_safe() { return exit_safe }
@@ -58,6 +75,17 @@ fn report_error(exit_code: u8, message: Str) -> u8 {
 }
 
 fn main() -> u8 {
+  // Nothing is reported about a plan that was refused.
+  claim before io.write_stdout(_) { read_plan returned _ }
+  claim if read_plan failed _ { result == 2 }
+
+  // Once the command line has been accepted, 0 means safe and 1 means revealed.
+  claim if result <= 1 {
+    after cli.read<Options> returned _ {
+      any read_plan(_, _) returned plan { hides_everything(plan) == (result == 0) }
+    }
+  }
+
   options = cli.read<Options>("tablecheck") catch e { return cli.report(e) }
   plan = read_plan(options.files, options.max_size) catch e {
     return report_error(exit_refused, match e {

@@ -1,8 +1,9 @@
 // The text that the command prints.
 import big { Integer }
-import ./audit { Audit }
+import ./audit { Audit, are_right_verdicts }
 import ./identities { Identity }
 import ./plan { Place, Plan, Secret }
+import ./shifts { is_hidden }
 
 fn named_at(name: Str, place: Place) -> Text { "{name} ({place.file}:{place.line})" }
 
@@ -51,6 +52,8 @@ fn disclosure(plan: Plan, secret: Secret, identity: Identity) -> Text {
 }
 
 pub fn verdict(plan: Plan, audit: Audit) -> Text {
+  proved require are_right_verdicts(audit.identities, plan)
+
   var text = "\n"
   for index, found in audit.identities {
     if found is some(identity) {
@@ -68,6 +71,10 @@ pub fn verdict(plan: Plan, audit: Audit) -> Text {
 
 // This is written in the plan language, so that it can be pasted into a plan.
 pub fn suggestion(plan: Plan, cells: [Size]) -> Text {
+  proved require every secret in plan.secrets {
+    is_hidden(secret.group, plan.withholding(cells).cells)
+  }
+
   var text = "\n# Withhold {cells.size.with_noun("more cell", "more cells")}:\n"
   for cell in cells { text.add("withhold {plan.cells[cell].name}\n") }
   text.add("# Checked again, all tables together: no protected group is then revealed.\n")
