@@ -14,6 +14,9 @@ pub fn all() -> Values { Values { has_zero: true, flips: [] } }
 // Returns the values from `first` up to but not including `end`. With no end, they go on forever.
 pub fn range(first: Size, end: Size?) -> Values {
   require if end is some(limit) { first < limit }
+  claim every value: Size {
+    result.has(value) == (first <= value and if end is some(limit) { value < limit })
+  }
 
   var flips = List<Size>()
   if first > 0 { flips.push(first) }
@@ -63,13 +66,71 @@ pub fn Values.edges(self) -> List<Edge> {
   edges
 }
 
+spec fn depth_at(edges: [Edge], value: Size) -> Int { edges.sum(edge => edge.weight(value)) }
+
+spec fn is_in(has_zero: Bool, flips: [Size], value: Size) -> Bool {
+  has_zero == (flips.count(flip => flip <= value) % 2 == 0)
+}
+
+// Returns the edges of all the sets, in order.
+fn sorted_edges(sets: [Values]) -> List<Edge> {
+  claim every i in 0..result.size, j in i..result.size { result[i].at <= result[j].at }
+  claim every value: Size { depth_at(result, value) == sets.count(set => set.has(value)) }
+
+  var edges = List<Edge>()
+  for index, set in sets {
+    invariant every value: Size {
+      depth_at(edges, value) == sets[..index].count(done => done.has(value))
+    }
+
+    edges.append(set.edges())
+  }
+
+  edges.sorted_by(edge => edge.at)
+}
+
+proof fn depth_between(edges: [Edge], passed: Int, value: Size) {
+  require 0 <= passed <= edges.size,
+    every index, edge in edges { (edge.at <= value) == (index < passed) }
+  claim depth_at(edges, value) == edges[..passed].sum(done => if done.is_start { 1 } else { -1 })
+}
+
 // Returns the values that are in at least `needed` of the sets.
 fn shared_by(sets: [Values], needed: Int) -> Values {
-  edges = sets.flat_map(set => set.edges()).sorted_by(edge => edge.at)
+  require needed > 0
+  claim every value: Size {
+    result.has(value) == (sets.count(set => set.has(value)) >= needed)
+  }
+
+  edges = sorted_edges(sets)
   var has_zero = false, flips = List<Size>(), depth = 0, was_inside = false
   for index, edge in edges {
+    invariant depth == edges[..index].sum(done => if done.is_start { 1 } else { -1 })
+    invariant was_inside == (has_zero == (flips.size % 2 == 0))
+    invariant if has_zero and index < edges.size { edges[index].at > 0 }
+    invariant index == edges.size or every flip in flips { flip < edges[index].at }
+    invariant every value: Size {
+      if index == edges.size or value < edges[index].at {
+        is_in(has_zero, flips, value) == (depth_at(edges, value) >= needed)
+      }
+    }
+
+    prove every value: Size {
+      if edge.at <= value { flips.count(flip => flip <= value) == flips.size }
+    }
+
     depth += if edge.is_start { 1 } else { -1 }
     is_last_here = index + 1 == edges.size or edges[index + 1].at != edge.at
+    prove every value: Size {
+      if edge.at <= value and (index + 1 == edges.size or value < edges[index + 1].at) {
+        depth_at(edges, value) == depth
+      }
+    } by {
+      if edge.at <= value and (index + 1 == edges.size or value < edges[index + 1].at) {
+        depth_between(edges, index + 1, value)
+      }
+    }
+
     if is_last_here and (depth >= needed) != was_inside {
       was_inside = not was_inside
       if edge.at == 0 { has_zero = true } else { flips.push(edge.at) }
@@ -79,9 +140,17 @@ fn shared_by(sets: [Values], needed: Int) -> Values {
   Values { has_zero, flips }
 }
 
-pub fn union(sets: [Values]) -> Values { shared_by(sets, 1) }
+pub fn union(sets: [Values]) -> Values {
+  claim every value: Size { result.has(value) == sets.any(set => set.has(value)) }
 
-pub fn Values.intersection(self, other: Values) -> Values { shared_by([self, other], 2) }
+  shared_by(sets, 1)
+}
+
+pub fn Values.intersection(self, other: Values) -> Values {
+  claim every value: Size { result.has(value) == (@has(value) and other.has(value)) }
+
+  shared_by([self, other], 2)
+}
 
 pub fn Values.overlaps(self, other: Values) -> Bool { not @intersection(other).is_empty() }
 
