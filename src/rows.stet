@@ -14,6 +14,18 @@ fn Row.mistake(self, message: Str) -> Mistake { Mistake { place: @place, message
 const max_bands = 1_000_000
 
 fn equal_bands(dimension: Dimension, range: Word, width: Word) -> List<Row> {
+  // The bands are of the given width, and cover the range from end to end.
+  claim if succeeds {
+    vocabulary.parse_ages(range) is (first, some(end))
+      and width.text.parse_digits(10) is some(years)
+      and first + result.size * years == end
+      and every index, band in result {
+        every age: Size {
+          band.members.has(age) == (0 <= age - first - index * years < years)
+        }
+      }
+  }
+
   if not dimension.is_age() { fail range.mistake("only ages can be split with `step`") }
   (first, some(end)) = vocabulary.parse_ages(range)
     else fail range.mistake("`step` needs ages with an end, such as 0-84")
@@ -65,6 +77,12 @@ pub fn of_item(dimension: Dimension, item: Item) -> List<Row> {
 // `total` could mean everyone, or the sum of the other rows. Checking a table that isn't the one
 // that will be published could miss a disclosure, so the two have to be the same.
 fn check_total(rows: [Row], allowed: Values) {
+  claim if succeeds and rows.any(row => row.is_total) {
+    every value: Size {
+      allowed.has(value) == rows.any(row => not row.is_total and row.members.has(value))
+    }
+  }
+
   total = rows.first_where(row => row.is_total) else return
   if values.union(rows.filter(row => not row.is_total).map(row => row.members)) != allowed {
     fail total.mistake(
@@ -76,6 +94,11 @@ fn check_total(rows: [Row], allowed: Values) {
 
 // Marks the rows that contain a smaller row.
 fn mark_subtotals(edit rows: List<Row>) {
+  claim rows.size == (old rows).size
+  claim every index, row in rows {
+    row.label == (old rows)[index].label and row.members == (old rows)[index].members
+  }
+
   by_start = rows.map(row => (row.members.edges()[0].at, row.members)).sorted_by(pair => pair.0)
   for edit row in rows {
     edges = row.members.edges()
@@ -90,26 +113,75 @@ fn mark_subtotals(edit rows: List<Row>) {
   }
 }
 
-// Returns the rows of a breakdown, in a table whose `where` keeps only the `allowed` values.
-pub fn of(dimension: Dimension, breakdown: Breakdown, allowed: Values) -> List<Row> {
-  var rows = List<Row>(), labels = Set<Text>()
-  for item in breakdown.items {
+// A row as if there were no `where`. It's general if it comes from `each` or from a list.
+pub data Written { row: Row, is_general: Bool }
+
+pub fn written(dimension: Dimension, items: [Item]) -> List<Written> {
+  items.flat_map(item => {
     list = if item is :choice([name]) { dimension.list(name.text) } else { none }
     is_general = list is not none or item is :each(_)
-    for listed in list else [item] {
-      for row in of_item(dimension, listed) {
-        members = row.members.intersection(allowed)
-        if members.is_empty() {
-          if is_general { continue }
-          fail row.mistake("the `where` leaves nobody in `{row.label}`")
-        }
+    (list else [item])
+      .flat_map(listed => of_item(dimension, listed))
+      .map(row => Written { row, is_general })
+  })
+}
 
-        if not labels.add(row.label) { fail row.mistake("there is already a row `{row.label}`") }
-        rows.push(Row { ..row, members })
-      }
+spec fn Row.is_part_of(self, whole: Row, allowed: Values) -> Bool {
+  @label == whole.label and every value: Size {
+    @members.has(value) == (whole.members.has(value) and allowed.has(value))
+  }
+}
+
+// Each row is what the `where` leaves of a written one, and none is missing unless it leaves
+// nobody.
+pub spec fn are_left_of(rows: [Row], all_rows: [Written], allowed: Values) -> Bool {
+  (every row in rows {
+    any whole in all_rows { row.is_part_of(whole.row, allowed) }
+  })
+    and every whole in all_rows {
+      (any row in rows { row.is_part_of(whole.row, allowed) })
+        or (whole.is_general
+          and every value: Size { not (whole.row.members.has(value) and allowed.has(value)) })
     }
+}
+
+pub spec fn have_own_labels(rows: [Row]) -> Bool {
+  every i in 0..rows.size, j in 0..i { rows[i].label != rows[j].label }
+}
+
+fn narrowed(all_rows: [Written], allowed: Values) -> List<Row> {
+  claim if succeeds {
+    are_left_of(result, all_rows, allowed) and have_own_labels(result)
   }
 
+  var rows = List<Row>(), labels = Set<Text>()
+  for index, whole in all_rows {
+    invariant are_left_of(rows, all_rows[..index], allowed)
+    invariant have_own_labels(rows)
+    invariant every row in rows { labels.has(row.label) }
+
+    row = Row { ..whole.row, members: whole.row.members.intersection(allowed) }
+    if row.members.is_empty() {
+      if whole.is_general { continue }
+      fail row.mistake("the `where` leaves nobody in `{row.label}`")
+    }
+
+    if not labels.add(row.label) { fail row.mistake("there is already a row `{row.label}`") }
+    rows.push(row)
+  }
+
+  rows
+}
+
+// Returns the rows of a breakdown, in a table whose `where` keeps only the `allowed` values.
+pub fn of(dimension: Dimension, breakdown: Breakdown, allowed: Values) -> List<Row> {
+  claim if succeeds {
+    are_left_of(result, written(dimension, breakdown.items), allowed)
+  }
+
+  claim if succeeds { result.size > 0 and have_own_labels(result) }
+
+  var rows = narrowed(written(dimension, breakdown.items), allowed)
   if rows.is_empty() {
     fail breakdown.dimension.mistake("the `where` leaves nobody in any row")
   }

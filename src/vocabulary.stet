@@ -65,6 +65,12 @@ pub fn Dimension.meaning_of(self, word: Word) -> Values {
 }
 
 pub fn Dimension.union_of(self, choice: Choice) -> Values {
+  claim if succeeds {
+    every value: Size {
+      result.has(value) == any word in choice { @meaning_of(word).has(value) }
+    }
+  }
+
   values.union(choice.map(word => @meaning_of(word)))
 }
 
