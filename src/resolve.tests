@@ -1,6 +1,7 @@
+import ./groups { Group }
 import ./helpers { parse, read_plan }
 import ./model { Count }
-import ./syntax
+import ./syntax { Layout }
 import ./values
 
 const two_tables = """
