@@ -1,6 +1,6 @@
 // A table or a family of protected groups, which has a cell for each combination of its rows.
 import big { Integer }
-import ./groups { Group }
+import ./groups { Group, Point, value_of }
 import ./plan { Cell, Secret }
 import ./rows { Row }
 import ./syntax { Choice, Layout, Withholding, Word }
@@ -14,11 +14,59 @@ pub type Grid {
   pub readonly population: Group,
   pub readonly axes: List<Axis>,
 }
+  claim are_axes_of(@axes, @population)
+
+// Each axis has its own dimension, and its rows stay within the population.
+spec fn are_axes_of(axes: [Axis], population: Group) -> Bool {
+  (every i in 0..axes.size, j in 0..i { axes[i].dimension != axes[j].dimension })
+    and every axis in axes {
+      axis.dimension < population.sides.size and every _, row in axis.rows {
+        every value: Size {
+          if row.members.has(value) { population.sides[axis.dimension].has(value) }
+        }
+      }
+    }
+}
 
 // A row's label for each axis, which picks out one cell.
 pub type Labels = List<Text>
 
+pub spec fn Grid.has_cell(self, labels: [Text]) -> Bool {
+  labels.size == @axes.size and every at, axis in @axes { axis.rows.has(labels[at]) }
+}
+
+pub spec fn Axis.counts(self, label: Text, person: [Size]) -> Bool {
+  @rows.get(label) is some(row) and row.members.has(value_of(person, @dimension))
+}
+
+// The group is just the people who meet every `where`, and are in the labeled row of every `by`.
+pub spec fn Grid.is_cell(self, labels: [Text], group: Group) -> Bool {
+  @has_cell(labels) and every person: Point {
+    group.has(person)
+      == (@population.has(person) and every at, axis in @axes { axis.counts(labels[at], person) })
+  }
+}
+
+// A `*` matches any row.
+pub spec fn matches(label: Text, pattern: Choice?) -> Bool {
+  if pattern is some(choice) { rows.label_of(choice) == label } else { true }
+}
+
+pub spec fn is_named_by(labels: [Text], withholding: Withholding) -> Bool {
+  labels.size == withholding.labels.size
+    and every at, label in labels { matches(label, withholding.labels[at]) }
+}
+
 fn population_of(layout: Layout, words: Vocabulary) -> Group {
+  claim if succeeds {
+    result.sides.size == words.dimensions.size and every person: Point {
+      result.has(person) == every condition in layout.conditions {
+        at = words.index_of(condition.dimension)
+        words.dimensions[at].union_of(condition.choice).has(value_of(person, at))
+      }
+    }
+  }
+
   var population = groups.everyone(words.dimensions.size), limited = Set<Size>()
   for condition in layout.conditions {
     at = words.index_of(condition.dimension)
@@ -33,6 +81,21 @@ fn population_of(layout: Layout, words: Vocabulary) -> Group {
 }
 
 pub fn Grid.new(layout: Layout, words: Vocabulary) -> Grid {
+  claim if succeeds {
+    result.name == layout.name and result.population == population_of(layout, words)
+  }
+
+  // There's an axis for each `by`, with all of its rows.
+  claim if succeeds {
+    result.axes.size == layout.breakdowns.size and every index, axis in result.axes {
+      breakdown = layout.breakdowns[index]
+      at = words.index_of(breakdown.dimension)
+      axis.dimension == at
+        and axis.rows.values()
+          == rows.of(words.dimensions[at], breakdown, result.population.sides[at])
+    }
+  }
+
   population = population_of(layout, words)
   var axes = List<Axis>()
   for breakdown in layout.breakdowns {
@@ -61,21 +124,65 @@ pub fn Grid.size(self) -> Integer {
   size
 }
 
+spec fn is_picked_from(labels: [Text], options: [List<Text>]) -> Bool {
+  labels.size == options.size and every at, label in labels { options[at].has(label) }
+}
+
 // Lists the ways to pick a label for each axis, in reading order, so the last changes fastest.
 fn combinations(options: [List<Text>]) -> List<Labels> {
+  claim every labels: Labels { result.has(labels) == is_picked_from(labels, options) }
+
   var found: List<Labels> = [[]]
-  for labels in options {
+  for done, labels in options {
+    invariant every picked: Labels { found.has(picked) == is_picked_from(picked, options[..done]) }
+
+    spec starts = found
     found = found.flat_map(start => labels.map(label => start + [label]))
+    prove every picked: Labels {
+      if is_picked_from(picked, options[..done + 1]) { found.has(picked) }
+    } by {
+      if is_picked_from(picked, options[..done + 1]) {
+        prove is_picked_from(picked[..done], options[..done])
+        prove starts.has(picked[..done]) and labels.has(picked[done])
+        prove picked == picked[..done] + [picked[done]]
+      }
+    }
   }
 
   found
 }
 
-fn Grid.all_labels(self) -> List<Labels> { combinations(@axes.map(axis => axis.rows.keys())) }
+fn Grid.all_labels(self) -> List<Labels> {
+  claim every labels: Labels { result.has(labels) == @has_cell(labels) }
+
+  combinations(@axes.map(axis => axis.rows.keys()))
+}
 
 fn Grid.group_of(self, labels: Labels) -> Group {
+  claim if @has_cell(labels) { @is_cell(labels, result) }
+
   var group = copy @population
-  for at, axis in @axes { group.sides[axis.dimension] = axis.rows[labels[at]].members }
+  for at, axis in @axes {
+    invariant group.sides.size == @population.sides.size
+    invariant every later in @axes[at..] {
+      group.sides[later.dimension] == @population.sides[later.dimension]
+    }
+
+    invariant if @has_cell(labels) {
+      every person: Point {
+        group.has(person)
+          == (@population.has(person)
+            and every done in 0..at { @axes[done].counts(labels[done], person) })
+      }
+    }
+
+    spec wider = group
+    group.sides[axis.dimension] = axis.rows[labels[at]].members
+    prove every person: Point {
+      group.has(person) == (wider.has(person) and axis.counts(labels[at], person))
+    }
+  }
+
   group
 }
 
@@ -95,6 +202,12 @@ fn Grid.name_of(self, labels: Labels) -> Text {
 
 // Returns the cells that a `withhold` names.
 fn Grid.named_by(self, withholding: Withholding, words: Vocabulary) -> List<Labels> {
+  claim if succeeds {
+    every labels: Labels {
+      result.has(labels) == (@has_cell(labels) and is_named_by(labels, withholding))
+    }
+  }
+
   dimensions = @axes.map(axis => words.dimensions[axis.dimension].name)
   if withholding.labels.size != @axes.size {
     fail withholding.table_name.mistake("a cell of this table is written as {@name_of(dimensions)}")
@@ -102,6 +215,13 @@ fn Grid.named_by(self, withholding: Withholding, words: Vocabulary) -> List<Labe
 
   var options = List<List<Text>>()
   for at, axis in @axes {
+    invariant options.size == at
+    invariant every done, own in options {
+      every label: Text {
+        own.has(label) == (@axes[done].rows.has(label) and matches(label, withholding.labels[done]))
+      }
+    }
+
     if withholding.labels[at] is some(choice) {
       label = rows.label_of(choice)
       if not axis.rows.has(label) {
@@ -124,6 +244,15 @@ pub fn Grid.cells(
   withholdings: [Withholding],
   words: Vocabulary,
 ) -> List<Cell> {
+  claim if succeeds {
+    result.size == @all_labels().size and every at, labels in @all_labels() {
+      @is_cell(labels, result[at].group)
+        and result[at].table_index == table_index
+        and result[at].is_withheld
+          == any withholding in withholdings { is_named_by(labels, withholding) }
+    }
+  }
+
   var withheld = Set<Labels>()
   for withholding in withholdings { withheld.extend(@named_by(withholding, words)) }
 
@@ -137,6 +266,9 @@ pub fn Grid.cells(
 }
 
 pub fn Grid.secrets(self) -> List<Secret> {
+  claim result.size == @all_labels().size
+    and every at, labels in @all_labels() { @is_cell(labels, result[at].group) }
+
   @all_labels()
     .map(labels => Secret { name: @name_of(labels), place: @name.place, group: @group_of(labels) })
 }
