@@ -16,12 +16,13 @@ pub type Grid {
 }
   claim are_axes_of(@axes, @population)
 
-// Each axis has its own dimension, and its rows stay within the population.
+// Each axis has its own dimension, and its rows are under their own labels and within the
+// population.
 spec fn are_axes_of(axes: [Axis], population: Group) -> Bool {
   (every i in 0..axes.size, j in 0..i { axes[i].dimension != axes[j].dimension })
     and every axis in axes {
-      axis.dimension < population.sides.size and every _, row in axis.rows {
-        every value: Size {
+      axis.dimension < population.sides.size and every label, row in axis.rows {
+        row.label == label and every value: Size {
           if row.members.has(value) { population.sides[axis.dimension].has(value) }
         }
       }
@@ -152,7 +153,7 @@ fn combinations(options: [List<Text>]) -> List<Labels> {
   found
 }
 
-fn Grid.all_labels(self) -> List<Labels> {
+pub fn Grid.all_labels(self) -> List<Labels> {
   claim every labels: Labels { result.has(labels) == @has_cell(labels) }
 
   combinations(@axes.map(axis => axis.rows.keys()))

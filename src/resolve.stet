@@ -1,9 +1,9 @@
 // Turns statements into a plan.
 import big { Integer }
-import ./grids { Grid }
-import ./plan { Cell, Plan, Table }
+import ./grids { Grid, Labels, is_named_by }
+import ./plan { Cell, Plan, Secret, Table }
 import ./rows
-import ./syntax { Statements }
+import ./syntax { Layout, Statements, Withholding }
 import ./vocabulary { Declared, Vocabulary }
 
 // A plan of this size can take 7 GB.
@@ -35,7 +35,122 @@ fn check_lists(statements: Statements, words: Vocabulary) {
   }
 }
 
+// The cell counts the right people, and is withheld just if a `withhold` for its table names it.
+spec fn is_cell_of(cell: Cell, grid: Grid, labels: [Text], withholdings: [Withholding]) -> Bool {
+  grid.is_cell(labels, cell.group)
+    and cell.is_withheld == any withholding in withholdings {
+      withholding.table_name.text == grid.name.text and is_named_by(labels, withholding)
+    }
+}
+
+// No cell is left out, and none is made up.
+pub spec fn are_cells_of(cells: [Cell], tables: [Grid], withholdings: [Withholding]) -> Bool {
+  (every grid in tables {
+    every labels: Labels {
+      if grid.has_cell(labels) {
+        any cell in cells { is_cell_of(cell, grid, labels, withholdings) }
+      }
+    }
+  })
+    and every cell in cells {
+      cell.table_index < tables.size and any labels: Labels {
+        is_cell_of(cell, tables[cell.table_index], labels, withholdings)
+      }
+    }
+}
+
+// No protected group is left out, and none is made up.
+pub spec fn are_secrets_of(secrets: [Secret], protections: [Grid]) -> Bool {
+  (every grid in protections {
+    every labels: Labels {
+      if grid.has_cell(labels) {
+        any secret in secrets { grid.is_cell(labels, secret.group) }
+      }
+    }
+  })
+    and every secret in secrets {
+      any grid in protections {
+        any labels: Labels { grid.is_cell(labels, secret.group) }
+      }
+    }
+}
+
+fn grids_of(layouts: [Layout], words: Vocabulary) -> List<Grid> {
+  claim if succeeds {
+    result.size == layouts.size
+      and every at, layout in layouts { identical(result[at], Grid(layout, words)) }
+  }
+
+  layouts.map(layout => Grid(layout, words))
+}
+
+fn cells_of(tables: [Grid], withholdings: [Withholding], words: Vocabulary) -> List<Cell> {
+  claim if succeeds { are_cells_of(result, tables, withholdings) }
+
+  table_names = Set.of(tables.map(grid => grid.name.text))
+  for withholding in withholdings {
+    name = withholding.table_name
+    if not table_names.has(name.text) { fail name.mistake("unknown table `{name.text}`") }
+  }
+
+  by_table = withholdings.group_by(withholding => withholding.table_name.text)
+  var cells = List<Cell>()
+  for index, grid in tables {
+    invariant are_cells_of(cells, tables[..index], withholdings)
+
+    own = by_table.get(grid.name.text) else []
+    prove every withholding in own {
+      withholdings.has(withholding) and withholding.table_name.text == grid.name.text
+    }
+
+    prove every withholding in withholdings {
+      if withholding.table_name.text == grid.name.text { own.has(withholding) }
+    }
+
+    added = grid.cells(index, own, words)
+    prove every at, labels in grid.all_labels() {
+      is_cell_of(added[at], grid, labels, withholdings)
+    }
+
+    prove every labels: Labels {
+      if grid.has_cell(labels) {
+        any cell in added { is_cell_of(cell, grid, labels, withholdings) }
+      }
+    }
+
+    prove every cell in added {
+      cell.table_index == index
+        and any labels: Labels { is_cell_of(cell, grid, labels, withholdings) }
+    }
+
+    cells.append(added)
+  }
+
+  cells
+}
+
+fn secrets_of(protections: [Grid]) -> List<Secret> {
+  claim are_secrets_of(result, protections)
+
+  var secrets = List<Secret>()
+  for index, grid in protections {
+    invariant are_secrets_of(secrets, protections[..index])
+
+    secrets.append(grid.secrets())
+  }
+
+  secrets
+}
+
 pub fn plan_of(statements: Statements, max_size: Size = default_max_size) -> Plan {
+  claim if succeeds {
+    are_cells_of(
+      result.cells,
+      grids_of(statements.tables, Vocabulary(statements)),
+      statements.withholdings,
+    ) and are_secrets_of(result.secrets, grids_of(statements.protections, Vocabulary(statements)))
+  }
+
   words = Vocabulary(statements)
   check_lists(statements, words)
 
@@ -43,26 +158,14 @@ pub fn plan_of(statements: Statements, max_size: Size = default_max_size) -> Pla
   var declared = Declared()
   for layout in statements.tables + statements.protections { declared.add(layout.name) }
 
-  table_grids = statements.tables.map(layout => Grid(layout, words))
-  protected_grids = statements.protections.map(layout => Grid(layout, words))
+  table_grids = grids_of(statements.tables, words)
+  protected_grids = grids_of(statements.protections, words)
   check_size(table_grids + protected_grids, max_size)
-
-  withholdings = statements.withholdings.group_by(withholding => withholding.table_name.text)
-  table_names = Set.of(table_grids.map(grid => grid.name.text))
-  for withholding in statements.withholdings {
-    name = withholding.table_name
-    if not table_names.has(name.text) { fail name.mistake("unknown table `{name.text}`") }
-  }
-
-  var cells = List<Cell>()
-  for index, grid in table_grids {
-    cells.append(grid.cells(index, withholdings.get(grid.name.text) else [], words))
-  }
 
   Plan {
     dimensions: words.dimensions.map(dimension => dimension.name),
     tables: table_grids.map(grid => Table { name: grid.name.text, place: grid.name.place }),
-    cells,
-    secrets: protected_grids.flat_map(grid => grid.secrets()),
+    cells: cells_of(table_grids, statements.withholdings, words),
+    secrets: secrets_of(protected_grids),
   }
 }

@@ -1,7 +1,7 @@
 import ./groups { Group }
 import ./helpers { parse, read_plan }
 import ./model { Count }
-import ./syntax { Layout }
+import ./syntax
 import ./values
 
 const two_tables = """
