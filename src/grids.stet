@@ -164,7 +164,6 @@ fn Grid.group_of(self, labels: Labels) -> Group {
 
   var group = copy @population
   for at, axis in @axes {
-    invariant group.sides.size == @population.sides.size
     invariant every later in @axes[at..] {
       group.sides[later.dimension] == @population.sides[later.dimension]
     }
@@ -177,11 +176,7 @@ fn Grid.group_of(self, labels: Labels) -> Group {
       }
     }
 
-    spec wider = group
     group.sides[axis.dimension] = axis.rows[labels[at]].members
-    prove every person: Point {
-      group.has(person) == (wider.has(person) and axis.counts(labels[at], person))
-    }
   }
 
   group

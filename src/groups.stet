@@ -68,6 +68,7 @@ fn extend_all(corners: [Corner], dimension: Size, side: Values) -> List<Corner> 
   edges = side.edges()
   var extended = List<Corner>()
   for done, corner in corners {
+    // The claim holds for the corners that have been extended so far.
     invariant every person: Point {
       extended.sum(other => other.weight(person))
         == if side.has(value_of(person, dimension)) {

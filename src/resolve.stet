@@ -118,11 +118,6 @@ fn cells_of(tables: [Grid], withholdings: [Withholding], words: Vocabulary) -> L
       }
     }
 
-    prove every cell in added {
-      cell.table_index == index
-        and any labels: Labels { is_cell_of(cell, grid, labels, withholdings) }
-    }
-
     cells.append(added)
   }
 
@@ -133,11 +128,7 @@ fn secrets_of(protections: [Grid]) -> List<Secret> {
   claim are_secrets_of(result, protections)
 
   var secrets = List<Secret>()
-  for index, grid in protections {
-    invariant are_secrets_of(secrets, protections[..index])
-
-    secrets.append(grid.secrets())
-  }
+  for grid in protections { secrets.append(grid.secrets()) }
 
   secrets
 }

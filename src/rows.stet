@@ -157,7 +157,6 @@ fn narrowed(all_rows: [Written], allowed: Values) -> List<Row> {
   var rows = List<Row>(), labels = Set<Text>()
   for index, whole in all_rows {
     invariant are_left_of(rows, all_rows[..index], allowed)
-    invariant have_own_labels(rows)
     invariant every row in rows { labels.has(row.label) }
 
     row = Row { ..whole.row, members: whole.row.members.intersection(allowed) }

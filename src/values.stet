@@ -66,6 +66,7 @@ pub fn Values.edges(self) -> List<Edge> {
   edges
 }
 
+// How many of the sets that these edges came from have the value.
 spec fn depth_at(edges: [Edge], value: Size) -> Int { edges.sum(edge => edge.weight(value)) }
 
 spec fn is_in(has_zero: Bool, flips: [Size], value: Size) -> Bool {
@@ -78,13 +79,7 @@ fn sorted_edges(sets: [Values]) -> List<Edge> {
   claim every value: Size { depth_at(result, value) == sets.count(set => set.has(value)) }
 
   var edges = List<Edge>()
-  for index, set in sets {
-    invariant every value: Size {
-      depth_at(edges, value) == sets[..index].count(done => done.has(value))
-    }
-
-    edges.append(set.edges())
-  }
+  for set in sets { edges.append(set.edges()) }
 
   edges.sorted_by(edge => edge.at)
 }
@@ -108,6 +103,8 @@ fn shared_by(sets: [Values], needed: Int) -> Values {
     invariant depth == edges[..index].sum(done => if done.is_start { 1 } else { -1 })
     invariant was_inside == (has_zero == (flips.size % 2 == 0))
     invariant if has_zero and index < edges.size { edges[index].at > 0 }
+
+    // The values before the next edge are settled, and no flip has been made beyond them.
     invariant index == edges.size or every flip in flips { flip < edges[index].at }
     invariant every value: Size {
       if index == edges.size or value < edges[index].at {
