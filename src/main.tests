@@ -259,6 +259,9 @@ const mistakes: List<Text> = [
   "define area x = y define area y = ^x",
   "define age ^5a = 5",
   "define age x = ^9-5",
+  "define age x = ^5-4",
+  "define age x = ^72057594037927937",
+  "define area x = all ^or a",
   "define age x = ^72057594037927936",
   "list sex x = f, ^a",
   "list area x = a list area y = ^x",
@@ -272,6 +275,7 @@ const mistakes: List<Text> = [
   "table x by area: a, b, c, ^total",
   "table x by area: ^a step 1",
   "table x by age: ^5+ step 1",
+  "table x by age: 0-4 or 5-9 ^step 5",
   "table x where sex: f by sex: f, ^m",
   "table x where age: 5+ by age: ^0-9 step 5",
   "table x where sex: f by ^sex: y list sex y = m",

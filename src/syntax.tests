@@ -18,6 +18,15 @@ test "names may have hyphens, digits and accents, and lists may span lines" {
   expect statements.areas[2].place == Place { file: "plan", line: 2, column: 11 }
 }
 
+test "an accent may be written as a character of its own" {
+  expect texts(parse("areas Orle\u{301}ans").areas) == ["Orle\u{301}ans"]
+}
+
+test "a comment runs from the first # to the end of its line" {
+  statements = parse("table t # withhold t # not yet\nprotect p")
+  expect statements.withholdings.is_empty() and statements.protections.size == 1
+}
+
 test "a table has conditions and breakdowns" {
   layout = parse(
     "table t\n where area: a or b\n by age: 0-9 step 5, 10+, total\n by sex\nprotect p"
