@@ -77,6 +77,7 @@ fn report_error(exit_code: u8, message: Str) -> u8 {
 fn main() -> u8 {
   // Nothing is reported about a plan that was refused.
   claim before io.write_stdout(_) { read_plan returned _ }
+  claim never uses Stdout except [io.write_stdout, cli.read, cli.report]
   claim if read_plan failed _ { result == 2 }
 
   // Once the command line has been accepted, 0 means safe and 1 means revealed.

@@ -64,6 +64,14 @@ fn single_values(dimension: Dimension, place: Place) -> List<Row> {
 
 // Returns the rows of an item that isn't a list's name, as if there were no `where`.
 pub fn of_item(dimension: Dimension, item: Item) -> List<Row> {
+  claim if succeeds and item is :choice(choice) {
+    result is [row] and row.members == dimension.union_of(choice)
+  }
+
+  claim if succeeds and item is :steps(range, width) {
+    result == equal_bands(dimension, range, width)
+  }
+
   match item {
     :choice(choice) => [
       Row { label: label_of(choice), members: dimension.union_of(choice), place: choice[0].place },
