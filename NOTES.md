@@ -9,7 +9,8 @@
 - **What about facts that aren't in the definitions,** such as that no child is married, or that a
   cell turns out to be 0? A disclosure has to be true whatever the counts are, so these aren't used.
 - **How large may a plan be?** The spec gives no limit, but a few lines can need more memory than any
-  machine has. So a plan that could take more than about 7 GB is refused, unless `--max-size` allows it.
+  machine has. So a plan whose size (README.md) is over 10,000,000, which can take 7 GB, is refused
+  unless `--max-size` allows it.
 
 ## Rules that must always hold
 1. Every disclosure that I'm shown is an exact identity, true whatever the counts are.
@@ -29,9 +30,11 @@
 - A table or a `protect` has at most one `where` and one `by` for each dimension, and no two rows of
   a `by` have the same label.
 - A `where` drops the rows of `each` or of a list that it leaves empty. Writing out such a row is a
-  mistake. A row that it only partly rules out counts just the people who are left.
+  mistake, and so is a `step` outside a list that makes one. A row that it only partly rules out
+  counts just the people who are left.
 - A `withhold` spells a row as its table does, so `a or b` doesn't match `b or a`. Withholding a cell
   twice is allowed.
+- Names are compared character by character, so `é` and an `e` with a separate accent are different.
 - Ages have no upper limit, so `0-120` isn't everyone.
 - The same files in the same order give the same report. Their order can change which identity and
   which suggestion are printed, but not which groups are revealed.

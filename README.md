@@ -93,13 +93,35 @@ If a check ever failed, the program would stop with an error and not print that 
 - Each disclosure is an exact identity, true whatever the counts are, and uses no withheld cell.
 - If a group isn't reported, then no sum of multiples of the published cells gives its count.
 - With the suggested cells withheld too, that holds for every protected group, across all tables.
+- Once the command line is accepted, the exit code is 0 only if no protected count can be worked
+  out, and 1 only if one can.
 
-The proofs start from the cells' definitions in memory and end before the report. So these are
-**only tested**, by examples and against a plain model on random plans:
+These are **proved**, for every run that ends without a crash:
 
-- Reading the language into cells, refusing mistakes, and printing the report.
+- If a file can't be read or a mistake is found, the exit code is 2, and no report is printed.
+- Every `table` and `protect` that was read has a cell for each combination of its rows, and there
+  are no other cells. Each counts just the people who meet every `where` and are in its row of
+  every `by`.
+- A cell is withheld just if a `withhold` for its table matches its labels, where `*` matches any.
+- A `where` takes from each row just the people that it rules out, and drops a row only if nobody
+  is left in it.
+- In a `where` or a row, `or` gives the values of its names together.
+- The bands of a `step` have the given width, and cover its range with no gap or overlap.
+
+The proofs start after the text has been read into statements, take as given what each name means
+and which items a `by` has, and end before the report's text. So these are **only tested**:
+
+- Reading the text into statements. Working out what an age band, a value, a `define`, `each` or
+  `total` stands for, gathering a `by`'s items and lists, and naming rows and cells. Random plans
+  that use the whole language, over several files, are compared cell by cell with a plain model
+  (src/model.tests).
+- That every mistake is found. Plans with a wrong character or word have to be refused, or else
+  read as a second, plain reader reads them (src/reader.tests). The place is tested on a list of
+  mistakes, each put into random plans.
+- Printing the report. Its arithmetic and suggestions are read back and checked in the model.
 - That the search finds an answer which passes the checks.
 - That no suggested cell could be published along with the rest.
+- That a plan which is too large is refused.
 
 ## Limits
 
