@@ -81,6 +81,7 @@ fn main() -> u8 {
   claim if read_plan failed _ { result == 2 }
 
   // Once the command line has been accepted, 0 means safe and 1 means revealed.
+  claim cli.read<Options> called
   claim if result <= 1 {
     after cli.read<Options> returned _ {
       any read_plan(_, _) returned plan { hides_everything(plan) == (result == 0) }
