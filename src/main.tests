@@ -97,6 +97,13 @@ test "a plan that can't be read in full gets no verdict" with scenarios {
   })
 }
 
+test "a blank letter can't turn a `by` into part of a table's name" with scenarios {
+  with_tool(() => {
+    write_file("blank", "table t\u{3164}by\u{3164}sex protect women where sex: female")
+    expect run_command("shared blank") == refusal("blank:1:8: unexpected character U+3164")
+  })
+}
+
 test "a plan with nothing to check isn't called safe" with scenarios {
   with_tool(() => {
     write_file("open", "table everyone")
