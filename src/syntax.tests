@@ -75,4 +75,20 @@ test "a comment can't swallow a table that follows another kind of line break" {
     == "1:6: lines have to end with LF or CR LF, and not with {name}"
 }
 
+fn is_unseen(c: Char) -> Bool {
+  unicode.is_default_ignorable(c) or unicode.category(c).label is "Cc" | "Cf" | "Zs" | "Zl" | "Zp"
+}
+
+test "no character that can't be seen ever becomes part of a name" {
+  var hidden = List<Text>()
+  for code in 0..=0x10FFFF {
+    c = Char.of(u32(code)) else continue
+    if not is_unseen(c) { continue }
+    statements = parse("areas a{c}, {c}b") catch _ { continue }
+    if texts(statements.areas) != ["a", "b"] { hidden.push(code_point(c)) }
+  }
+
+  expect hidden == []
+}
+
 test "any text is read or refused" (text: Text) { _ = mistake_in(text) }
