@@ -26,6 +26,8 @@
   earliest in the files.
 - Files are UTF-8, and lines end with LF or CR LF. Anything else that an editor may show as a line
   break is a mistake, even in a comment: a lone CR, VT, FF, U+0085, U+2028 or U+2029.
+- Outside a comment, a character that can't be seen is a mistake, unless it's a space or a tab. That
+  includes blank letters such as U+3164, and variation selectors.
 - Tables and protected groups share one set of names. Each dimension has its own for its values.
 - A table or a `protect` has at most one `where` and one `by` for each dimension, and no two rows of
   a `by` have the same label.

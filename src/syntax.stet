@@ -46,6 +46,9 @@ const keywords = Set.of(
 pub fn Word.mistake(self, message: Str) -> Mistake { Mistake { place: @place, message } }
 
 fn is_word_char(c: Char) -> Bool {
+  // Some letters and accents are blank, and could make one name look like several words.
+  if unicode.is_default_ignorable(c) { return false }
+
   is_accent = unicode.category(c).label.starts_with("M")
   c is '0'..='9' | '_' | '-' | '+' | '.' | '\'' or unicode.is_letter(c) or is_accent
 }
