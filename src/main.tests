@@ -104,6 +104,15 @@ test "a blank letter can't turn a `by` into part of a table's name" with scenari
   })
 }
 
+test "an area can't be declared again with its accent typed another way" with scenarios {
+  with_tool(() => {
+    write_file("one", "areas Orl\u{E9}ans protect p where area: Orl\u{E9}ans")
+    write_file("two", "areas Orle\u{301}ans table t where area: Orle\u{301}ans")
+    expect run_command("one two")
+      == refusal("two:1:7: `Orle\u{301}ans` is already declared, at one:1")
+  })
+}
+
 test "a plan with nothing to check isn't called safe" with scenarios {
   with_tool(() => {
     write_file("open", "table everyone")
