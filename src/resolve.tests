@@ -1,3 +1,4 @@
+import unicode
 import ./groups { Group }
 import ./helpers { parse, read_plan }
 import ./model { Count }
@@ -64,6 +65,19 @@ test "mistakes in a table or a protected group are refused" {
   expect mistake_in("protect p where sex: x") == "22: unknown sex `x`"
   expect mistake_in("list sex unused = f, x") == "22: unknown sex `x`"
   expect read_plan("table t by area") fails syntax.Mistake { message: "no areas are declared", .. }
+}
+
+test "nothing can be declared twice, however Unicode spells its name" {
+  declaration =
+    each("areas @", "category @: x", "define area @ = a", "list age @ = 5", "table @", "protect @")
+
+  for code in 0..=0xFFFF {
+    c = Char.of(u32(code)) else continue
+    (name, other) = ("x{c}", unicode.nfkd("x{c}"))
+    if name == other { continue }
+    twice = "{declaration.replace("@", name)} {declaration.replace("@", other)}"
+    expect (twice, mistake_in(twice)) != (twice, "no mistake")
+  }
 }
 
 // Returns the number that the program uses for each of the model's kinds of person, in each
