@@ -36,7 +36,8 @@
   counts just the people who are left.
 - A `withhold` spells a row as its table does, so `a or b` doesn't match `b or a`. Withholding a cell
   twice is allowed.
-- Names are compared character by character, so `é` and an `e` with a separate accent are different.
+- A name has to be used with the same characters as it was declared with. Declaring it again in
+  another Unicode spelling (NFKC), such as `e` with a separate accent for `é`, is a mistake.
 - Ages have no upper limit, so `0-120` isn't everyone.
 - The same files in the same order give the same report. Their order can change which identity and
   which suggestion are printed, but not which groups are revealed.

@@ -1,4 +1,5 @@
 // The dimensions that a plan declares, and what each name for their values means.
+import unicode
 import ./plan { Place }
 import ./syntax { Choice, Definition, Item, Mistake, Statements, Word }
 import ./values { Values }
@@ -18,11 +19,13 @@ pub type Declared { places: Map<Text, Place> = Map() }
 pub fn Declared.new() -> Declared { Declared {} }
 
 pub fn Declared.add(edit self, name: Word) {
-  if @places.get(name.text) is some(earlier) {
+  // Two names that only differ in how they're encoded would pass for one.
+  key = unicode.nfkc(name.text)
+  if @places.get(key) is some(earlier) {
     fail name.mistake("`{name.text}` is already declared, at {earlier.file}:{earlier.line}")
   }
 
-  @places[name.text] = name.place
+  @places[key] = name.place
 }
 
 pub fn Dimension.is_age(self) -> Bool { @name == "age" }
