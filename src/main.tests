@@ -97,6 +97,13 @@ test "a plan that can't be read in full gets no verdict" with scenarios {
   })
 }
 
+test "a byte that isn't UTF-8 is refused with its place" with scenarios {
+  with_tool(() => {
+    write_file("mixed", concat(["table t\n# Zoë and Ren", [u8(0xe9)], "e\n"]))
+    expect run_command("shared mixed") == refusal("mixed:2:14: the file has to be saved as UTF-8")
+  })
+}
+
 test "a blank letter can't turn a `by` into part of a table's name" with scenarios {
   with_tool(() => {
     write_file("blank", "table t\u{3164}by\u{3164}sex protect women where sex: female")
