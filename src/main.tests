@@ -225,6 +225,22 @@ test "a damaged plan is refused, or read as it now stands" (position: u16, new_b
   with_tool(() => _ = expect_right_reading([input.utf8_lossy()]))
 }
 
+type HighByte = u8 where it >= 0x80
+
+test "a stray byte anywhere in a plan is refused just there" (position: u16, byte: HighByte)
+    with scenarios {
+  plan = every_statement.replace("\n", each("\n", "\r\n"))
+  byte_order_mark = each("", "\u{FEFF}")
+  at = Int(position) % (plan.size + 1)
+  (line, column) = (plan[..at].count("\n") + 1, at - (plan[..at].find_last('\n') else -1))
+  with_tool(() => {
+    write_file("stray", concat([byte_order_mark, plan[..at], [u8(byte)], plan[at..]]))
+    run = run_command("stray")
+    expect (run.exit_code, run.stdout) == (2, "")
+    expect run.stderr.cut(' ').0 == "stray:{line}:{column}:"
+  })
+}
+
 test "no slip of one character is wrongly accepted or refused" with scenarios {
   slip = each("", " ", "\n", "\r", "#", ",", "*", "+", "-", "0", "4", "c")
   with_tool(() => {
