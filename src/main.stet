@@ -35,8 +35,8 @@ table Incomplete | message: Str {
 fn read_plan(files: [cli.File], max_size: Size) -> Plan {
   // No file is skipped, and no mistake is passed over.
   claim if succeeds {
-    io.read_text.calls.size == files.size
-      and io.read_text never failed
+    io.read.calls.size == files.size
+      and io.read never failed
       and Statements.add_file.calls.size == files.size
       and Statements.add_file never failed
       and any resolve.plan_of(_, _) returned plan { identical(result, plan) }
@@ -46,7 +46,7 @@ fn read_plan(files: [cli.File], max_size: Size) -> Plan {
 
   var statements = Statements {}
   for file in files {
-    statements.add_file(printf.replace_control_chars(file.text()), io.read_text(file.path()))
+    statements.add_file(printf.replace_control_chars(file.text()), io.read(file.path()))
   }
 
   plan = resolve.plan_of(statements, max_size)

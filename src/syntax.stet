@@ -60,10 +60,25 @@ fn looks_like_line_break(c: Char) -> Bool {
 
 fn code_point(c: Char) -> Text { "U+{Int(c).hex(4).upper_ascii()}" }
 
+fn decode(file: Str, contents: [u8]) -> Str {
+  from contents
+
+  bytes = contents.strip_prefix("\u{FEFF}") else contents
+  if bytes.utf8() is some(text) { return text }
+
+  at = bytes.find_invalid_utf8() else panic("the bytes aren't UTF-8")
+  lines = bytes[..at].split('\n').list()
+  column = lines[lines.size - 1].utf8_lossy().char_count() + 1
+  fail Mistake {
+    place: Place { file, line: lines.size, column },
+    message: "the file has to be saved as UTF-8",
+  }
+}
+
 // A token is a word or one character of punctuation, and the last is empty.
 fn tokens_of(file: Str, text: Str) -> List<Word> {
   var tokens = List<Word>(), end = Place { file, line: 1, column: 1 }
-  for index, line in text.trim_prefix("\u{FEFF}").lines() {
+  for index, line in text.lines() {
     chars = line.char_list()
     if chars.find_where(looks_like_line_break) is some(at) {
       shown = if chars[at] == '\r' { "CR alone" } else { code_point(chars[at]) }
@@ -211,8 +226,8 @@ fn Parser.definition(edit self, is_list: Bool) -> Definition {
 }
 
 // Adds the statements of one file.
-pub fn Statements.add_file(edit self, file: Str, text: Str) {
-  var parser = Parser { tokens: tokens_of(file, text) }
+pub fn Statements.add_file(edit self, file: Str, contents: [u8]) {
+  var parser = Parser { tokens: tokens_of(file, decode(file, contents)) }
   while not parser.peek().text.is_empty() {
     if parser.eat("areas") {
       @areas.append(parser.words("an area's name"))
