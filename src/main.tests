@@ -120,6 +120,19 @@ test "an area can't be declared again with its accent typed another way" with sc
   })
 }
 
+test "a total of overlapping bands isn't taken to be everyone" with scenarios {
+  with_tool(() => {
+    // If the total is that of the rows, it gives the withheld cell.
+    write_file(
+      "bands",
+      "table t by age: 0-16, 16+, total withhold t[0-16] protect p where age: 0-16",
+    )
+    run = run_command("bands")
+    expect (run.exit_code, run.stdout) == (2, "")
+    expect run.stderr.starts_with("bands:1:28: the other rows overlap")
+  })
+}
+
 test "a plan with nothing to check isn't called safe" with scenarios {
   with_tool(() => {
     write_file("open", "table everyone")
