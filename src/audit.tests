@@ -70,6 +70,25 @@ test "multiples that don't fit in an Int are still exact" {
   expect run(plan).identities is [some(identity)] and identity.scale.to_int() is none
 }
 
+type AreaMask = Int where 1 <= it <= 15
+
+fn row_of(mask: AreaMask) -> Text {
+  [0, 1, 2, 3].filter(bit => ((mask >> bit) & 1) == 1).map(bit => "a{bit}").join(" or ")
+}
+
+test "a total is accepted just if it adds nothing to its rows" (
+  first: AreaMask,
+  more: List<AreaMask>,
+) {
+  rows = Set.of([first] + more).map(mask => row_of(mask)).join(", ")
+  text = "areas a0, a1, a2, a3 protect everyone table t by area: {rows}"
+  if findings(text) == ["safe"] {
+    expect read_plan("{text}, total") fails _
+  } else {
+    expect read_plan("{text}, total") succeeds
+  }
+}
+
 test "a wrong verdict fails the check" {
   plan = read_plan("areas a, b, c table t by area: a protect p by area: a, b")
   audit = run(plan)
