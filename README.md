@@ -75,11 +75,13 @@ A `where` or a `by` names `area`, `age` or a category. A `by` has these kinds of
 | `0-84 step 5` | `0-4`, `5-9` and so on. With `step 1` they are `0`, `1` and so on |
 | `each` | one for each smallest area, or each of a category's values |
 | a list's name | the list's rows. A list can't contain another list |
-| `total` | the total of the other rows, which have to cover everyone that the table counts |
+| `total` | everyone that the table counts, where the other rows add up to that |
 | `all` | everyone that the table counts, whatever the other rows cover |
 
 - Statements can be in any order and any file, and can run over several lines. Names are made of
   letters, digits and `_ - + . '`, and case matters. The language's own words can't be names.
+- The rows beside a `total` may include subtotals, but some way of combining them has to count
+  everyone just once. So `0-16, 16+, total` is a mistake, and `each, Town, total` isn't.
 - A table with no `by` has one cell, which has the table's name.
 - `withhold` hides a cell of one table. It doesn't make the count private, which takes a `protect`.
 - `protect p where area: Town` protects the count for the whole of Town. To protect the count for

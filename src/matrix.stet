@@ -1,6 +1,7 @@
 // A plan's counts as vectors, with a column for each running total that any of them needs.
 import ./groups { Group, Point }
 import ./plan { Plan }
+import ./span { Span }
 import ./vectors { Entry, Vector }
 
 // `cells` and `secrets` are in the plan's order, and `points` has the point of each column.
@@ -24,7 +25,10 @@ pub fn Matrix.new(plan: Plan) -> Matrix {
   var columns = Map<Point, Size>()
   cells = plan.cells.map(cell => entries_of(cell.group, edit columns))
   secrets = plan.secrets.map(secret => entries_of(secret.group, edit columns))
+  arranged(columns, cells, secrets)
+}
 
+fn arranged(columns: Map<Point, Size>, cells: [List<Entry>], secrets: [List<Entry>]) -> Matrix {
   // With the points in order, a table's cells mostly lead with different columns, and so need
   // little elimination.
   points = columns.keys().sorted()
@@ -40,4 +44,20 @@ pub fn Matrix.new(plan: Plan) -> Matrix {
 
 fn renumbered(entries: [Entry], columns: [Size]) -> Vector {
   vectors.of(entries.map(entry => Entry { index: columns[entry.index], amount: entry.amount }))
+}
+
+// Says whether some multiples of the parts' counts always add up to the whole's.
+pub fn is_combination(whole: Group, parts: [Group]) -> Bool {
+  var columns = Map<Point, Size>()
+  cells = parts.map(part => entries_of(part, edit columns))
+  target = entries_of(whole, edit columns)
+  matrix = arranged(columns, cells, [target])
+
+  var known = Span(matrix.points.size)
+  for index, cell in matrix.cells {
+    remainder = known.reduce(cell)
+    if not remainder.rest.is_empty() { known.add(index, remainder) }
+  }
+
+  known.reduce(matrix.secrets[0]).rest.is_empty()
 }

@@ -37,6 +37,8 @@ fn everything(dimension: Size) -> Int { (1 << dimensions[dimension].1.size) - 1 
 
 fn has_bit(mask: Int, value: Int) -> Bool { ((mask >> value) & 1) == 1 }
 
+fn bits_of(mask: Int) -> List<Int> { List.filled_by(6, value => Int(has_bit(mask, value))) }
+
 fn narrowed(kinds: [Int], dimension: Size, mask: Int) -> List<Int> {
   List.filled_by(kind_count, kind => kinds[kind] * Int(has_bit(mask, value_of(kind, dimension))))
 }
@@ -169,7 +171,8 @@ fn Author.breakdown(edit self, dimension: Size, allowed: Int) -> Items {
   }
 
   if @one_in(2) and not labels.has("all") {
-    label = if covered == allowed { "total" } else { "all" }
+    parts = joined(items).rows.map(row => bits_of(row.mask))
+    label = if is_combination(bits_of(allowed), parts) { "total" } else { "all" }
     text = if @one_in(4) { @declare("list", dimension, label, none) } else { copy label }
     items.insert(@rng.below(items.size + 1), Items { ..one_row(label, allowed), text })
   }
@@ -288,15 +291,24 @@ fn eliminated(vector: [Int], rows: [List<Int>]) -> List<Int> {
   rest
 }
 
-// Says of each protected group whether it's a combination of the cells that are still published
-// once these are withheld too.
-pub fn World.revealed(self, also_withheld: [Text]) -> List<Bool> {
+fn independent(vectors: [List<Int>]) -> List<List<Int>> {
   var rows = List<List<Int>>()
-  for cell in @cells {
-    if cell.is_withheld or also_withheld.has(cell.name) { continue }
-    rest = eliminated(cell.kinds, rows)
+  for vector in vectors {
+    rest = eliminated(vector, rows)
     if rest.any(amount => amount != 0) { rows.push(rest) }
   }
 
+  rows
+}
+
+pub fn is_combination(whole: [Int], parts: [List<Int>]) -> Bool {
+  eliminated(whole, independent(parts)).all(amount => amount == 0)
+}
+
+// Says of each protected group whether it's a combination of the cells that are still published
+// once these are withheld too.
+pub fn World.revealed(self, also_withheld: [Text]) -> List<Bool> {
+  published = @cells.filter(cell => not cell.is_withheld and not also_withheld.has(cell.name))
+  rows = independent(published.map(cell => cell.kinds))
   @secrets.map(secret => eliminated(secret.kinds, rows).all(amount => amount == 0))
 }

@@ -149,8 +149,10 @@ fn Reader.rows(self, dimension: Text, words: [Text], allowed: Set<Text>) -> List
 
   labels = Set.of(rows.map(row => row.label))
   need(not rows.is_empty() and labels.size == rows.size)
-  covered = Set.of(rows.filter(row => row.label != "total").flat_map(row => row.members.keys()))
-  need(not labels.has("total") or covered == allowed)
+  parts = rows
+    .filter(row => row.label != "total")
+    .map(row => allowed.map(value => Int(row.members.has(value))))
+  need(not labels.has("total") or model.is_combination(allowed.map(_ => 1), parts))
   rows
 }
 

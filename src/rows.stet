@@ -1,4 +1,6 @@
 // Turns the items of a `by` into the rows that it has.
+import ./groups { Group }
+import ./matrix
 import ./plan { Place }
 import ./syntax { Breakdown, Choice, Item, Mistake, Word }
 import ./values { Values }
@@ -92,10 +94,20 @@ fn check_total(rows: [Row], allowed: Values) {
   }
 
   total = rows.first_where(row => row.is_total) else return
-  if values.union(rows.filter(row => not row.is_total).map(row => row.members)) != allowed {
+  parts = rows.filter(row => not row.is_total).map(row => row.members)
+  if values.union(parts) != allowed {
     fail total.mistake(
       "the other rows leave some people out of this total. Add rows for them, or leave them out "
         + "with a `where`, or write `all` to count them here"
+    )
+  }
+
+  if not matrix.is_combination(Group { sides: [allowed] }, parts.map(part => Group {
+    sides: [part],
+  })) {
+    fail total.mistake(
+      "the other rows overlap, so their total would count some people twice. Change the rows, or "
+        + "write `all` to count everyone once"
     )
   }
 }
