@@ -1,0 +1,28 @@
+#!/bin/sh
+# A few bytes can ask for 100,000 rows, so a plan has to be refused before all its rows are listed.
+# These plans have 3,000,000, so that a program which does list them won't fill the machine's memory.
+set -eu
+failed=0
+
+# Makes a plan of $1 and then 30 lines of $2, with the line's number in place of each @.
+expect_refusal() {
+  {
+    echo 'table everyone protect oldest where age: 90+'
+    echo 'list age years = 0-99999 step 1'
+    seq 100000 | sed 's/^/areas a/'
+    echo "$1"
+    seq 30 | awk -v line="$2" '{ text = line; gsub("@", $1, text); print text }'
+  } > plan
+
+  code=0
+  "$PROGRAM" plan --max-size 1000000 > out 2> err || code=$?
+  if [ "$code" != 2 ] || [ -s out ] || ! grep -q "^plan:[0-9]*:[0-9]*: $3" err; then
+    echo "$1 $2: expected '$3', but got exit code $code: $(cat err)"
+    failed=1
+  fi
+}
+
+too_large="the plan's size is at least"
+expect_refusal '' 'table t@ by age: years' "$too_large"
+
+exit "$failed"
