@@ -24,5 +24,12 @@ expect_refusal() {
 
 too_large="the plan's size is at least"
 expect_refusal '' 'table t@ by age: years' "$too_large"
+expect_refusal '' 'table t@ by area' "$too_large"
+expect_refusal '' 'protect p@ by age: 0-99999 step 1' "$too_large"
+
+too_long='this `by` has more than'
+expect_refusal 'table t by age: 0' ', @00000-@99999 step 1' "$too_long"
+expect_refusal 'table t by age: years' ', years' "$too_long"
+expect_refusal 'table t by area: many list area many = each' ', each' "$too_long"
 
 exit "$failed"
