@@ -3,11 +3,21 @@ import big { Integer }
 import ./grids { Grid, Labels, is_named_by }
 import ./plan { Cell, Plan, Secret, Table }
 import ./rows
-import ./syntax { Layout, Statements, Withholding }
+import ./syntax { Layout, Mistake, Statements, Withholding }
 import ./vocabulary { Declared, Vocabulary }
 
 // A plan of this size can take 7 GB.
 pub const default_max_size = 10_000_000
+
+// Past this many rows, it isn't worth listing the rest just to say how far over its limit a plan
+// is.
+const many_rows = 1_000_000
+
+fn is_over(size: Integer, max_size: Size) -> Bool { size.compare(Integer.from_int(max_size)) > 0 }
+
+fn too_large(grid: Grid, reason: Str, max_size: Size) -> Mistake {
+  grid.name.mistake("{reason}. To allow more than {max_size.with_commas()}, use --max-size")
+}
 
 // A few lines can describe more than any machine holds, so this comes before any cell is made.
 fn check_size(grids: [Grid], max_size: Size) {
@@ -18,11 +28,13 @@ fn check_size(grids: [Grid], max_size: Size) {
     if part.compare(sizes[largest_at]) > 0 { largest_at = at }
   }
 
-  if size.to_int() is some(small) and small <= max_size { return }
+  if not is_over(size, max_size) { return }
   largest = grids[largest_at]
-  fail largest.name.mistake(
+  fail too_large(
+    largest,
     "the plan's size is {size.decimal().with_commas()}, and `{largest.name.text}` is its largest "
-      + "part. To allow more than {max_size.with_commas()}, use --max-size"
+      + "part",
+    max_size,
   )
 }
 
@@ -75,13 +87,25 @@ pub spec fn are_secrets_of(secrets: [Secret], protections: [Grid]) -> Bool {
     }
 }
 
-fn grids_of(layouts: [Layout], words: Vocabulary) -> List<Grid> {
+fn grids_of(layouts: [Layout], words: Vocabulary, max_size: Size) -> List<Grid> {
   claim if succeeds {
     result.size == layouts.size
       and every at, layout in layouts { identical(result[at], Grid(layout, words)) }
   }
 
-  layouts.map(layout => Grid(layout, words))
+  var grids = List<Grid>(), size = Integer.from_int(0), row_count = 0
+  for layout in layouts {
+    grid = Grid(layout, words)
+    size = size.add(grid.size())
+    row_count += grid.axes.sum(axis => axis.rows.size)
+    if row_count > many_rows and is_over(size, max_size) {
+      fail too_large(grid, "the plan's size is at least {size.decimal().with_commas()}", max_size)
+    }
+
+    grids.push(grid)
+  }
+
+  grids
 }
 
 fn cells_of(tables: [Grid], withholdings: [Withholding], words: Vocabulary) -> List<Cell> {
@@ -137,9 +161,13 @@ pub fn plan_of(statements: Statements, max_size: Size = default_max_size) -> Pla
   claim if succeeds {
     are_cells_of(
       result.cells,
-      grids_of(statements.tables, Vocabulary(statements)),
+      grids_of(statements.tables, Vocabulary(statements), max_size),
       statements.withholdings,
-    ) and are_secrets_of(result.secrets, grids_of(statements.protections, Vocabulary(statements)))
+    )
+      and are_secrets_of(
+        result.secrets,
+        grids_of(statements.protections, Vocabulary(statements), max_size),
+      )
   }
 
   words = Vocabulary(statements)
@@ -149,8 +177,8 @@ pub fn plan_of(statements: Statements, max_size: Size = default_max_size) -> Pla
   var declared = Declared()
   for layout in statements.tables + statements.protections { declared.add(layout.name) }
 
-  table_grids = grids_of(statements.tables, words)
-  protected_grids = grids_of(statements.protections, words)
+  table_grids = grids_of(statements.tables, words, max_size)
+  protected_grids = grids_of(statements.protections, words, max_size)
   check_size(table_grids + protected_grids, max_size)
 
   Plan {

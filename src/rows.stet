@@ -12,7 +12,8 @@ pub fn label_of(choice: Choice) -> Text { choice.map(word => word.text).join(" o
 
 fn Row.mistake(self, message: Str) -> Mistake { Mistake { place: @place, message } }
 
-// Bands are listed before the plan's size is known, so they need a limit of their own.
+// Rows are listed before the plan's size is known, so they need a limit of their own. A `by` may
+// have this many, and one more for each declared value.
 const max_bands = 1_000_000
 
 fn equal_bands(dimension: Dimension, range: Word, width: Word) -> List<Row> {
@@ -136,14 +137,21 @@ fn mark_subtotals(edit rows: List<Row>) {
 // A row as if there were no `where`. It's general if it comes from `each` or from a list.
 pub data Written { row: Row, is_general: Bool }
 
-pub fn written(dimension: Dimension, items: [Item]) -> List<Written> {
-  items.flat_map(item => {
+pub fn written(dimension: Dimension, breakdown: Breakdown) -> List<Written> {
+  max_rows = max_bands + dimension.value_names.size
+  var found = List<Written>()
+  for item in breakdown.items {
     list = if item is :choice([name]) { dimension.list(name.text) } else { none }
     is_general = list is not none or item is :each(_)
-    (list else [item])
-      .flat_map(listed => of_item(dimension, listed))
-      .map(row => Written { row, is_general })
-  })
+    for listed in list else [item] {
+      found.append(of_item(dimension, listed).map(row => Written { row, is_general }))
+      if found.size > max_rows {
+        fail breakdown.dimension.mistake("this `by` has more than {max_rows.with_commas()} rows")
+      }
+    }
+  }
+
+  found
 }
 
 spec fn Row.is_part_of(self, whole: Row, allowed: Values) -> Bool {
@@ -194,13 +202,11 @@ fn narrowed(all_rows: [Written], allowed: Values) -> List<Row> {
 
 // Returns the rows of a breakdown, in a table whose `where` keeps only the `allowed` values.
 pub fn of(dimension: Dimension, breakdown: Breakdown, allowed: Values) -> List<Row> {
-  claim if succeeds {
-    are_left_of(result, written(dimension, breakdown.items), allowed)
-  }
+  claim if succeeds { are_left_of(result, written(dimension, breakdown), allowed) }
 
   claim if succeeds { result.size > 0 and have_own_labels(result) }
 
-  var rows = narrowed(written(dimension, breakdown.items), allowed)
+  var rows = narrowed(written(dimension, breakdown), allowed)
   if rows.is_empty() {
     fail breakdown.dimension.mistake("the `where` leaves nobody in any row")
   }
