@@ -143,7 +143,6 @@ and which items a `by` has, and end before the report's text. So these are **onl
   limit with `--max-size N`. If the plan has over 1,000,000 rows, counting may stop early, and
   you're told the size so far.
 - A `by` can't have more than 1,000,000 rows, plus one for each area or value of its dimension.
-- A plan within those limits can still run out of memory, or be slow. One table that crosses 12
-  categories of two values takes about a minute, though it has only 4,096 cells. Several geographies
-  whose zones are scattered at random over hundreds of areas can take minutes, because the exact
-  multiples grow very large.
+- A plan within those limits can still run out of memory, or be slow. Several geographies whose
+  zones are scattered at random over hundreds of areas can take minutes, because the exact multiples
+  grow very large.

@@ -29,9 +29,17 @@ pub fn Matrix.new(plan: Plan) -> Matrix {
 }
 
 fn arranged(columns: Map<Point, Size>, cells: [List<Entry>], secrets: [List<Entry>]) -> Matrix {
-  // With the points in order, a table's cells mostly lead with different columns, and so need
-  // little elimination.
-  points = columns.keys().sorted()
+  // A cell leads with the corner that the fewest cells share, or the lowest of those. So a table's
+  // cells mostly lead with different columns, and need little elimination.
+  var sharers = List.filled(columns.size, 0)
+  for entries in cells {
+    for entry in entries { sharers[entry.index] += 1 }
+  }
+
+  var points = columns.keys().sorted()
+  points.sort_by_int(point => sharers[columns[point]])
+  points.reverse()
+
   var sorted_column = List.filled(points.size, Size(0))
   for column, point in points { sorted_column[columns[point]] = column }
 
