@@ -1,0 +1,24 @@
+#!/bin/sh
+# However long a plan's chains are, the program doesn't run out of stack.
+set -eu
+failed=0
+
+# Makes a plan of $2, then 600,000 lines in the format $3, which is given n and n + 1, and then $4.
+expect_exit() {
+  {
+    echo "table t by age: 5 $2"
+    seq 600000 | awk -v format="$3\n" '{ printf format, $1, $1 + 1 }'
+    echo "$4"
+  } > plan
+
+  code=0
+  "$PROGRAM" plan > out 2> err || code=$?
+  if [ "$code" != "$1" ]; then
+    echo "$3 ... $4: expected exit code $1, but got $code: $(head -n 1 err)"
+    failed=1
+  fi
+}
+
+expect_exit 1 'protect p where age: x1' 'define age x%d = x%d' 'define age x600001 = 5'
+
+exit "$failed"
