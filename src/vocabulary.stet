@@ -77,17 +77,22 @@ pub fn Dimension.union_of(self, choice: Choice) -> Values {
   values.union(choice.map(word => @meaning_of(word)))
 }
 
-// Works out a definition, after any others that it uses. `waiting` has the ones that led to it.
-fn Dimension.define(edit self, name: Word, joined: Map<Text, Choice>, edit waiting: Set<Text>)
-    fails Mistake {
-  if @sets.has(name.text) { return }
-  choice = joined.get(name.text) else return
-  if not waiting.add(name.text) {
-    fail name.mistake("`{name.text}` is defined in terms of itself")
+// Works out a definition, after any others that it uses.
+fn Dimension.define(edit self, name: Word, joined: Map<Text, Choice>) {
+  // A name goes back on the stack below those that it uses, and is ready when it comes up again.
+  var stack: List<(Word, Bool)> = [(name, false)], started = Set<Text>()
+  while stack.pop() is some((word, is_ready)) {
+    if @sets.has(word.text) { continue }
+    choice = joined.get(word.text) else continue
+    if is_ready {
+      @sets[word.text] = @union_of(choice)
+    } else if started.add(word.text) {
+      stack.push((word, true))
+      for used in reverse choice { stack.push((used, false)) }
+    } else {
+      fail word.mistake("`{word.text}` is defined in terms of itself")
+    }
   }
-
-  for word in choice { @define(word, joined, edit waiting) }
-  @sets[name.text] = @union_of(choice)
 }
 
 fn Dimension.new(name: Str, members: [Word], definitions: [Definition]) -> Dimension {
@@ -113,8 +118,7 @@ fn Dimension.new(name: Str, members: [Word], definitions: [Definition]) -> Dimen
     }
   }
 
-  var waiting = Set<Text>()
-  for definition in definitions { dimension.define(definition.name, joined, edit waiting) }
+  for definition in definitions { dimension.define(definition.name, joined) }
   dimension
 }
 
