@@ -100,7 +100,8 @@ If a check ever failed, the program would stop with an error and not print that 
 
 These are **proved**, for every run that ends without a crash:
 
-- If a file can't be read or a mistake is found, the exit code is 2, and no report is printed.
+- No report is printed until every file on the command line has been read.
+- If a file can't be read or the plan is refused, the exit code is 2, and no report is printed.
 - Every `table` and `protect` that was read has a cell for each combination of its rows, and there
   are no other cells. Each counts just the people who meet every `where` and are in its row of
   every `by`.
@@ -113,13 +114,13 @@ These are **proved**, for every run that ends without a crash:
 The proofs start after the text has been read into statements, take as given what each name means
 and which items a `by` has, and end before the report's text. So these are **only tested**:
 
-- Reading the text into statements. Working out what an age band, a value, a `define`, `each` or
-  `total` stands for, gathering a `by`'s items and lists, and naming rows and cells. Random plans
-  that use the whole language, over several files, are compared cell by cell with a plain model
-  (src/model.tests).
-- That every mistake is found. Plans with a wrong character or word have to be refused, or else
-  read as a second, plain reader reads them (src/reader.tests). The place is tested on a list of
-  mistakes, each put into random plans.
+- Reading each file's text into statements, and passing all of those on. Working out what an age
+  band, a value, a `define`, `each` or `total` stands for, gathering a `by`'s items and lists, and
+  naming rows and cells. Random plans that use the whole language, over several files, are compared
+  cell by cell with a plain model (src/model.tests).
+- That a plan with a mistake is refused, and one with none is accepted. Plans with a wrong character
+  or word have to be refused, or else read as a second, plain reader reads them (src/reader.tests).
+  The place is tested on a list of mistakes, each put into random plans.
 - Printing the report. Its arithmetic and suggestions are read back and checked in the model.
 - That the search finds an answer which passes the checks.
 - That no suggested cell could be published along with the rest.

@@ -42,6 +42,10 @@ fn read_plan(files: [cli.File], max_size: Size) -> Plan {
       and any resolve.plan_of(_, _) returned plan { identical(result, plan) }
   }
 
+  claim if succeeds {
+    every file in files { io.read(file.path()) returned _ }
+  }
+
   claim if succeeds { result.tables.size > 0 and result.secrets.size > 0 }
 
   var statements = Statements {}
@@ -82,6 +86,10 @@ fn main() -> u8 {
 
   // Once the command line has been accepted, 0 means safe and 1 means revealed.
   claim cli.read<Options> called
+  claim before read_plan(files, _) {
+    any cli.read<Options>(_, _, _, _, _) returned options { identical(files, options.files[..]) }
+  }
+
   claim if result <= 1 {
     after cli.read<Options> returned _ {
       any read_plan(_, _) returned plan { hides_everything(plan) == (result == 0) }
