@@ -9,8 +9,18 @@
 - **What about facts that aren't in the definitions,** such as that no child is married, or that a
   cell turns out to be 0? A disclosure has to be true whatever the counts are, so these aren't used.
 - **How large may a plan be?** The spec gives no limit, but a few lines can need more memory than any
-  machine has. So a plan whose size (README.md) is over 10,000,000, which can take 7 GB, is refused
-  unless `--max-size` allows it.
+  machine has. So a plan whose size (README.md) is over 10,000,000 is refused unless `--max-size`
+  allows it. That size can take 7 GB with a dozen categories, but about 50 GB with 100. Counting
+  categories in the size would bound the memory, and refuse some plans that are accepted today.
+- **What is the `total` of rows that overlap,** as in `0-16, 16+, total`? It could be their sum or
+  everyone, and a plan can be safe one way and not the other. So it's refused, unless some
+  combination of the rows counts everyone once. The alternative is to always read it as `all`.
+- **Is a file with no statements a mistake?** It's accepted, since a file of withholdings may be
+  empty. But if an analyst's file is emptied by accident, the rest may be called safe, and only the
+  report's count of tables shows it.
+- **Are `Mill` and `mill` different areas?** They are if both are declared, and so are names that
+  look alike in different alphabets. A table about one then reveals nothing about the other. Such
+  pairs could be refused, but codes such as `a` and `A` may be meant.
 
 ## Rules that must always hold
 1. Every disclosure that I'm shown is an exact identity, true whatever the counts are.

@@ -38,7 +38,7 @@ To accept a suggestion, paste its lines into any of the files.
 | 1 | A group is revealed |
 | 2 | A mistake, a plan that's too large (see Limits), or a file that can't be read |
 | 3 | The report couldn't be written |
-| 101 | A bug stopped the program, such as a result that failed its check |
+| 101 | A bug stopped the program, such as a result that failed its check, or `--help` couldn't be written |
 | 102 | Memory ran out. The system may kill the program first, which a shell shows as 137 |
 
 ## The language
@@ -138,7 +138,10 @@ and which items a `by` has, and end before the report's text. So these are **onl
   that they were declared, and multiply. `5-9` has 2, `85+` has 1, and `x or z` of `x, y, z, w`
   has 4. So one group with such an `or` in each of 12 categories has 16,777,216 corners.
 - A typical cell has about 5 corners. 40,000 such cells take a second or two, and 400,000 about
-  20 seconds and 1 GB. Allow 700 bytes for each corner, and more with dozens of categories.
+  20 seconds and 1 GB. Allow 700 bytes for each corner with a dozen categories.
+- The size leaves out how many categories are declared, though each further one adds up to 50 bytes
+  to every corner, even if nothing uses it. With 100 categories, 110,000 cells take about 20 seconds
+  and 1 GB.
 - A plan whose size is over 10,000,000 is refused, with its size and its largest part. Declaring
   values next to those that they're joined with makes it smaller. If you have the memory, raise the
   limit with `--max-size N`. If the plan has over 1,000,000 rows, counting may stop early, and
@@ -146,4 +149,5 @@ and which items a `by` has, and end before the report's text. So these are **onl
 - A `by` can't have more than 1,000,000 rows, plus one for each area or value of its dimension.
 - A plan within those limits can still run out of memory, or be slow. Several geographies whose
   zones are scattered at random over hundreds of areas can take minutes, because the exact multiples
-  grow very large.
+  grow very large. The search for a suggestion is repeated for each table that helps to reveal
+  something, so 4,000 tables of 3 cells take about 10 seconds.

@@ -6,7 +6,7 @@ import ./rows
 import ./syntax { Layout, Mistake, Statements, Withholding }
 import ./vocabulary { Declared, Vocabulary }
 
-// A plan of this size can take 7 GB.
+// A plan of this size can take 7 GB, and more if it has over a dozen categories.
 pub const default_max_size = 10_000_000
 
 // Past this many rows, it isn't worth listing the rest just to say how far over its limit a plan
