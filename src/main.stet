@@ -33,7 +33,7 @@ table Incomplete | message: Str {
 }
 
 fn read_plan(files: [cli.File], max_size: Size) -> Plan {
-  // No file is skipped, and no mistake is passed over.
+  // No file is skipped, and no failure to read or parse one is passed over.
   claim if succeeds {
     io.read.calls.size == files.size
       and io.read never failed
@@ -84,12 +84,13 @@ fn main() -> u8 {
   claim never uses Stdout except [io.write_stdout, cli.read, cli.report]
   claim if read_plan failed _ { result == 2 }
 
-  // Once the command line has been accepted, 0 means safe and 1 means revealed.
+  // The plan is read from all the files on the command line.
   claim cli.read<Options> called
   claim before read_plan(files, _) {
     any cli.read<Options>(_, _, _, _, _) returned options { identical(files, options.files[..]) }
   }
 
+  // Once the command line has been accepted, 0 means safe and 1 means revealed.
   claim if result <= 1 {
     after cli.read<Options> returned _ {
       any read_plan(_, _) returned plan { hides_everything(plan) == (result == 0) }

@@ -9,8 +9,7 @@ import ./vocabulary { Declared, Vocabulary }
 // A plan of this size can take 7 GB, and more if it has over a dozen categories.
 pub const default_max_size = 10_000_000
 
-// Past this many rows, it isn't worth listing the rest just to say how far over its limit a plan
-// is.
+// Past this many rows, a plan that's too large is refused without finding its exact size.
 const many_rows = 1_000_000
 
 fn is_over(size: Integer, max_size: Size) -> Bool { size.compare(Integer.from_int(max_size)) > 0 }

@@ -103,9 +103,8 @@ fn check_total(rows: [Row], allowed: Values) {
     )
   }
 
-  if not matrix.is_combination(Group { sides: [allowed] }, parts.map(part => Group {
-    sides: [part],
-  })) {
+  part_groups = parts.map(part => Group { sides: [part] })
+  if not matrix.is_combination(Group { sides: [allowed] }, part_groups) {
     fail total.mistake(
       "the other rows overlap, so their total would count some people twice. Change the rows, or "
         + "write `all` to count everyone once"
