@@ -1,20 +1,6 @@
 # Notes
 
 ## Open questions
-- **Is a withheld cell private?** The spec lists withheld cells and private groups separately, and
-  many cells are withheld only to cover another. So only a `protect` makes a count private, and a
-  withheld cell that can be worked out isn't reported unless it's protected too.
-- **Does "adding and subtracting" include dividing?** The spec also says "combine linearly", and
-  twice a count gives the count away. So `2 * group = a + b - c` is a disclosure.
-- **What about facts that aren't in the definitions,** such as that no child is married, or that a
-  cell turns out to be 0? A disclosure has to be true whatever the counts are, so these aren't used.
-- **How large may a plan be?** The spec gives no limit, but a few lines can need more memory than any
-  machine has. So a plan whose size (README.md) is over 10,000,000 is refused unless `--max-size`
-  allows it. That size can take 7 GB with a dozen categories, but about 50 GB with 100. Counting
-  categories in the size would bound the memory, and refuse some plans that are accepted today.
-- **What is the `total` of rows that overlap,** as in `0-16, 16+, total`? It could be their sum or
-  everyone, and a plan can be safe one way and not the other. So it's refused, unless some
-  combination of the rows counts everyone once. The alternative is to always read it as `all`.
 - **Is a file with no statements a mistake?** It's accepted, since a file of withholdings may be
   empty. But if an analyst's file is emptied by accident, the rest may be called safe, and only the
   report's count of tables shows it.
@@ -29,6 +15,7 @@
 4. If I withhold the suggested cells, no protected count can be worked out from what's left.
 5. I'm never told to withhold a cell that could be published with the rest.
 6. A plan with a mistake in it is refused, with the place, and is never called safe.
+7. I'm warned of every unprotected withheld cell that the published cells give, and of no other.
 
 ## Other rules
 - Files with no `table`, or no `protect`, are refused, since a file was probably left out.
@@ -48,6 +35,9 @@
   twice is allowed.
 - A name has to be used with the same characters as it was declared with. Declaring it again in
   another Unicode spelling (NFKC), such as `e` with a separate accent for `é`, is a mistake.
+- The warning is about the plan as given, before any suggestion. It lists cells in the order that the
+  tables were read, and then in the order of their rows, with the last `by` changing fastest.
+- A multiple of a count gives the count away, so `2 * group = a + b - c` is a disclosure.
 - Ages have no upper limit, so `0-120` isn't everyone.
 - The same files in the same order give the same report. Their order can change which identity and
   which suggestion are printed, but not which groups are revealed.
