@@ -120,6 +120,37 @@ test "an area can't be declared again with its accent typed another way" with sc
   })
 }
 
+const mill_plan = """
+  areas Mill, Quay
+  category sex: female, male
+  table children where area: Mill where age: 0-15
+  protect teens where area: Mill where age: 16-17
+
+  """
+
+test "an area or a category can't be declared again in other capitals" with scenarios {
+  (text, message) = each(
+    (
+      "areas mill\ntable minors where area: mill where age: 0-17\n",
+      "1:7: `mill` is already declared as `Mill`, at a.plan:1",
+    ),
+    ("category Sex: female, male\n", "1:10: `Sex` is already declared as `sex`, at a.plan:2"),
+    (
+      "category état: single, married\ncategory État: single, married\n",
+      "2:10: `État` is already declared as `état`, at b.plan:1",
+    ),
+    (
+      "category Age: 0-17, 18+\ntable minors where area: Mill by Age\n",
+      "1:10: `age` is built in, so it can't be a category",
+    ),
+  )
+  with_tool(() => {
+    write_file("a.plan", mill_plan)
+    write_file("b.plan", text)
+    expect run_command("a.plan b.plan") == refusal("b.plan:{message}")
+  })
+}
+
 test "a total of overlapping bands isn't taken to be everyone" with scenarios {
   with_tool(() => {
     // If the total is that of the rows, it gives the withheld cell.
