@@ -334,7 +334,10 @@ test "plenty of plans with a wrong word are accepted, and plenty are refused" wi
 // Each is wrong in any of the model's worlds, at the place that `^` marks.
 const mistakes: List<Text> = [
   "areas x, ^x",
+  "areas x, ^X",
   "category ^area: x",
+  "category ^AGE: x",
+  "category K: x category ^k: y",
   "category k: x category ^k: y",
   "category k: x, y define k ^y = x",
   "define ^job x = a",

@@ -230,6 +230,9 @@ fn Reader.new(statements: [Words]) -> Reader {
   }
 
   need(Set.of(declared).size == declared.size)
+  for own in [values["area"], values.keys()] {
+    need(Set.of(own.map(name => name.lower_ascii())).size == own.size)
+  }
 
   if values["area"].is_empty() { values["area"].push(anywhere) }
   Reader { values, definitions }

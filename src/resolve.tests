@@ -67,6 +67,10 @@ test "mistakes in a table or a protected group are refused" {
   expect read_plan("table t by area") fails syntax.Mistake { message: "no areas are declared", .. }
 }
 
+test "tables and protected groups may differ only in case" {
+  expect mistake_in("table Adults protect ADULTS") == "no mistake"
+}
+
 test "nothing can be declared twice, however Unicode spells its name" {
   declaration =
     each("areas @", "category @: x", "define area @ = a", "list age @ = 5", "table @", "protect @")

@@ -42,6 +42,74 @@ test "a name is declared once" {
   expect mistake_in("define age 5 = 6") == "1:12: a name for some ages can't begin with a digit"
 }
 
+// Expects the later name to be refused, as an area and as a category, whichever comes first.
+fn expect_same_name(one: Str, other: Str) {
+  for (earlier, later) in [(one, other), (other, one)] {
+    for (text, column) in [
+      ("areas {earlier}, b\nareas c, {later}", 10),
+      ("category {earlier}: v category b: v\ncategory  {later}: w", 11),
+    ] {
+      mistake = mistake_in(text)
+      expect (text, mistake.cut(' ').0) == (text, "2:{column}:")
+      expect mistake.contains("`{earlier}`") and mistake.ends_with(", at plan:1")
+    }
+  }
+}
+
+test "no letter's other case makes a new area or category, however Unicode spells it" {
+  for code in 0..=0x1FFFF {
+    c = Char.of(u32(code)) else continue
+    if not unicode.is_letter(c) or unicode.category(c).label == "Lo" { continue }
+    name = "1{c}"
+    spelled_out = unicode.nfkd(name)
+    var others = Set.of(["1{unicode.title_char(c)}", unicode.lower_simple(name)])
+    for spelling in [name, spelled_out] {
+      for cased in [unicode.upper(spelling), unicode.lower(spelling)] {
+        others.extend([cased, unicode.nfc(cased), unicode.nfd(cased)])
+      }
+    }
+
+    for other in others {
+      is_name = mistake_in("areas {other}") == "no mistake"
+      if is_name and unicode.nfkd(other) != spelled_out { expect_same_name(name, other) }
+    }
+  }
+}
+
+test "whole words are the same name in capitals" {
+  (name, capitals) = each(
+    ("Gießen", "GIESSEN"),
+    ("Άργος", "ΆΡΓΟΣ"),
+    ("Київ", "КИЇВ"),
+    ("Mill", "ＭＩＬＬ"),
+    ("Kırşehir", "KIRŞEHİR"),
+    ("Kırşehir", "KIRŞEHIR"),  // A spreadsheet that doesn't know Turkish writes this.
+  )
+  expect_same_name(name, capitals)
+}
+
+test "a built-in name can't be a category in any case" {
+  (name, built_in) = each(("Area", "area"), ("AREA", "area"), ("aGe", "age"), ("Ａｇｅ", "age"))
+  expect mistake_in("category {name}: x")
+    == "1:10: `{built_in}` is built in, so it can't be a category"
+}
+
+test "names that differ in more than case are distinct" {
+  expect mistake_in("areas Mill, Mil, \u{41C}ill, état, Etat, Kır, Kir, ILA, İLA") == "no mistake"
+  expect mistake_in("areas Kır\nareas Kir\nareas KİR")
+    == "3:7: `KİR` is already declared as `Kir`, at plan:2"
+}
+
+test "case still tells other names apart, and matters where a name is used" {
+  expect meaning("category grade: a, A", "grade", "A") == values.range(1, none)
+  expect meaning("areas a, b define area x = a define area X = b", "area", "X")
+    == values.range(1, none)
+  expect mistake_in("areas Age, Sex, a category sex: f define area A = a") == "no mistake"
+  expect mistake_in("areas Mill\ndefine area x = mill") == "2:17: unknown area `mill`"
+  expect mistake_in("category sex: f\ndefine Sex x = f")
+    == "2:8: `Sex` isn't `area`, `age` or a declared category"
+}
+
 test "a definition has to mean something, even if nothing uses it" {
   expect mistake_in("define area x = y") == "1:17: unknown area `y`"
   expect mistake_in("define sex x = y") == "1:8: `sex` isn't `area`, `age` or a declared category"
