@@ -4,9 +4,10 @@
 - **Is a file with no statements a mistake?** It's accepted, since a file of withholdings may be
   empty. But if an analyst's file is emptied by accident, the rest may be called safe, and only the
   report's count of tables shows it.
-- **Are `Mill` and `mill` different areas?** They are if both are declared, and so are names that
-  look alike in different alphabets. A table about one then reveals nothing about the other. Such
-  pairs could be refused, but codes such as `a` and `A` may be meant.
+- **Does a name from `define area` count as an area** for the rule on capitals? It's taken to be one
+  of the other names, which stay distinct. So `areas town` is accepted beside
+  `define area Town = Mill or Quay`, and a table about `town` then reveals nothing about `Town`.
+  Counting it would catch that slip, and would also refuse `define area MILL = Mill or Quay`.
 
 ## Rules that must always hold
 1. Every disclosure that I'm shown is an exact identity, true whatever the counts are.
@@ -14,7 +15,8 @@
 3. If the published cells of all the tables together give a protected count, I'm told.
 4. If I withhold the suggested cells, no protected count can be worked out from what's left.
 5. I'm never told to withhold a cell that could be published with the rest.
-6. A plan with a mistake in it is refused, with the place, and is never called safe.
+6. A plan with a mistake in it is refused, with the place, and is never called safe. That includes
+   an area or a category that's declared twice in any case.
 7. I'm warned of every unprotected withheld cell that the published cells give, and of no other.
 
 ## Other rules
@@ -35,6 +37,8 @@
   twice is allowed.
 - A name has to be used with the same characters as it was declared with. Declaring it again in
   another Unicode spelling (NFKC), such as `e` with a separate accent for `é`, is a mistake.
+- In comparing the case of areas or categories, `ß` matches `SS`. `I` matches `i` and Turkish `ı`, and
+  `İ` matches `i`. Accents and dots count, so `état` isn't `ETAT`, and `Kır` isn't `Kir`.
 - The warning is about the plan as given, before any suggestion. It lists cells in the order that the
   tables were read, and then in the order of their rows, with the last `by` changing fastest.
 - A multiple of a count gives the count away, so `2 * group = a + b - c` is a disclosure.

@@ -80,6 +80,10 @@ A `where` or a `by` names `area`, `age` or a category. A `by` has these kinds of
 
 - Statements can be in any order and any file, and can run over several lines. Names are made of
   letters, digits and `_ - + . '`, and case matters. The language's own words can't be names.
+- Two of the `areas`, or two categories, can't have names that differ only in upper and lower case,
+  and no category can be `area` or `age` in any case. Other names can, such as a category's values
+  `a` and `A`, or an area `town` and a `define area Town`. Misspellings, dropped accents and
+  look-alikes from different alphabets aren't caught: once declared, they stand for other people.
 - The rows beside a `total` may include subtotals, but some way of combining them has to count
   everyone just once. So `0-16, 16+, total` is a mistake, and `each, Town, total` isn't.
 - A table with no `by` has one cell, which has the table's name.
@@ -102,6 +106,8 @@ These are **proved**, for every run that ends without a crash:
 
 - No report is printed until every file on the command line has been read.
 - If a file can't be read or the plan is refused, the exit code is 2, and no report is printed.
+- A plan is refused if any two of its areas, or of its categories, have the same name. Which
+  capitals and spellings count as the same is only tested, on every letter that has a case.
 - Every `table` and `protect` that was read has a cell for each combination of its rows, and there
   are no other cells. Each counts just the people who meet every `where` and are in its row of
   every `by`.

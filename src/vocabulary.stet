@@ -1,5 +1,6 @@
 // The dimensions that a plan declares, and what each name for their values means.
 import unicode
+import ./caseless
 import ./plan { Place }
 import ./syntax { Choice, Definition, Item, Mistake, Statements, Word }
 import ./values { Values }
@@ -13,19 +14,48 @@ pub type Dimension {
 
 pub type Vocabulary { pub readonly dimensions: List<Dimension> }
 
-// The places where the names of one kind were declared.
-pub type Declared { places: Map<Text, Place> = Map() }
+// The names of one kind that have been declared.
+pub type Declared { names: Map<Text, Word> = Map() }
 
 pub fn Declared.new() -> Declared { Declared {} }
 
 pub fn Declared.add(edit self, name: Word) {
   // Two names that only differ in how they're encoded would pass for one.
   key = unicode.nfkc(name.text)
-  if @places.get(key) is some(earlier) {
-    fail name.mistake("`{name.text}` is already declared, at {earlier.file}:{earlier.line}")
-  }
+  if @names.get(key) is some(earlier) { fail declared_again(name, earlier) }
+  @names[key] = name
+}
 
-  @places[key] = name.place
+fn declared_again(name: Word, earlier: Word) -> Mistake {
+  is_same_case = unicode.nfkc(name.text) == unicode.nfkc(earlier.text)
+  spelling = if is_same_case { "" } else { " as `{earlier.text}`" }
+  place = earlier.place
+  name.mistake("`{name.text}` is already declared{spelling}, at {place.file}:{place.line}")
+}
+
+// A table about an area or a category in other capitals would seem to be about other people.
+fn check_distinct_in_any_case(names: [Word]) {
+  claim succeeds
+    == every i in 0..names.size, j in 0..i { not caseless.is_same(names[j].text, names[i].text) }
+
+  var by_key = Map<Text, List<Size>>()
+  for index, name in names {
+    invariant every i in 0..index, j in 0..i { not caseless.is_same(names[j].text, names[i].text) }
+    invariant every _, found in by_key {
+      every at in found { at < index }
+    }
+
+    invariant every at in 0..index {
+      by_key.get(caseless.key(names[at].text)) is some(found) and found.has(at)
+    }
+
+    edit similar = by_key.get_or_insert(caseless.key(name.text), [])
+    for at in similar {
+      if caseless.is_same(names[at].text, name.text) { fail declared_again(name, names[at]) }
+    }
+
+    similar.push(index)
+  }
 }
 
 pub fn Dimension.is_age(self) -> Bool { @name == "age" }
@@ -123,16 +153,32 @@ fn Dimension.new(name: Str, members: [Word], definitions: [Definition]) -> Dimen
 }
 
 pub fn Vocabulary.new(statements: Statements) -> Vocabulary {
+  // No area or category is declared twice, in any case.
+  claim if succeeds {
+    every i in 0..statements.areas.size, j in 0..i {
+      not caseless.is_same(statements.areas[j].text, statements.areas[i].text)
+    }
+  }
+
+  claim if succeeds {
+    every i in 0..statements.categories.size, j in 0..i {
+      not caseless.is_same(statements.categories[j].name.text, statements.categories[i].name.text)
+    }
+  }
+
   var members: Map<Text, List<Word>> = Map.of_pairs([("area", statements.areas), ("age", [])])
-  var declared = Declared()
   for category in statements.categories {
-    if category.name.text is "area" | "age" {
-      fail category.name.mistake("`{category.name.text}` is built in, so it can't be a category")
+    for built_in in ["area", "age"] {
+      if caseless.is_same(category.name.text, built_in) {
+        fail category.name.mistake("`{built_in}` is built in, so it can't be a category")
+      }
     }
 
-    declared.add(category.name)
     members[category.name.text] = category.values
   }
+
+  check_distinct_in_any_case(statements.categories.map(category => category.name))
+  check_distinct_in_any_case(statements.areas)
 
   var dimensions = List<Dimension>()
   for name, words in members {
