@@ -151,6 +151,17 @@ test "an area or a category can't be declared again in other capitals" with scen
   })
 }
 
+const empty_file_message =
+  "the file is empty. If it's meant to be, a # comment will get it accepted"
+
+test "the rest of a plan isn't called safe when a file has been emptied" with scenarios {
+  with_tool(() => {
+    write_file("a.plan", mill_plan)
+    write_file("b.plan", "\n \t\n")
+    expect run_command("a.plan b.plan") == refusal("b.plan:1:1: {empty_file_message}")
+  })
+}
+
 test "a total of overlapping bands isn't taken to be everyone" with scenarios {
   with_tool(() => {
     // If the total is that of the rows, it gives the withheld cell.
