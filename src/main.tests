@@ -224,9 +224,37 @@ test "the files of a random plan get the model's verdict, in any order" (seed: u
       // The printed suggestion is enough in the model, and the command accepts it.
       lines = run.stdout.lines().filter(line => line.starts_with("withhold "))
       expect not world.revealed(lines.map(line => copy line.trim_prefix("withhold "))).has(true)
-      write_file("more", lines.join("\n"))
+      write_file("more", "# There may be none.\n" + lines.join("\n"))
       expect run_command("more {order.join(" ")}").exit_code == 0
     }
+  })
+}
+
+table Blank | text: Str {
+  space     | " "
+  tab       | "\t"
+  line_feed | "\n"
+  cr_lf     | "\r\n"
+}
+
+test "any blank file in a random plan is refused, until it has a comment" (
+  seed: u64,
+  position: u8,
+  has_byte_order_mark: Bool,
+  blanks: List<Blank>,
+) with scenarios {
+  mark = if has_byte_order_mark { "\u{FEFF}" } else { "" }
+  text = mark + blanks.map(blank => blank.text).join("")
+  with_tool(() => {
+    var names = write_files(model.random_world(seed).files)
+    without = run_command(names.join(" "))
+    expect without.exit_code is 0 | 1
+
+    names.insert(Int(position) % (names.size + 1), "blank")
+    write_file("blank", text)
+    expect run_command(names.join(" ")) == refusal("blank:1:1: {empty_file_message}")
+    write_file("blank", text + "#")
+    expect run_command(names.join(" ")) == without
   })
 }
 

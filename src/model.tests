@@ -250,7 +250,7 @@ fn Author.world(edit self) -> World {
 
   World {
     text: files.join(""),
-    files,
+    files: files.filter(file => not file.is_empty()),
     cells: @statements.flat_map(statement => statement.cells),
     secrets: @statements.flat_map(statement => statement.secrets),
   }

@@ -244,6 +244,7 @@ fn Slot.count(self) -> Count {
 }
 
 pub fn read_files(files: [Text]) -> Meaning {
+  need(files.all(file => file.contains("#") or not words_of(file).is_empty()))
   statements = files.flat_map(file => pieces(words_of(file), statement_starts))
   reader = Reader(statements)
   var cells = List<Slot>(), secrets = List<Slot>()
