@@ -1,9 +1,6 @@
 # Notes
 
 ## Open questions
-- **Is a file with no statements a mistake?** It's accepted, since a file of withholdings may be
-  empty. But if an analyst's file is emptied by accident, the rest may be called safe, and only the
-  report's count of tables shows it.
 - **Does a name from `define area` count as an area** for the rule on capitals? It's taken to be one
   of the other names, which stay distinct. So `areas town` is accepted beside
   `define area Town = Mill or Quay`, and a table about `town` then reveals nothing about `Town`.
@@ -16,7 +13,7 @@
 4. If I withhold the suggested cells, no protected count can be worked out from what's left.
 5. I'm never told to withhold a cell that could be published with the rest.
 6. A plan with a mistake in it is refused, with the place, and is never called safe. That includes
-   an area or a category that's declared twice in any case.
+   an empty file, and an area or a category that's declared twice in any case.
 7. I'm warned of every unprotected withheld cell that the published cells give, and of no other.
 
 ## Other rules

@@ -84,6 +84,8 @@ A `where` or a `by` names `area`, `age` or a category. A `by` has these kinds of
   and no category can be `area` or `age` in any case. Other names can, such as a category's values
   `a` and `A`, or an area `town` and a `define area Town`. Misspellings, dropped accents and
   look-alikes from different alphabets aren't caught: once declared, they stand for other people.
+- A file with nothing but spaces, tabs, line ends or a byte order mark is a mistake, since it may have
+  been emptied by accident. A comment is enough to get it accepted.
 - The rows beside a `total` may include subtotals, but some way of combining them has to count
   everyone just once. So `0-16, 16+, total` is a mistake, and `each, Town, total` isn't.
 - A table with no `by` has one cell, which has the table's name.
@@ -104,7 +106,7 @@ If a check ever failed, the program would stop with an error and not print that 
 
 These are **proved**, for every run that ends without a crash:
 
-- No report is printed until every file on the command line has been read.
+- No report is printed until every file on the command line has been read, or if one is empty.
 - If a file can't be read or the plan is refused, the exit code is 2, and no report is printed.
 - A plan is refused if any two of its areas, or of its categories, have the same name. Which
   capitals and spellings count as the same is only tested, on every letter that has a case.

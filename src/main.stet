@@ -46,6 +46,10 @@ fn read_plan(files: [cli.File], max_size: Size) -> Plan {
     every file in files { io.read(file.path()) returned _ }
   }
 
+  claim if succeeds {
+    every io.read(_, _) returned contents { not syntax.is_blank(contents) }
+  }
+
   claim if succeeds { result.tables.size > 0 and result.secrets.size > 0 }
 
   var statements = Statements {}

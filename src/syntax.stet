@@ -60,10 +60,17 @@ fn looks_like_line_break(c: Char) -> Bool {
 
 fn code_point(c: Char) -> Text { "U+{Int(c).hex(4).upper_ascii()}" }
 
+const byte_order_mark = "\u{FEFF}"
+
+pub fn is_blank(contents: [u8]) -> Bool {
+  bytes = contents.strip_prefix(byte_order_mark) else contents
+  bytes.all(byte => byte is ' ' | '\t' | '\r' | '\n')
+}
+
 fn decode(file: Str, contents: [u8]) -> Str {
   from contents
 
-  bytes = contents.strip_prefix("\u{FEFF}") else contents
+  bytes = contents.strip_prefix(byte_order_mark) else contents
   if bytes.utf8() is some(text) { return text }
 
   at = bytes.find_invalid_utf8() else panic("the bytes aren't UTF-8")
@@ -227,6 +234,16 @@ fn Parser.definition(edit self, is_list: Bool) -> Definition {
 
 // Adds the statements of one file.
 pub fn Statements.add_file(edit self, file: Str, contents: [u8]) {
+  claim if is_blank(contents) { fails }
+
+  // If the file was emptied by accident, the others would be checked without its tables.
+  if is_blank(contents) {
+    fail Mistake {
+      place: Place { file, line: 1, column: 1 },
+      message: "the file is empty. If it's meant to be, a # comment will get it accepted",
+    }
+  }
+
   var parser = Parser { tokens: tokens_of(file, decode(file, contents)) }
   while not parser.peek().text.is_empty() {
     if parser.eat("areas") {

@@ -17,9 +17,9 @@ fn mistake_in(text: Str) -> Text {
 }
 
 test "an age band includes both of its ends" {
-  expect meaning("", "age", "5-9") == values.range(5, 10)
-  expect meaning("", "age", "0") == values.range(0, 1)
-  expect meaning("", "age", "85+") == values.range(85, none)
+  expect meaning("areas a", "age", "5-9") == values.range(5, 10)
+  expect meaning("areas a", "age", "0") == values.range(0, 1)
+  expect meaning("areas a", "age", "85+") == values.range(85, none)
 }
 
 test "names can be used before they're declared" {
