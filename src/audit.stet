@@ -1,4 +1,4 @@
-// Finds the protected groups whose counts the published cells give away.
+// Finds the protected groups and the withheld cells whose counts the published cells give away.
 import big { Integer }
 import random
 import ./fractions { Fraction }
@@ -12,8 +12,8 @@ import ./span { Span }
 import ./vectors { Entry, Vector }
 
 // `identities` has an item for each protected group, which is none if the group is safe. `shift`
-// shows that all of those are.
-pub data Audit { identities: List<Identity?>, shift: Shift }
+// shows that all of those are. `exposed` has the unprotected withheld cells that can be worked out.
+pub data Audit { identities: List<Identity?>, shift: Shift, exposed: List<Size> }
 
 pub fn Audit.is_safe(self) -> Bool { @identities.all(identity => identity is none) }
 
@@ -68,7 +68,9 @@ pub spec fn hides_everything(plan: Plan) -> Bool {
 }
 
 fn Audit.is_right_about(self, plan: Plan) -> Bool {
-  claim if result { are_right_verdicts(@identities, plan) }
+  claim if result {
+    are_right_verdicts(@identities, plan) and @shift.spares(plan.cells)
+  }
 
   if @identities.size != plan.secrets.size or not @shift.is_invisible(plan.cells) { return false }
   for index, secret in plan.secrets {
@@ -86,9 +88,49 @@ fn Audit.is_right_about(self, plan: Plan) -> Bool {
   true
 }
 
+spec fn is_only_withheld(cell: Cell, plan: Plan) -> Bool {
+  cell.is_withheld and every secret in plan.secrets { secret.group != cell.group }
+}
+
+// These are unprotected withheld cells, each once and in order, and no other can be worked out.
+pub spec fn has_every_exposed(listed: [Size], plan: Plan) -> Bool {
+  (every index in listed {
+    index < plan.cells.size and is_only_withheld(plan.cells[index], plan)
+  })
+    and (every i in 0..listed.size, j in 0..i { listed[j] < listed[i] })
+    and every index, cell in plan.cells {
+      if is_only_withheld(cell, plan) { listed.has(index) or is_hidden(cell.group, plan.cells) }
+    }
+}
+
+// Returns the unprotected withheld cells that the shift doesn't show to be hidden.
+fn unshifted_cells(plan: Plan, shift: Shift) -> List<Size> {
+  claim if shift.spares(plan.cells) { has_every_exposed(result, plan) }
+
+  protected = Set.of(plan.secrets.map(secret => secret.group))
+  var cells = List<Size>()
+  for index, cell in plan.cells {
+    if not cell.is_withheld or protected.has(cell.group) { continue }
+    if not shift.changes(cell.group) { cells.push(index) }
+  }
+
+  prove every cell in plan.cells {
+    if shift.spares(plan.cells) and shift.effect(cell.group) != 0 {
+      is_hidden(cell.group, plan.cells)
+    }
+  } by {
+    if shift.spares(plan.cells) and shift.effect(cell.group) != 0 {
+      shifts.invisible_shift_hides(shift, cell.group, plan.cells)
+    }
+  }
+
+  cells
+}
+
 pub fn run(plan: Plan) -> Audit {
   claim are_right_verdicts(result.identities, plan)
   claim result.is_safe() == hides_everything(plan)
+  claim has_every_exposed(result.exposed, plan)
 
   matrix = Matrix(plan)
   var known = Span(matrix.points.size), redundant = List<Size>()
@@ -102,8 +144,13 @@ pub fn run(plan: Plan) -> Audit {
 
   // A shift can be unlucky, but only a bug would make three fail.
   for seed in 0..3 {
-    audit = Audit { identities, shift: random_shift(plan, matrix, known, u64(seed)) }
-    if audit.is_right_about(plan) { return audit }
+    shift = random_shift(plan, matrix, known, u64(seed))
+    audit = Audit { identities, exposed: unshifted_cells(plan, shift), shift }
+
+    // Elimination is slow for a hidden cell, so it only confirms the ones that the shift leaves.
+    // They get no identities, since thousands of cells could each need thousands of terms.
+    is_confirmed = audit.exposed.all(cell => known.reduce(matrix.cells[cell]).rest.is_empty())
+    if is_confirmed and audit.is_right_about(plan) { return audit }
   }
 
   panic("the evidence for a verdict failed its check")

@@ -108,3 +108,57 @@ test "the model's worlds have plenty of both verdicts" {
   expect verdicts.count(revealed => revealed.has(true)) >= 15
   expect verdicts.count(revealed => revealed.has(false)) >= 15
 }
+
+fn exposed_in(text: Str) -> List<Text> {
+  plan = read_plan(text)
+  run(plan).exposed.map(cell => plan.cells[cell].name)
+}
+
+test "a withheld cell is exposed by its total, until another is withheld" {
+  text = "areas a, b, c table t by area: each, total withhold t[a]\n"
+  expect exposed_in(text) == ["t[a]"]
+  expect exposed_in(text + "withhold t[c]") == []
+}
+
+test "a cell is exposed if twice its count is known, in each table that withholds it" {
+  text = """
+    areas a, b, c
+    table u where area: a
+    table t by area: a or b, b or c, a or c, c, a
+    withhold t[a] withhold t[c] withhold u
+    """
+  expect exposed_in(text) == ["u", "t[c]", "t[a]"]
+}
+
+test "a cell is left out just if a protected group has the same people, however it's written" {
+  text = """
+    areas a, b
+    category kind: person
+    table t by age: 0-17, 18+, total
+    withhold t[0-17]
+
+    """
+  same = "where age: 10-17 or 0-9 or 5 where area: b or a where kind: person"
+  expect exposed_in(text + "protect p {same}") == []
+  expect exposed_in(text + "protect p by age: 0-16, 17, 0-18") == ["t[0-17]"]
+}
+
+test "the same cells are exposed as in the model" (seed: u64) {
+  world = model.random_world(seed)
+  expect exposed_in(world.text) == world.exposed()
+}
+
+test "the model's worlds have plenty of exposed, hidden and protected withheld cells" {
+  var with_exposed = 0, with_hidden = 0, with_protected = 0
+  for seed in 0..100 {
+    world = model.random_world(u64(seed))
+    withheld = world.cells.filter(cell => cell.is_withheld)
+    protected = withheld.count(cell => world.secrets.any(secret => secret.kinds == cell.kinds))
+    exposed = world.exposed().size
+    if exposed > 0 { with_exposed += 1 }
+    if protected > 0 { with_protected += 1 }
+    if withheld.size > exposed + protected { with_hidden += 1 }
+  }
+
+  expect with_exposed >= 30 and with_hidden >= 30 and with_protected >= 10
+}

@@ -312,3 +312,13 @@ pub fn World.revealed(self, also_withheld: [Text]) -> List<Bool> {
   rows = independent(published.map(cell => cell.kinds))
   @secrets.map(secret => eliminated(secret.kinds, rows).all(amount => amount == 0))
 }
+
+// Names the withheld cells that are combinations of the published ones, apart from those that count
+// the same people as a protected group.
+pub fn World.exposed(self) -> List<Text> {
+  rows = independent(@cells.filter(cell => not cell.is_withheld).map(cell => cell.kinds))
+  @cells
+    .filter(cell => cell.is_withheld and not @secrets.any(secret => secret.kinds == cell.kinds))
+    .filter(cell => eliminated(cell.kinds, rows).all(amount => amount == 0))
+    .map(cell => cell.name)
+}
