@@ -32,6 +32,14 @@ withhold children[Moor, female]
 
 To accept a suggestion, paste its lines into any of the files.
 
+A withheld cell that the published cells give away is listed just before the verdict, unless it counts
+the same people as a protected group. This changes no verdict, exit code or suggestion. If the count
+should be private, add a `protect` for it.
+
+    Warning: 2 unprotected withheld cells can be worked out:
+      people[Quay, female]
+      people[Quay, male]
+
 | Exit code | Meaning |
 |-|-|
 | 0 | The plan is safe, or `--help` was printed |
@@ -101,6 +109,8 @@ If a check ever failed, the program would stop with an error and not print that 
 - Each disclosure is an exact identity, true whatever the counts are, and uses no withheld cell.
 - If a group isn't reported, then no sum of multiples of the published cells gives its count.
 - With the suggested cells withheld too, that holds for every protected group, across all tables.
+- If a withheld cell isn't in the warning, then no such sum gives its count, or else it counts the
+  same people as a protected group.
 - Once the command line is accepted, the exit code is 0 only if no protected count can be worked
   out, and 1 only if one can.
 
@@ -130,6 +140,8 @@ and which items a `by` has, and end before the report's text. So these are **onl
   or word have to be refused, or else read as a second, plain reader reads them (src/reader.tests).
   The place is tested on a list of mistakes, each put into random plans.
 - Printing the report. Its arithmetic and suggestions are read back and checked in the model.
+- That each cell in the warning really can be worked out, and that no protected group has just its
+  people. Random plans get the same list as in the model, in the same order.
 - That the search finds an answer which passes the checks.
 - That no suggested cell could be published along with the rest.
 - That a plan which is too large is refused.

@@ -84,6 +84,104 @@ test "multiples are printed on both sides" with scenarios {
   })
 }
 
+const two_areas = "areas Mill, Quay\ncategory sex: female, male\n"
+
+test "withheld cells that a total gives are each listed once, in the table's order" with scenarios {
+  plan = """
+    table people by area: each, total by sex
+    withhold people[Quay, male]
+    withhold people[Quay, *]
+    protect oldest where age: 90+
+    """
+  stdout = """
+    Checked 1 table, with 4 cells published and 2 withheld.
+    The population splits into 8 elementary groups: 2 by area, 2 by age, 2 by sex.
+
+    Warning: 2 unprotected withheld cells can be worked out:
+      people[Quay, female]
+      people[Quay, male]
+
+    Safe: 0 of 1 protected group revealed.
+
+    """
+  with_tool(() => {
+    write_file("a.plan", two_areas + plan)
+    expect run_command("a.plan") == CommandResult { stdout }
+  })
+}
+
+test "a withheld cell that another file's table gives is listed" with scenarios {
+  stdout = """
+    Checked 2 tables, with 2 cells published and 2 withheld.
+    The population splits into 8 elementary groups: 2 by area, 2 by age, 2 by sex.
+
+    Warning: 1 unprotected withheld cell can be worked out:
+      people[Quay]
+
+    Safe: 0 of 1 protected group revealed.
+
+    """
+  with_tool(() => {
+    plan = "table people by area withhold people[*] protect oldest where age: 90+"
+    write_file("a.plan", two_areas + plan)
+    write_file("b.plan", "table quay where area: Quay by sex")
+    expect run_command("a.plan b.plan") == CommandResult { stdout }
+  })
+}
+
+test "the warning follows the disclosures, and leaves out their cells" with scenarios {
+  plan = """
+    table people by area: each, total by sex
+    withhold people[Quay, *]
+    protect women where area: Quay where sex: female
+    """
+  stdout = """
+    Checked 1 table, with 4 cells published and 2 withheld.
+    The population splits into 4 elementary groups: 2 by area, 2 by sex.
+
+    women (a.plan:5) is revealed by people (a.plan:3):
+      women =
+        + people[total, female]
+        - people[Mill, female]
+
+    Warning: 1 unprotected withheld cell can be worked out:
+      people[Quay, male]
+
+    Not safe: 1 of 1 protected group revealed.
+
+    # Withhold 1 more cell:
+    withhold people[Mill, female]
+    # Checked again, all tables together: no protected group is then revealed.
+
+    """
+  with_tool(() => {
+    write_file("a.plan", two_areas + plan)
+    expect run_command("a.plan") == CommandResult { exit_code: 1, stdout }
+  })
+}
+
+test "withheld cells that cover each other get no warning" with scenarios {
+  plan = """
+    areas Mill, Quay
+    category grade: a, A
+    table t by area: each, total by grade: each, total
+    withhold t[Mill, a] withhold t[Mill, A] withhold t[Quay, a] withhold t[Quay, A]
+    protect p where area: Mill where grade: A
+    """
+  stdout = """
+    Checked 1 table, with 5 cells published and 4 withheld.
+    The population splits into 4 elementary groups: 2 by area, 2 by grade.
+
+    Safe: 0 of 1 protected group revealed.
+
+    """
+  with_tool(() => {
+    write_file("a.plan", plan)
+    write_file("b.plan", "# Nothing more is withheld yet.\n")
+    expect run_command("a.plan b.plan") == CommandResult { stdout }
+  })
+}
+
 test "a plan that can't be read in full gets no verdict" with scenarios {
   with_tool(() => {
     write_file("typo", "table t\n  by area: Mill, Key")
@@ -205,8 +303,14 @@ fn revealed_in(output: Str) -> List<Text> {
   headings.map(line => copy line.cut_text(" (").0).sorted()
 }
 
+fn warned_in(output: Str) -> List<Text> {
+  warning = output.cut_text("\nWarning: ").1 else return []
+  warning.cut_text("\n\n").0.lines()[1..].map(line => copy line.trim())
+}
+
 test "the files of a random plan get the model's verdict, in any order" (seed: u64) with scenarios {
   world = model.random_world(seed)
+  exposed = world.exposed()
   var revealed = List<Text>()
   for index, is_revealed in world.revealed([]) {
     if is_revealed { revealed.push(world.secrets[index].name) }
@@ -220,6 +324,8 @@ test "the files of a random plan get the model's verdict, in any order" (seed: u
       expect run.exit_code == if revealed.is_empty() { 0 } else { 1 }
       expect run.stdout.contains("\nSafe: ") == revealed.is_empty()
       expect revealed_in(run.stdout) == revealed.sorted()
+      expect warned_in(run.stdout).sorted() == exposed.sorted()
+      if order == names { expect warned_in(run.stdout) == exposed }
 
       // The printed suggestion is enough in the model, and the command accepts it.
       lines = run.stdout.lines().filter(line => line.starts_with("withhold "))

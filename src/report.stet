@@ -1,6 +1,6 @@
 // The text that the command prints.
 import big { Integer }
-import ./audit { Audit, are_right_verdicts }
+import ./audit { Audit, are_right_verdicts, has_every_exposed }
 import ./identities { Identity }
 import ./plan { Place, Plan, Secret }
 import ./shifts { is_hidden }
@@ -51,8 +51,17 @@ fn disclosure(plan: Plan, secret: Secret, identity: Identity) -> Text {
   text
 }
 
+fn warning(plan: Plan, exposed: [Size]) -> Text {
+  if exposed.is_empty() { return "" }
+
+  count = exposed.size.with_noun("unprotected withheld cell", "unprotected withheld cells")
+  var text = "Warning: {count} can be worked out:\n"
+  for cell in exposed { text.add("  {plan.cells[cell].name}\n") }
+  text + "\n"
+}
+
 pub fn verdict(plan: Plan, audit: Audit) -> Text {
-  proved require are_right_verdicts(audit.identities, plan)
+  proved require are_right_verdicts(audit.identities, plan), has_every_exposed(audit.exposed, plan)
 
   var text = "\n"
   for index, found in audit.identities {
@@ -60,6 +69,8 @@ pub fn verdict(plan: Plan, audit: Audit) -> Text {
       text.add("{disclosure(plan, plan.secrets[index], identity)}\n")
     }
   }
+
+  text.add(warning(plan, audit.exposed))
 
   revealed = audit.identities.count(found => found is not none).with_commas()
   protected = plan.secrets.size.with_noun("protected group", "protected groups")

@@ -20,7 +20,7 @@ test "the printed arithmetic is true in the model, and uses no withheld cell" (s
   var printed = List<Text>()
   for paragraph in verdict(plan, audit.run(plan)).trim().split_text("\n\n") {
     lines = paragraph.lines()
-    if lines.size == 1 { continue }
+    if lines.size == 1 or paragraph.starts_with("Warning: ") { continue }
 
     var balance = Map<Int, Int>()
     printed.push(lines[0].cut_text(" (").0)

@@ -1,0 +1,31 @@
+#!/bin/sh
+# Checks plans of 40,000 cells with a tenth of them withheld, which should each take about a second.
+set -eu
+
+# Expects a warning of $2 cells for the plan in the file $1.
+expect_warning() {
+  timeout 30 "$PROGRAM" "$1" > report
+  grep -q 'with 36,000 cells published and 4,000 withheld.$' report
+  grep -qx "Warning: $2 unprotected withheld cells can be worked out:" report
+  test "$(grep -c '^  ' report)" = "$(echo "$2" | tr -d ,)"
+  grep -qx 'Safe: 0 of 1 protected group revealed.' report
+}
+
+# 2,000 areas withhold one cell, which their total gives, and 1,000 withhold two.
+{
+  echo 'protect oldest where age: 90+'
+  echo 'table t by area: each, total by age: 0-79 step 10, 80+, total'
+  seq 3999 | sed 's/^/areas a/'
+  seq 2000 | sed 's/.*/withhold t[a&, 0-9]/'
+  seq 2001 3000 | sed 's/.*/withhold t[a&, 0-9] withhold t[a&, 80+]/'
+} > totals.plan
+expect_warning totals.plan 2,000
+
+# Each withheld cell is the sum of up to 36,000 published ones.
+{
+  echo 'category sex: f, m protect women where sex: f'
+  echo 'table years by age: 0-35999 step 1'
+  echo 'withhold sums[*] table sums by age:'
+  seq 8 9 35999 | sed 's/^/0-/' | paste -s -d , -
+} > sums.plan
+expect_warning sums.plan 4,000
