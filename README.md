@@ -116,10 +116,11 @@ If a check ever failed, the program would stop with an error and not print that 
 
 These are **proved**, for every run that ends without a crash:
 
-- No report is printed until every file on the command line has been read, or if one is empty.
+- No report is printed until every file on the command line has been read.
 - If a file can't be read or the plan is refused, the exit code is 2, and no report is printed.
-- A plan is refused if any two of its areas, or of its categories, have the same name. Which
-  capitals and spellings count as the same is only tested, on every letter that has a case.
+- A plan is refused if any of its files is empty, or if any two of its areas, or of its categories,
+  have the same name. What counts as empty, and which capitals and spellings count as the same name,
+  is only tested: on random blank files, and on every letter that has a case.
 - Every `table` and `protect` that was read has a cell for each combination of its rows, and there
   are no other cells. Each counts just the people who meet every `where` and are in its row of
   every `by`.
@@ -136,10 +137,10 @@ and which items a `by` has, and end before the report's text. So these are **onl
   band, a value, a `define`, `each` or `total` stands for, gathering a `by`'s items and lists, and
   naming rows and cells. Random plans that use the whole language, over several files, are compared
   cell by cell with a plain model (src/model.tests).
-- That a plan with a mistake is refused, and one with none is accepted. Plans with a wrong character
-  or word have to be refused, or else read as a second, plain reader reads them (src/reader.tests).
-  The place is tested on a list of mistakes, each put into random plans.
-- Printing the report. Its arithmetic and suggestions are read back and checked in the model.
+- That a plan with any other mistake is refused, and one with none is accepted. Plans with a wrong
+  character or word have to be refused, or else read as a second, plain reader reads them
+  (src/reader.tests). The place is tested on a list of mistakes, each put into random plans.
+- Printing the report. Its arithmetic, warning and suggestions are read back and checked in the model.
 - That each cell in the warning really can be worked out, and that no protected group has just its
   people. Random plans get the same list as in the model, in the same order.
 - That the search finds an answer which passes the checks.
@@ -171,3 +172,6 @@ and which items a `by` has, and end before the report's text. So these are **onl
   zones are scattered at random over hundreds of areas can take minutes, because the exact multiples
   grow very large. The search for a suggestion is repeated for each table that helps to reveal
   something, so 4,000 tables of 3 cells take about 10 seconds.
+- 40,000 cells with a tenth of them withheld usually take a second or two. The slow case is one table
+  with three long `by`s that all have totals, and withheld cells scattered at random. At 34 by 34 by
+  35 rows, that takes under 10 seconds with each `total` last, but 4 minutes with each `total` first.
