@@ -1,20 +1,23 @@
 # Notes
 
 ## Open questions
-- **Does a name from `define area` count as an area** for the rule on capitals? It's taken to be one
-  of the other names, which stay distinct. So `areas town` is accepted beside
-  `define area Town = Mill or Quay`, and a table about `town` then reveals nothing about `Town`.
-  Counting it would catch that slip, and would also refuse `define area MILL = Mill or Quay`.
+- **Is a withheld cell listed if it's also a protected group that was left out?** Nobody can be in
+  either, so the cell is known to be 0, yet it has "the same possible people" as that group. It's
+  listed, since a group that was left out is taken to be no longer protected.
 
 ## Rules that must always hold
-1. Every disclosure that I'm shown is an exact identity, true whatever the counts are.
+1. Every disclosure that I'm shown is an exact identity, true whatever the counts are, so long as
+   nobody is in the `impossible` statements that it names. It names none that it could do without.
 2. A withheld cell is never used as a known value.
-3. If the published cells of all the tables together give a protected count, I'm told.
-4. If I withhold the suggested cells, no protected count can be worked out from what's left.
+3. If the published cells of all the tables and the `impossible` statements together give the count
+   of a protected group that anyone could be in, I'm told. No statement is ever skipped.
+4. If I withhold the suggested cells, no such count can be worked out from what's left.
 5. I'm never told to withhold a cell that could be published with the rest.
 6. A plan with a mistake in it is refused, with the place, and is never called safe. That includes
-   an empty file, and an area or a category that's declared twice in any case.
-7. I'm warned of every unprotected withheld cell that the published cells give, and of no other.
+   an empty file, an area or a category that's declared twice in any case, an area with the name of
+   a `define area` or a `list area` in any case, and a `protect` that nobody could be in.
+7. I'm warned of every unprotected withheld cell that the published cells and the statements give,
+   and of no other.
 
 ## Other rules
 - Files with no `table`, or no `protect`, are refused, since a file was probably left out.
@@ -24,7 +27,11 @@
   break is a mistake, even in a comment: a lone CR, VT, FF, U+0085, U+2028 or U+2029.
 - Outside a comment, a character that can't be seen is a mistake, unless it's a space or a tab. That
   includes blank letters such as U+3164, and variation selectors.
-- Tables and protected groups share one set of names. Each dimension has its own for its values.
+- Tables, protected groups and `impossible` statements share one set of names. A clash with an
+  `impossible` is reported there, even if it comes first. Each dimension has its own for its values.
+- An `impossible` with a `by` is refused at the `by`, and one with no `where` at its name.
+- When a `protect` is refused because nobody could be in it, the statements that are named are enough
+  to rule out all of its groups, with none to spare.
 - A table or a `protect` has at most one `where` and one `by` for each dimension, and no two rows of
   a `by` have the same label.
 - A `where` drops the rows of `each` or of a list that it leaves empty. Writing out such a row is a
