@@ -89,9 +89,10 @@ A `where` or a `by` names `area`, `age` or a category. A `by` has these kinds of
 - Statements can be in any order and any file, and can run over several lines. Names are made of
   letters, digits and `_ - + . '`, and case matters. The language's own words can't be names.
 - Two of the `areas`, or two categories, can't have names that differ only in upper and lower case,
-  and no category can be `area` or `age` in any case. Other names can, such as a category's values
-  `a` and `A`, or an area `town` and a `define area Town`. Misspellings, dropped accents and
-  look-alikes from different alphabets aren't caught: once declared, they stand for other people.
+  and nor can one of the `areas` and a `define area` or `list area`. No category can be `area` or
+  `age` in any case. Other names can differ only in case, such as a category's values `a` and `A`, or
+  two defined names. Misspellings, dropped accents and look-alikes from different alphabets aren't
+  caught: once declared, they stand for other people.
 - A file with nothing but spaces, tabs, line ends or a byte order mark is a mistake, since it may have
   been emptied by accident. A comment is enough to get it accepted.
 - The rows beside a `total` may include subtotals, but some way of combining them has to count

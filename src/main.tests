@@ -249,6 +249,23 @@ test "an area or a category can't be declared again in other capitals" with scen
   })
 }
 
+test "an area can't be a defined name in other capitals, in either order of files" with scenarios {
+  plan = """
+    areas Mill, Quay
+    define area Town = Mill or Quay
+    table children where area: Town where age: 0-15
+    protect teens where area: Town where age: 16-17
+    """
+  with_tool(() => {
+    write_file("a.plan", plan)
+    write_file("b.plan", "areas town\ntable minors where area: town where age: 0-17\n")
+    expect run_command("a.plan b.plan")
+      == refusal("b.plan:1:7: `town` is already declared as `Town`, at a.plan:2")
+    expect run_command("b.plan a.plan")
+      == refusal("a.plan:2:13: `Town` is already declared as `town`, at b.plan:1")
+  })
+}
+
 const empty_file_message =
   "the file is empty. If it's meant to be, a # comment will get it accepted"
 
@@ -480,6 +497,8 @@ test "plenty of plans with a wrong word are accepted, and plenty are refused" wi
 const mistakes: List<Text> = [
   "areas x, ^x",
   "areas x, ^X",
+  "areas x list area ^X = a",
+  "define area X = a areas ^x",
   "category ^area: x",
   "category ^AGE: x",
   "category K: x category ^k: y",

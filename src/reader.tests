@@ -234,6 +234,10 @@ fn Reader.new(statements: [Words]) -> Reader {
     need(Set.of(own.map(name => name.lower_ascii())).size == own.size)
   }
 
+  for (dimension, name), _ in definitions {
+    need(dimension != "area" or not values["area"].any(area => area.equals_no_case_ascii(name)))
+  }
+
   if values["area"].is_empty() { values["area"].push(anywhere) }
   Reader { values, definitions }
 }

@@ -22,7 +22,8 @@ pub data Layout { name: Word, conditions: List<Condition>, breakdowns: List<Brea
 pub data Category { name: Word, values: List<Word> }
 
 // A name for some values, which are either joined into one set or listed as separate rows.
-pub data Definition { dimension: Word, name: Word, meaning: Meaning }
+// `areas_before` is how many areas had been read by then.
+pub data Definition { dimension: Word, name: Word, meaning: Meaning, areas_before: Size }
 pub type Meaning = joined(Choice) | listed(List<Item>)
 
 // A label of none is a `*`.
@@ -221,7 +222,7 @@ fn Parser.withholding(edit self) -> Withholding {
   Withholding { table_name, labels }
 }
 
-fn Parser.definition(edit self, is_list: Bool) -> Definition {
+fn Parser.definition(edit self, is_list: Bool, areas_before: Size) -> Definition {
   dimension = @dimension()
   name = @word("a name")
   @skip("=")
@@ -229,6 +230,7 @@ fn Parser.definition(edit self, is_list: Bool) -> Definition {
     dimension,
     name,
     meaning: if is_list { :listed(@items()) } else { :joined(@choice()) },
+    areas_before,
   }
 }
 
@@ -253,9 +255,9 @@ pub fn Statements.add_file(edit self, file: Str, contents: [u8]) {
       parser.skip(":")
       @categories.push(Category { name, values: parser.words("a value") })
     } else if parser.eat("define") {
-      @definitions.push(parser.definition(is_list: false))
+      @definitions.push(parser.definition(is_list: false, areas_before: @areas.size))
     } else if parser.eat("list") {
-      @definitions.push(parser.definition(is_list: true))
+      @definitions.push(parser.definition(is_list: true, areas_before: @areas.size))
     } else if parser.eat("table") {
       @tables.push(parser.layout())
     } else if parser.eat("protect") {

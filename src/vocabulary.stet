@@ -58,6 +58,38 @@ fn check_distinct_in_any_case(names: [Word]) {
   }
 }
 
+// An area `town` would seem to have nothing to do with a defined `Town`. Two defined names may
+// still differ only in case, since each says whom it means.
+fn check_distinct_from_defined(areas: [Word], definitions: [Definition]) {
+  claim succeeds == every definition in definitions, area in areas {
+    definition.dimension.text != "area" or not caseless.is_same(area.text, definition.name.text)
+  }
+
+  var by_key = Map<Text, List<Size>>()
+  for index, area in areas {
+    invariant every _, found in by_key {
+      every at in found { at < index }
+    }
+
+    invariant every at in 0..index {
+      by_key.get(caseless.key(areas[at].text)) is some(found) and found.has(at)
+    }
+
+    by_key.get_or_insert(caseless.key(area.text), []).push(index)
+  }
+
+  for definition in definitions {
+    if definition.dimension.text != "area" { continue }
+    name = definition.name
+    similar = by_key.get(caseless.key(name.text)) else continue
+    for at in similar {
+      if not caseless.is_same(areas[at].text, name.text) { continue }
+      if at < definition.areas_before { fail declared_again(name, areas[at]) }
+      fail declared_again(areas[at], name)
+    }
+  }
+}
+
 pub fn Dimension.is_age(self) -> Bool { @name == "age" }
 
 fn looks_like_ages(word: Word) -> Bool { word.text[0].is_digit() }
@@ -166,6 +198,12 @@ pub fn Vocabulary.new(statements: Statements) -> Vocabulary {
     }
   }
 
+  claim if succeeds {
+    every definition in statements.definitions, area in statements.areas {
+      definition.dimension.text != "area" or not caseless.is_same(area.text, definition.name.text)
+    }
+  }
+
   var members: Map<Text, List<Word>> = Map.of_pairs([("area", statements.areas), ("age", [])])
   for category in statements.categories {
     for built_in in ["area", "age"] {
@@ -188,6 +226,7 @@ pub fn Vocabulary.new(statements: Statements) -> Vocabulary {
 
   vocabulary = Vocabulary { dimensions }
   for definition in statements.definitions { _ = vocabulary.index_of(definition.dimension) }
+  check_distinct_from_defined(statements.areas, statements.definitions)
   vocabulary
 }
 

@@ -42,12 +42,15 @@ test "a name is declared once" {
   expect mistake_in("define age 5 = 6") == "1:12: a name for some ages can't begin with a digit"
 }
 
-// Expects the later name to be refused, as an area and as a category, whichever comes first.
+// Expects the later name to be refused, whichever comes first: as an area, as a category, and
+// where one is an area and the other is defined.
 fn expect_same_name(one: Str, other: Str) {
   for (earlier, later) in [(one, other), (other, one)] {
     for (text, column) in [
       ("areas {earlier}, b\nareas c, {later}", 10),
       ("category {earlier}: v category b: v\ncategory  {later}: w", 11),
+      ("areas b, {earlier}\ndefine area {later} = b", 13),
+      ("areas b list area {earlier} = b\nareas {later}", 7),
     ] {
       mistake = mistake_in(text)
       expect (text, mistake.cut(' ').0) == (text, "2:{column}:")
@@ -104,10 +107,16 @@ test "case still tells other names apart, and matters where a name is used" {
   expect meaning("category grade: a, A", "grade", "A") == values.range(1, none)
   expect meaning("areas a, b define area x = a define area X = b", "area", "X")
     == values.range(1, none)
-  expect mistake_in("areas Age, Sex, a category sex: f define area A = a") == "no mistake"
+  expect mistake_in("areas Age, Sex, a category sex: f define sex A = f") == "no mistake"
   expect mistake_in("areas Mill\ndefine area x = mill") == "2:17: unknown area `mill`"
   expect mistake_in("category sex: f\ndefine Sex x = f")
     == "2:8: `Sex` isn't `area`, `age` or a declared category"
+}
+
+test "an area and a defined name clash just if those two are the same name" {
+  expect mistake_in("areas Kır define area Kir = Kır list area KİR = Kır") == "no mistake"
+  expect mistake_in("areas Kır define area KİR = Kır areas Kir")
+    == "1:39: `Kir` is already declared as `KİR`, at plan:1"
 }
 
 test "a definition has to mean something, even if nothing uses it" {
