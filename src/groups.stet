@@ -116,3 +116,101 @@ pub fn Group.corners(self) -> List<Corner> {
 
   corners
 }
+
+// How many of the groups a person is in.
+pub spec fn depth_in(groups: [Group], person: [Size]) -> Int {
+  groups.count(group => group.has(person))
+}
+
+pub spec fn is_in_any(groups: [Group], person: [Size]) -> Bool {
+  any group in groups { group.has(person) }
+}
+
+pub fn Group.overlaps(self, other: Group) -> Bool {
+  require @sides.size == other.sides.size
+  claim result or every person: Point { not (@has(person) and other.has(person)) }
+
+  every dimension, side in @sides { side.overlaps(other.sides[dimension]) }
+}
+
+// The part of a group that's inside another, and the pieces that make up the rest of it.
+pub data Cut { inside: Group, outside: List<Group> }
+
+pub fn Group.cut_by(self, other: Group) -> Cut {
+  require @sides.size == other.sides.size
+  claim result.inside.sides.size == @sides.size
+    and every piece in result.outside { piece.sides.size == @sides.size }
+  claim every dimension, side in result.inside.sides {
+    every value: Size {
+      side.has(value) == (@sides[dimension].has(value) and other.sides[dimension].has(value))
+    }
+  }
+
+  claim every person: Point {
+    depth_in(result.outside, person) == one_if(@has(person) and not other.has(person))
+  }
+
+  var inside = copy self, outside = List<Group>()
+  for dimension, side in other.sides {
+    invariant inside.sides.size == @sides.size
+    invariant every at, own in inside.sides {
+      every value: Size {
+        own.has(value)
+          == (@sides[at].has(value) and (at >= dimension or other.sides[at].has(value)))
+      }
+    }
+
+    invariant every person: Point {
+      depth_in(outside, person) + one_if(inside.has(person)) == one_if(@has(person))
+    }
+
+    if side.is_all() { continue }
+    beyond = @sides[dimension].without(side)
+    if not beyond.is_empty() { outside.push(inside.with_side(dimension, beyond)) }
+    inside.sides[dimension] = @sides[dimension].intersection(side)
+  }
+
+  Cut { inside, outside }
+}
+
+pub fn Group.with_side(take self, dimension: Size, take side: Values) -> Group {
+  var group = self
+  group.sides[dimension] = side
+  group
+}
+
+// Returns what's left of the pieces once the other group's people are taken out.
+fn without(pieces: [Group], other: Group) -> List<Group> {
+  claim every person: Point {
+    depth_in(result, person) == if other.has(person) { 0 } else { depth_in(pieces, person) }
+  }
+
+  var left = List<Group>()
+  for piece in pieces {
+    if piece.overlaps(other) { left.append(piece.cut_by(other).outside) } else { left.push(piece) }
+  }
+
+  left
+}
+
+// Says whether everyone in the group is in one of the others.
+pub fn Group.is_covered_by(self, others: [Group]) -> Bool {
+  claim if result {
+    every person: Point {
+      if @has(person) { is_in_any(others, person) }
+    }
+  }
+
+  var left: List<Group> = [self]
+  for done, other in others {
+    invariant every person: Point {
+      if @has(person) {
+        depth_in(left, person) > 0 or is_in_any(others[..done], person)
+      }
+    }
+
+    if left.any(piece => piece.overlaps(other)) { left = without(left, other) }
+  }
+
+  left.is_empty()
+}

@@ -1,4 +1,5 @@
-import ./groups { Group }
+import random
+import ./groups { Group, Point }
 import ./plan { Cell, Plan }
 import ./reader { Count, Meaning }
 import ./resolve
@@ -17,6 +18,25 @@ pub fn parse(text: Str) -> Statements { parse_files([copy text]) }
 pub fn read_plan(text: Str) -> Plan { resolve.plan_of(parse(text)) }
 
 pub fn ages(first: Size, end: Size?) -> Group { Group { sides: [values.range(first, end)] } }
+
+// Everyone in a small world, whose four dimensions have three values each.
+pub const small_world: List<Point> = List.filled_by(81, n => [n / 27, n / 9 % 3, n / 3 % 3, n % 3])
+
+// Returns a group of the small world that has someone in it.
+pub fn random_group(edit rng: random.Rng) -> Group {
+  singles = [values.range(0, 1), values.range(1, 2), values.range(2, none)]
+  Group {
+    sides: List.filled_by(4, _ => match rng.below(4) {
+      0 => singles[rng.below(3)]
+      1 => values.all().without(singles[rng.below(3)])
+      else => values.all()
+    }),
+  }
+}
+
+pub fn is_member(person: Point, group: Group) -> Bool {
+  every dimension, side in group.sides { side.has(person[dimension]) }
+}
 
 pub fn cell(group: Group, is_withheld: Bool = false) -> Cell {
   Cell { name: "", table_index: 0, group, total_rank: 0, is_withheld }

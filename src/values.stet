@@ -149,6 +149,33 @@ pub fn Values.intersection(self, other: Values) -> Values {
   shared_by([self, other], 2)
 }
 
-pub fn Values.overlaps(self, other: Values) -> Bool { not @intersection(other).is_empty() }
+pub fn Values.without(self, other: Values) -> Values {
+  claim every value: Size { result.has(value) == (@has(value) and not other.has(value)) }
+
+  @intersection(Values { has_zero: not other.has_zero, flips: other.flips })
+}
+
+// Says whether the set stops for good before the other starts.
+fn Values.is_below(self, other: Values) -> Bool {
+  claim if result {
+    every value: Size { not (@has(value) and other.has(value)) }
+  }
+
+  has_end = @has_zero == (@flips.size % 2 == 1)
+  has_end
+    and not other.has_zero
+    and @flips.last() is some(end)
+    and other.flips.first() is some(start)
+    and end <= start
+}
+
+pub fn Values.overlaps(self, other: Values) -> Bool {
+  claim result or every value: Size { not (@has(value) and other.has(value)) }
+
+  // Most pairs are settled without making their intersection.
+  if @is_all() { return not other.is_empty() }
+  if other.is_all() { return not @is_empty() }
+  not (@is_below(other) or other.is_below(self) or @intersection(other).is_empty())
+}
 
 pub fn Values.has_all(self, other: Values) -> Bool { @intersection(other) == other }
