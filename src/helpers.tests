@@ -1,6 +1,7 @@
 import random
+import ./facts { Impossible }
 import ./groups { Group, Point }
-import ./plan { Cell, Plan }
+import ./plan { Cell, Place, Plan }
 import ./reader { Count, Meaning }
 import ./resolve
 import ./syntax { Statements }
@@ -36,6 +37,10 @@ pub fn random_group(edit rng: random.Rng) -> Group {
 
 pub fn is_member(person: Point, group: Group) -> Bool {
   every dimension, side in group.sides { side.has(person[dimension]) }
+}
+
+pub fn impossible(group: Group) -> Impossible {
+  Impossible { name: "", place: Place { file: "", line: 1, column: 1 }, group }
 }
 
 pub fn cell(group: Group, is_withheld: Bool = false) -> Cell {

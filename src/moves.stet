@@ -125,3 +125,21 @@ pub fn undo_all(moves: [Move], group: Group) -> List<Group> {
 
   pieces
 }
+
+pub proof fn moved_in_turn(later: [Move], sooner: [Move], person: Point) {
+  claim moved(later + sooner, person) == moved(later, moved(sooner, person))
+
+  if sooner.last() is some(last) {
+    moved_in_turn(later, sooner[..sooner.size - 1], last.applied_to(person))
+  }
+}
+
+pub proof fn moves_along_keep(moves: [Move], dimension: Size, group: Group, person: Point) {
+  require dimension < group.sides.size and group.sides[dimension].is_all(),
+    every move in moves { move.dimension == dimension }
+  claim group.has(moved(moves, person)) == group.has(person)
+
+  if moves.last() is some(last) {
+    moves_along_keep(moves[..moves.size - 1], dimension, group, last.applied_to(person))
+  }
+}

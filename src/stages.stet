@@ -58,6 +58,8 @@ fn cases_of(ruled_out: [Group], dimension: Size, max_cases: Int) -> List<Case> {
 
 // Each run of barred values goes to a value just beside it, so that no side gains an edge.
 fn Case.moves(self, dimension: Size) -> List<Move> {
+  claim every move in result { move.dimension == dimension }
+
   edges = @barred.edges()
   edges.chunks(2).map(run => {
     (first, end) = (run[0].at, run.get(1)?.at)
@@ -68,6 +70,10 @@ fn Case.moves(self, dimension: Size) -> List<Move> {
 
 // `ruled_out` has the groups that limit this dimension.
 pub fn Stage.new(ruled_out: [Group], dimension: Size, max_cases: Int) -> Stage {
+  claim if succeeds {
+    every move in result.moves { move.dimension == dimension }
+  }
+
   cases = cases_of(ruled_out, dimension, max_cases)
   Stage {
     moves: cases.filter(case => not case.barred.is_all()).flat_map(case => case.moves(dimension)),
