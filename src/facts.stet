@@ -8,6 +8,7 @@
 //
 // Cutting the impossible people out of each group would do too, but each cell would then be cut in
 // every dimension that any statement names, and its corners would multiply with each one.
+import big { Integer }
 import ./groups { Corner, Group, Point, depth_in, is_in_any }
 import ./moves { Move, can_move, moved, stays }
 import ./plan { Place }
@@ -134,6 +135,23 @@ fn Facts.pieces(self, group: Group) -> List<Group> {
   }
 
   if @is_anyone_possible { moves.undo_all(@moves, group) } else { [] }
+}
+
+// Returns the most corners that the group gains at any point as it's cut into its pieces. Counting
+// stops once that's over the limit.
+pub fn Facts.added_corners(self, group: Group, limit: Integer) -> Integer {
+  own = group.corner_count()
+  var pieces: List<Group> = [group], most = Integer.from_int(0)
+  for move in @moves {
+    if not pieces.any(piece => move.crosses(piece)) { continue }
+    pieces = move.undo(pieces)
+    var added = own.neg()
+    for piece in pieces { added = added.add(piece.corner_count()) }
+    if added.compare(most) > 0 { most = added }
+    if most.compare(limit) > 0 { break }
+  }
+
+  most
 }
 
 // No possible person is in the group.

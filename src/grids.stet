@@ -1,5 +1,6 @@
 // A table or a family of protected groups, which has a cell for each combination of its rows.
 import big { Integer }
+import ./facts { Facts }
 import ./groups { Group, Point, value_of }
 import ./plan { Cell, Secret }
 import ./rows { Row }
@@ -123,6 +124,21 @@ pub fn Grid.size(self) -> Integer {
   }
 
   size
+}
+
+// Counts the corners that the facts add to the cells, and stops once that's over the limit.
+pub fn Grid.added_corners(self, facts: Facts, limit: Integer) -> Integer {
+  var added = Integer.from_int(0)
+  for labels in @all_labels() {
+    added = added.add(facts.added_corners(@group_of(labels), limit.sub(added)))
+    if added.compare(limit) > 0 { break }
+  }
+
+  added
+}
+
+pub fn Grid.has_dimension(self, dimension: Size) -> Bool {
+  not @population.sides[dimension].is_all() or @axes.any(axis => axis.dimension == dimension)
 }
 
 spec fn is_picked_from(labels: [Text], options: [List<Text>]) -> Bool {

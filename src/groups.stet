@@ -7,6 +7,7 @@
 // the total from 5 minus the total from 10. A group needs only the totals at its corners, however
 // many elementary groups are inside it. The running totals and the elementary groups' counts
 // determine each other, so the same identities hold either way.
+import big { Integer }
 import ./values { Edge, Values, one_if }
 
 // A value for each dimension, which describes a person or the corner of a group.
@@ -115,6 +116,15 @@ pub fn Group.corners(self) -> List<Corner> {
   }
 
   corners
+}
+
+pub fn Group.corner_count(self) -> Integer {
+  var count = Integer.from_int(1)
+  for side in @sides {
+    if not side.is_all() { count = count.mul_int(side.edges().size) }
+  }
+
+  count
 }
 
 // How many of the groups a person is in.

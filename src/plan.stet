@@ -1,5 +1,6 @@
-// A plan, once its definitions have been worked out: the cells of every table, and the groups whose
-// counts have to stay private.
+// A plan, once its definitions have been worked out: the cells of every table, the groups whose
+// counts have to stay private, and the people who can't exist.
+import ./facts { Facts }
 import ./groups { Group }
 
 // Where something was written.
@@ -24,10 +25,12 @@ pub data Plan {
   tables: List<Table>,
   cells: List<Cell>,
   secrets: List<Secret>,
+  facts: Facts,
 }
 
 // Returns the plan with these cells withheld too.
 pub fn Plan.withholding(self, cells: [Size]) -> Plan {
+  claim identical(result.facts, @facts)
   claim result.secrets == @secrets and result.cells.size == @cells.size
   claim every index, cell in @cells {
     result.cells[index] == Cell { ..cell, is_withheld: cell.is_withheld or cells.has(index) }

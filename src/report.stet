@@ -12,6 +12,7 @@ fn piece_count(plan: Plan, dimension: Size) -> Int {
   var cuts = Set<Size>()
   for cell in plan.cells { cuts.extend(cell.group.sides[dimension].flips) }
   for secret in plan.secrets { cuts.extend(secret.group.sides[dimension].flips) }
+  for statement in plan.facts.statements { cuts.extend(statement.group.sides[dimension].flips) }
   cuts.size + 1
 }
 

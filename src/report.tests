@@ -50,3 +50,11 @@ test "elementary groups are counted, even when an Int can't hold their number" {
   expect overview(read_plan("table t protect p"))
     .ends_with("The population is 1 elementary group.\n")
 }
+
+test "an `impossible` splits the population, but is neither a table nor a cell" {
+  plan = read_plan("areas a, b table t protect p impossible x where area: a where age: 5-9")
+  expect overview(plan).lines() == [
+    "Checked 1 table, with 1 cell published and 0 withheld.",
+    "The population splits into 6 elementary groups: 2 by area, 3 by age.",
+  ]
+}

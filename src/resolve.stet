@@ -1,5 +1,6 @@
 // Turns statements into a plan.
 import big { Integer }
+import ./facts { Facts, Impossible }
 import ./grids { Grid, Labels, is_named_by }
 import ./plan { Cell, Plan, Secret, Table }
 import ./rows
@@ -18,9 +19,8 @@ fn too_large(grid: Grid, reason: Str, max_size: Size) -> Mistake {
   grid.name.mistake("{reason}. To allow more than {max_size.with_commas()}, use --max-size")
 }
 
-// A few lines can describe more than any machine holds, so this comes before any cell is made.
-fn check_size(grids: [Grid], max_size: Size) {
-  sizes = grids.map(grid => grid.size())
+// `sizes` has each grid's part of the plan's size.
+fn check_total(grids: [Grid], sizes: [Integer], is_complete: Bool, max_size: Size) {
   var size = Integer.from_int(0), largest_at = 0
   for at, part in sizes {
     size = size.add(part)
@@ -29,12 +29,39 @@ fn check_size(grids: [Grid], max_size: Size) {
 
   if not is_over(size, max_size) { return }
   largest = grids[largest_at]
+  amount = "{if is_complete { "" } else { "at least " }}{size.decimal().with_commas()}"
   fail too_large(
     largest,
-    "the plan's size is {size.decimal().with_commas()}, and `{largest.name.text}` is its largest "
-      + "part",
+    "the plan's size is {amount}, and `{largest.name.text}` is its largest part",
     max_size,
   )
+}
+
+// What `impossible` statements add to the size is only counted until the size passes this.
+fn counting_limit(max_size: Size) -> Size { max(max_size, many_rows) }
+
+// A few lines can describe more than any machine holds, so this comes before any cell is made. The
+// grids end with those of the `impossible` statements.
+fn check_size(grids: [Grid], facts: Facts, max_size: Size) {
+  var sizes = grids.map(grid => grid.size())
+  if facts.statements.is_empty() {
+    return check_total(grids, sizes, is_complete: true, max_size)
+  }
+
+  // Each case may be compared with every other.
+  first_statement = grids.size - facts.statements.size
+  sizes[first_statement] = sizes[first_statement].add(Integer.from_int(facts.case_count.pow(2)))
+
+  var room = Integer.from_int(counting_limit(max_size))
+  for size in sizes { room = room.sub(size) }
+  for at, grid in grids[..first_statement] {
+    if room.negative { break }
+    added = grid.added_corners(facts, limit: room)
+    sizes[at] = sizes[at].add(added)
+    room = room.sub(added)
+  }
+
+  check_total(grids, sizes, is_complete: not room.negative, max_size)
 }
 
 // Finds the mistakes in lists that no table uses.
@@ -156,6 +183,31 @@ fn secrets_of(protections: [Grid]) -> List<Secret> {
   secrets
 }
 
+// No statement is left out, and none is made up.
+pub spec fn are_statements_of(statements: [Impossible], impossibles: [Grid]) -> Bool {
+  statements.size == impossibles.size and every at, grid in impossibles {
+    statements[at].name == grid.name.text and statements[at].group == grid.population
+  }
+}
+
+fn facts_of(impossibles: [Grid], is_used: [Bool], max_size: Size) -> Facts {
+  claim if succeeds { are_statements_of(result.statements, impossibles) }
+
+  statements = impossibles.map(grid => {
+    Impossible { name: grid.name.text, place: grid.name.place, group: grid.population }
+  })
+
+  max_cases = counting_limit(max_size).isqrt()
+  Facts(statements, is_used, max_cases) catch _ {
+    size = (max_cases + 1).pow(2).with_commas()
+    fail too_large(
+      impossibles[0],
+      "the plan's size is at least {size}, as its `impossible` statements make so many cases",
+      max_size,
+    )
+  }
+}
+
 pub fn plan_of(statements: Statements, max_size: Size = default_max_size) -> Plan {
   claim if succeeds {
     are_cells_of(
@@ -169,21 +221,38 @@ pub fn plan_of(statements: Statements, max_size: Size = default_max_size) -> Pla
       )
   }
 
+  claim if succeeds {
+    are_statements_of(
+      result.facts.statements,
+      grids_of(statements.impossibles, Vocabulary(statements), max_size),
+    )
+  }
+
   words = Vocabulary(statements)
   check_lists(statements, words)
 
-  // Tables and protected groups appear in the same equations, so they can't share a name.
+  // These all appear in the same disclosures, so they can't share a name.
   var declared = Declared()
-  for layout in statements.tables + statements.protections { declared.add(layout.name) }
+  for layout in statements.tables + statements.protections + statements.impossibles {
+    declared.add(layout.name)
+  }
 
   table_grids = grids_of(statements.tables, words, max_size)
   protected_grids = grids_of(statements.protections, words, max_size)
-  check_size(table_grids + protected_grids, max_size)
+  impossible_grids = grids_of(statements.impossibles, words, max_size)
+  is_used = List.filled_by(words.dimensions.size, at => {
+    table_grids.any(grid => grid.has_dimension(at))
+      or protected_grids.any(grid => grid.has_dimension(at))
+  })
+
+  known = facts_of(impossible_grids, is_used, max_size)
+  check_size(table_grids + protected_grids + impossible_grids, known, max_size)
 
   Plan {
     dimensions: words.dimensions.map(dimension => dimension.name),
     tables: table_grids.map(grid => Table { name: grid.name.text, place: grid.name.place }),
     cells: cells_of(table_grids, statements.withholdings, words),
     secrets: secrets_of(protected_grids),
+    facts: known,
   }
 }

@@ -67,6 +67,16 @@ test "mistakes in a table or a protected group are refused" {
   expect read_plan("table t by area") fails syntax.Mistake { message: "no areas are declared", .. }
 }
 
+test "an `impossible` has the mistakes that a table can, and changes no row or total" {
+  expect mistake_in("impossible adults where sex: f")
+    == "12: `adults` is already declared, at plan:4"
+  expect mistake_in("impossible x where sex: f where sex: m")
+    == "33: there is already a `where sex`"
+  expect mistake_in("impossible x where sex: f table t by sex: f, m") == "no mistake"
+  expect mistake_in("impossible x where sex: f table t by sex: m, total")
+    .starts_with("46: the other rows leave")
+}
+
 test "tables and protected groups may differ only in case" {
   expect mistake_in("table Adults protect ADULTS") == "no mistake"
 }
@@ -152,4 +162,24 @@ test "a plan is refused just when its cells and groups have too many corners" (s
     + plan.secrets.sum(secret => secret.group.corners().size)
   expect plan_of(statements, max_size: size) == plan
   expect plan_of(statements, max_size: size - 1) fails syntax.Mistake { .. }
+}
+
+test "a statement adds its own corners, the square of its cases, and the corners that it cuts" {
+  statements = parse("""
+    category marital: single, married
+    impossible x where age: 0-15 where marital: married
+    table t by marital
+    protect p where age: 90+
+    """)
+
+  // The table has 3 corners, the group 1 and the statement 2, and there are 2 cases. `single` goes
+  // from 2 corners to 4, as it's cut into the children and the single adults.
+  expect plan_of(statements, max_size: 3 + 1 + 2 + 2 * 2 + 2) succeeds
+  max_size = each(0..12)
+  _ = plan_of(statements, max_size) catch e {
+    expect e.message.starts_with("the plan's size is 12, and `x` is its largest part.")
+    return
+  }
+
+  panic("the plan was accepted")
 }

@@ -16,7 +16,7 @@ pub type Item = choice(Choice) | steps(range: Word, width: Word) | each(Place) |
 pub data Condition { dimension: Word, choice: Choice }
 pub data Breakdown { dimension: Word, items: List<Item> }
 
-// What a `table` or a `protect` counts.
+// What a `table` or a `protect` counts, or whom an `impossible` rules out.
 pub data Layout { name: Word, conditions: List<Condition>, breakdowns: List<Breakdown> }
 
 pub data Category { name: Word, values: List<Word> }
@@ -36,11 +36,12 @@ pub data Statements {
   definitions: List<Definition> = [],
   tables: List<Layout> = [],
   protections: List<Layout> = [],
+  impossibles: List<Layout> = [],
   withholdings: List<Withholding> = [],
 }
 
 const keywords = Set.of(
-  "areas category define list table protect withhold where by or step each all total".words()
+  "areas category define list table protect impossible withhold where by or step each all total".words()
     .map(word => copy word)
 )
 
@@ -186,13 +187,17 @@ fn Parser.items(edit self) -> List<Item> {
   items
 }
 
+fn Parser.condition(edit self) -> Condition {
+  dimension = @dimension()
+  @skip(":")
+  Condition { dimension, choice: @choice() }
+}
+
 fn Parser.layout(edit self) -> Layout {
   var layout = Layout { name: @word("a name"), conditions: [], breakdowns: [] }
   loop {
     if @eat("where") {
-      dimension = @dimension()
-      @skip(":")
-      layout.conditions.push(Condition { dimension, choice: @choice() })
+      layout.conditions.push(@condition())
     } else if @eat("by") {
       dimension = @dimension()
       items: List<Item> = if @eat(":") { @items() } else { [:each(dimension.place)] }
@@ -201,6 +206,18 @@ fn Parser.layout(edit self) -> Layout {
       return layout
     }
   }
+}
+
+fn Parser.impossible(edit self) -> Layout {
+  name = @word("a name")
+  var conditions = List<Condition>()
+  while @eat("where") { conditions.push(@condition()) }
+  if @peek().text == "by" { fail @peek().mistake("an `impossible` can't have a `by`") }
+  if conditions.is_empty() {
+    fail name.mistake("`{name.text}` needs a `where`, to say who is impossible")
+  }
+
+  Layout { name, conditions, breakdowns: [] }
 }
 
 fn Parser.label(edit self) -> Choice? {
@@ -262,10 +279,14 @@ pub fn Statements.add_file(edit self, file: Str, contents: [u8]) {
       @tables.push(parser.layout())
     } else if parser.eat("protect") {
       @protections.push(parser.layout())
+    } else if parser.eat("impossible") {
+      @impossibles.push(parser.impossible())
     } else if parser.eat("withhold") {
       @withholdings.push(parser.withholding())
     } else {
-      fail parser.unexpected("areas, category, define, list, table, protect or withhold")
+      fail parser.unexpected(
+        "areas, category, define, list, table, protect, impossible or withhold"
+      )
     }
   }
 }

@@ -50,7 +50,17 @@ test "a mistake says where it is and what was expected" {
   expect mistake_in("areas é; b") == "1:8: unexpected character `;`"
   expect mistake_in("table t by age: 0–4") == "1:18: unexpected character U+2013"
   expect mistake_in("table t\n  wehre sex: f")
-    == "2:3: expected areas, category, define, list, table, protect or withhold, but found `wehre`"
+    == "2:3: expected areas, category, define, list, table, protect, impossible or withhold, but "
+      + "found `wehre`"
+}
+
+test "an `impossible` has at least one `where`, and no `by`" {
+  expect parse("impossible x where age: 0-15\n where job: a or b").impossibles[0].conditions.size
+    == 2
+  expect mistake_in("impossible x table t") == "1:12: `x` needs a `where`, to say who is impossible"
+  expect mistake_in("impossible x where age: 5 by sex") == "1:27: an `impossible` can't have a `by`"
+  expect mistake_in("table impossible")
+    == "1:7: expected a name, but found the keyword `impossible`"
 }
 
 test "a comma can't be mistaken for `or`" {
