@@ -84,6 +84,36 @@ pub fn Facts.new(statements: [Impossible], is_used: [Bool], max_cases: Int) -> F
   Facts { statements, is_used, case_count, moves: found, is_anyone_possible: left.is_empty() }
 }
 
+// Returns what follows from just some of the statements. The plan's size was checked with them all.
+pub fn Facts.only(self, statements: [Impossible]) -> Facts {
+  claim result.statements == statements
+
+  Facts(statements, @is_used, max_cases: Int.max_value()) catch _ { panic("there's no limit") }
+}
+
+// Returns some of the candidates that are enough, in order and with none to spare. All of them
+// together have to be enough.
+pub fn Facts.needed(
+  self,
+  candidates: [Impossible],
+  is_enough: fn(Facts) -> Bool,
+) -> List<Impossible> {
+  // Usually few are needed, so this tries dropping halves, then quarters, and so on down to one.
+  var kept = copy candidates, width = max(candidates.size, 2)
+  while width > 1 {
+    width = width.ceil_div(2)
+    var end = kept.size
+    while end > 0 {
+      start = max(end - width, 0)
+      fewer = kept[..start] + kept[end..]
+      if is_enough(@only(fewer)) { kept = fewer }
+      end = start
+    }
+  }
+
+  kept
+}
+
 // Marks the dimensions that share a group with this one.
 fn mark_tied(edit marks: [Bool], ruled_out: [Group], dimension: Size) {
   for group in ruled_out {

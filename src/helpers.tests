@@ -77,6 +77,10 @@ pub fn expect_meaning(texts: [Text], meaning: Meaning) {
     }
   })
 
+  expect meaning.impossibles == plan.facts.statements.map(statement => {
+    Count { name: statement.name, members: members_of(statement.group, words, every_age) }
+  })
+
   expect meaning.secrets == plan.secrets.map(secret => {
     Count { name: secret.name, members: members_of(secret.group, words, every_age) }
   })

@@ -308,6 +308,23 @@ test "a plan that's too large is refused, unless a larger size is allowed" with 
   })
 }
 
+test "a `protect` that two statements rule out is refused at its name" with scenarios {
+  plan = """
+    category marital: single, married, widowed
+    impossible married_children where age: 0-15 where marital: married
+    impossible widowed_minors where age: 0-17 where marital: widowed
+    table t by marital
+    protect early where age: 10-15 where marital: married or widowed
+    """
+  with_tool(() => {
+    write_file("a.plan", plan)
+    expect run_command("a.plan") == refusal(
+      "a.plan:5:9: `early` has nobody to protect, as it's ruled out by married_children "
+        + "(a.plan:2), widowed_minors (a.plan:3)"
+    )
+  })
+}
+
 // Saves each text as a file, and returns their names.
 fn write_files(texts: [Text]) -> List<Text> {
   names = List.filled_by(texts.size, index => "file{index}")
@@ -420,6 +437,7 @@ const every_statement = """
   table t where area: north by age: bands, total by sex: each, all
   withhold t[0-4, *]
   protect p where area: north where age: 0-4 by sex
+  impossible i where sex: m where age: 0-4
   """
 
 // Changes one byte of a valid plan, or truncates the plan there.
@@ -457,8 +475,8 @@ test "no slip of one character is wrongly accepted or refused" with scenarios {
 }
 
 // Drops, repeats, swaps or replaces a word in one of a random plan's files.
-fn damaged_files(seed: u64) -> List<Text> {
-  world = model.random_world(seed)
+fn damaged_files(seed: u64, has_impossibles: Bool = false) -> List<Text> {
+  world = model.random_world(seed, has_impossibles)
   var rng = random.new(seed +% 1), files = world.files.map(file => reader.words_of(file))
   files.retain(words => words.size >= 2)
   others = files.flat_map(words => words) + reader.keywords
@@ -483,7 +501,8 @@ fn damaged_files(seed: u64) -> List<Text> {
 
 test "a random plan with a wrong word is refused, or read as it now stands" (seed: u64)
     with scenarios {
-  with_tool(() => _ = expect_right_reading(damaged_files(seed)))
+  files = damaged_files(seed, has_impossibles: each(false, true))
+  with_tool(() => _ = expect_right_reading(files))
 }
 
 test "plenty of plans with a wrong word are accepted, and plenty are refused" with scenarios {
@@ -518,6 +537,12 @@ const mistakes: List<Text> = [
   "list age x = 0-9 step ^3",
   "list age x = ^each",
   "table x protect ^x",
+  "protect x impossible ^x where age: 99",
+  "impossible ^x",
+  "impossible x where age: 99 ^by sex",
+  "impossible x where ^job: a",
+  "areas ^impossible",
+  "impossible x where age: 99 protect ^y where age: 99 by sex",
   "table x by ^age",
   "table x by ^job",
   "table x by sex by ^sex",

@@ -17,9 +17,31 @@ const kind_count = 4 * 6 * 2 * 2
 pub data Count { name: Text, kinds: List<Int>, is_withheld: Bool = false }
 
 // A plan's text, and what it means. `files` has the same text, cut into pieces between statements.
-pub data World { text: Text, files: List<Text>, cells: List<Count>, secrets: List<Count> }
+// `left_out` has the protected groups with no possible person, and `secrets` has the others.
+pub data World {
+  text: Text,
+  files: List<Text>,
+  cells: List<Count>,
+  secrets: List<Count>,
+  left_out: List<Count>,
+  impossibles: List<Count>,
+}
 
-data Statement { text: Text, cells: List<Count> = [], secrets: List<Count> = [] }
+data Statement {
+  text: Text,
+  cells: List<Count> = [],
+  secrets: List<Count> = [],
+  impossibles: List<Count> = [],
+}
+
+// Returns the count's kinds of person, without any that are in one of the impossible groups.
+pub fn Count.possible_kinds(self, impossibles: [Count]) -> List<Int> {
+  List.filled_by(kind_count, kind => if impossibles.any(other => other.kinds[kind] == 1) {
+    0
+  } else {
+    @kinds[kind]
+  })
+}
 
 fn value_of(kind: Int, dimension: Size) -> Int {
   [kind / 24, kind / 4 % 6, kind / 2 % 2, kind % 2][dimension]
@@ -241,6 +263,20 @@ fn Author.add_protection(edit self, name: Str) {
   @insert(Statement { text: "protect {name}{clauses}", secrets })
 }
 
+// Adds nothing if it draws a statement that would be a mistake.
+fn Author.add_impossible(edit self, name: Str) {
+  (clauses, slots) = @layout(3, 0)
+  added = Count { name, kinds: slots[0].kinds }
+  impossibles = @statements.flat_map(statement => statement.impossibles) + [added]
+  empties_a_protection = @statements.any(statement => {
+    not statement.secrets.is_empty()
+      and statement.secrets.all(secret => not secret.possible_kinds(impossibles).has(1))
+  })
+
+  if clauses.is_empty() or empties_a_protection { return }
+  @insert(Statement { text: "impossible {name}{clauses}", impossibles: [added] })
+}
+
 fn Author.world(edit self) -> World {
   var files: List<Text> = [""]
   for statement in copy @statements {
@@ -248,15 +284,19 @@ fn Author.world(edit self) -> World {
     files[files.size - 1].add(statement.text + @gap())
   }
 
+  protected = @statements.flat_map(statement => statement.secrets)
+  impossibles = @statements.flat_map(statement => statement.impossibles)
   World {
     text: files.join(""),
     files: files.filter(file => not file.is_empty()),
     cells: @statements.flat_map(statement => statement.cells),
-    secrets: @statements.flat_map(statement => statement.secrets),
+    secrets: protected.filter(secret => secret.possible_kinds(impossibles).has(1)),
+    left_out: protected.filter(secret => not secret.possible_kinds(impossibles).has(1)),
+    impossibles,
   }
 }
 
-pub fn random_world(seed: u64) -> World {
+pub fn random_world(seed: u64, has_impossibles: Bool = false) -> World {
   var author = Author {
     rng: random.new(seed),
     statements: ["areas a", "areas b, c, d"].map(text => Statement { text }),
@@ -267,6 +307,10 @@ pub fn random_world(seed: u64) -> World {
   author.write("category car: yes, no")
   for number in 0..=author.rng.below(5) { author.add_table("t{number}") }
   for number in 0..=author.rng.below(3) { author.add_protection("p{number}") }
+  if has_impossibles {
+    for number in 0..=author.rng.below(12) { author.add_impossible("i{number}") }
+  }
+
   author.world()
 }
 

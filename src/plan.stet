@@ -6,6 +6,8 @@ import ./groups { Group }
 // Where something was written.
 pub data Place { file: Text, line: Int, column: Int }
 
+pub fn named_at(name: Str, place: Place) -> Text { "{name} ({place.file}:{place.line})" }
+
 pub data Table { name: Text, place: Place }
 
 pub data Cell {
@@ -19,12 +21,16 @@ pub data Cell {
 // A protected group.
 pub data Secret { name: Text, place: Place, group: Group }
 
+// The groups of one `protect` that no possible person is in. There's at least one.
+pub data LeftOut { name: Text, place: Place, groups: List<Group> }
+
 // Every group has a side for each of the dimensions.
 pub data Plan {
   dimensions: List<Text>,
   tables: List<Table>,
   cells: List<Cell>,
   secrets: List<Secret>,
+  left_out: List<LeftOut>,
   facts: Facts,
 }
 

@@ -9,12 +9,18 @@ pub data Refused {}
 pub data Count { name: Text, members: Map<Text, Set<Text>>, is_withheld: Bool = false }
 
 // `values` has every value of each dimension. The last age stands for all the older ones too.
-pub data Meaning { values: Map<Text, List<Text>>, cells: List<Count>, secrets: List<Count> }
+// `secrets` has only the protected groups that someone could be in.
+pub data Meaning {
+  values: Map<Text, List<Text>>,
+  cells: List<Count>,
+  secrets: List<Count>,
+  impossibles: List<Count>,
+}
 
 type Words = List<Text>
 
 const statement_starts: Words = [
-  "areas", "category", "define", "list", "table", "protect", "withhold",
+  "areas", "category", "define", "list", "table", "protect", "impossible", "withhold",
 ]
 
 const clause_starts: Words = ["where", "by"]
@@ -219,7 +225,7 @@ fn Reader.new(statements: [Words]) -> Reader {
         definitions[(dimension, name)] = statement
         declared.push((dimension, name))
       }
-      ["table" | "protect", name, ..] if is_name(name) => declared.push(("", name))
+      ["table" | "protect" | "impossible", name, ..] if is_name(name) => declared.push(("", name))
       ["withhold", ..] => {}
       else => fail Refused {}
     }
@@ -247,17 +253,33 @@ fn Slot.count(self) -> Count {
   Count { name, members: @members, is_withheld: @is_withheld }
 }
 
+// Tries each value of each dimension in turn, with the statements that those values still meet.
+fn Slot.has_possible_person(self, dimensions: [Text], impossibles: [Slot]) -> Bool {
+  if impossibles.is_empty() { return true }
+  dimension = dimensions.first() else return false
+  @members[dimension].any(value => {
+    @has_possible_person(
+      dimensions[1..],
+      impossibles.filter(other => other.members[dimension].has(value)),
+    )
+  })
+}
+
 pub fn read_files(files: [Text]) -> Meaning {
   need(files.all(file => file.contains("#") or not words_of(file).is_empty()))
   statements = files.flat_map(file => pieces(words_of(file), statement_starts))
   reader = Reader(statements)
-  var cells = List<Slot>(), secrets = List<Slot>()
+  var cells = List<Slot>(), secrets = List<Slot>(), impossibles = List<Slot>()
   for statement in statements {
     match statement[0] {
       "define" => _ = reader.choice(statement[1], statement[4..])
       "list" => _ = reader.list(statement[1], statement[4..])
       "table" => cells.append(reader.layout(statement))
       "protect" => secrets.append(reader.layout(statement))
+      "impossible" => {
+        need(statement.has("where") and not statement.has("by"))
+        impossibles.append(reader.layout(statement))
+      }
       else => {}
     }
   }
@@ -267,10 +289,13 @@ pub fn read_files(files: [Text]) -> Meaning {
   }
 
   need(not cells.is_empty() and not secrets.is_empty())
+  possible = secrets.filter(slot => slot.has_possible_person(reader.values.keys(), impossibles))
+  need(secrets.all(slot => possible.any(other => other.owner == slot.owner)))
   Meaning {
     values: reader.values,
     cells: cells.map(slot => slot.count()),
-    secrets: secrets.map(slot => slot.count()),
+    secrets: possible.map(slot => slot.count()),
+    impossibles: impossibles.map(slot => slot.count()),
   }
 }
 
@@ -288,9 +313,10 @@ fn Count.in_model(self, oldest: Int) -> model.Count {
 }
 
 test "the plain reader finds the meaning that a random plan was written to have" (seed: u64) {
-  world = model.random_world(seed)
+  world = model.random_world(seed, has_impossibles: each(false, true))
   meaning = read_files(world.files)
   oldest = meaning.values["age"].size - 1
   expect meaning.cells.map(cell => cell.in_model(oldest)) == world.cells
   expect meaning.secrets.map(secret => secret.in_model(oldest)) == world.secrets
+  expect meaning.impossibles.map(group => group.in_model(oldest)) == world.impossibles
 }

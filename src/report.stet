@@ -2,16 +2,18 @@
 import big { Integer }
 import ./audit { Audit, are_right_verdicts, has_every_exposed }
 import ./identities { Identity }
-import ./plan { Place, Plan, Secret }
+import ./plan { Plan, Secret, named_at }
 import ./shifts { is_hidden }
-
-fn named_at(name: Str, place: Place) -> Text { "{name} ({place.file}:{place.line})" }
 
 // Counts the pieces that the edges of the plan's groups cut a dimension into.
 fn piece_count(plan: Plan, dimension: Size) -> Int {
   var cuts = Set<Size>()
   for cell in plan.cells { cuts.extend(cell.group.sides[dimension].flips) }
   for secret in plan.secrets { cuts.extend(secret.group.sides[dimension].flips) }
+  for left_out in plan.left_out {
+    for group in left_out.groups { cuts.extend(group.sides[dimension].flips) }
+  }
+
   for statement in plan.facts.statements { cuts.extend(statement.group.sides[dimension].flips) }
   cuts.size + 1
 }
@@ -28,11 +30,22 @@ fn describe_split(plan: Plan) -> Text {
   "The population splits into {count.decimal().with_commas()} elementary groups: {factors.join(", ")}."
 }
 
+fn describe_left_out(plan: Plan) -> Text {
+  var text = ""
+  for left_out in plan.left_out {
+    count = left_out.groups.size.with_noun("impossible group", "impossible groups")
+    text.add("Left out {count} of {named_at(left_out.name, left_out.place)}.\n")
+  }
+
+  text
+}
+
 pub fn overview(plan: Plan) -> Text {
   withheld = plan.cells.count(cell => cell.is_withheld)
   tables = plan.tables.size.with_noun("table", "tables")
   published = (plan.cells.size - withheld).with_noun("cell", "cells")
   "Checked {tables}, with {published} published and {withheld.with_commas()} withheld.\n{describe_split(plan)}\n"
+    + describe_left_out(plan)
 }
 
 fn multiple(times: Integer, name: Str) -> Text {

@@ -58,3 +58,17 @@ test "an `impossible` splits the population, but is neither a table nor a cell" 
     "The population splits into 6 elementary groups: 2 by area, 3 by age.",
   ]
 }
+
+test "groups that are left out are counted for each `protect`, and still split the population" {
+  plan = read_plan("""
+    table t impossible x where age: 100+
+    protect years by age: 0-1999 step 1
+    protect adults where age: 18+
+    protect bands by age: 90+, 100+
+    """)
+  expect overview(plan).lines()[1..] == [
+    "The population splits into 2,001 elementary groups: 2,001 by age.",
+    "Left out 1,900 impossible groups of years (plan:2).",
+    "Left out 1 impossible group of bands (plan:4).",
+  ]
+}

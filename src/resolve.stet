@@ -1,8 +1,9 @@
 // Turns statements into a plan.
 import big { Integer }
-import ./facts { Facts, Impossible }
+import ./facts { Facts, Impossible, is_ruled_out }
 import ./grids { Grid, Labels, is_named_by }
-import ./plan { Cell, Plan, Secret, Table }
+import ./groups { Group }
+import ./plan { Cell, LeftOut, Plan, Secret, Table, named_at }
 import ./rows
 import ./syntax { Layout, Mistake, Statements, Withholding }
 import ./vocabulary { Declared, Vocabulary }
@@ -97,12 +98,18 @@ pub spec fn are_cells_of(cells: [Cell], tables: [Grid], withholdings: [Withholdi
     }
 }
 
-// No protected group is left out, and none is made up.
-pub spec fn are_secrets_of(secrets: [Secret], protections: [Grid]) -> Bool {
+// No protected group is left out, unless no possible person is in it, and none is made up.
+pub spec fn are_secrets_of(
+  secrets: [Secret],
+  protections: [Grid],
+  statements: [Impossible],
+) -> Bool {
   (every grid in protections {
     every labels: Labels {
       if grid.has_cell(labels) {
-        any secret in secrets { grid.is_cell(labels, secret.group) }
+        (any secret in secrets { grid.is_cell(labels, secret.group) }) or any group: Group {
+          grid.is_cell(labels, group) and is_ruled_out(group, statements)
+        }
       }
     }
   })
@@ -174,13 +181,49 @@ fn cells_of(tables: [Grid], withholdings: [Withholding], words: Vocabulary) -> L
   cells
 }
 
-fn secrets_of(protections: [Grid]) -> List<Secret> {
-  claim are_secrets_of(result, protections)
+fn nobody_to_protect(grid: Grid, secrets: [Secret], facts: Facts) -> Mistake {
+  needed =
+    facts.needed(facts.statements, fewer => secrets.all(secret => fewer.rule_out(secret.group)))
+  names = needed.map(statement => named_at(statement.name, statement.place)).join(", ")
+  grid.name.mistake("`{grid.name.text}` has nobody to protect, as it's ruled out by {names}")
+}
 
-  var secrets = List<Secret>()
-  for grid in protections { secrets.append(grid.secrets()) }
+fn secrets_of(protections: [Grid], facts: Facts) -> (List<Secret>, List<LeftOut>) {
+  claim if succeeds { are_secrets_of(result.0, protections, facts.statements) }
 
-  secrets
+  var secrets = List<Secret>(), left_out = List<LeftOut>()
+  for index, grid in protections {
+    invariant are_secrets_of(secrets, protections[..index], facts.statements)
+
+    (possible, ruled_out) = sorted_out(grid.secrets(), facts)
+    if possible.is_empty() { fail nobody_to_protect(grid, ruled_out, facts) }
+    if not ruled_out.is_empty() {
+      left_out.push(LeftOut {
+        name: grid.name.text,
+        place: grid.name.place,
+        groups: ruled_out.map(secret => secret.group),
+      })
+    }
+
+    secrets.append(possible)
+  }
+
+  (secrets, left_out)
+}
+
+// Returns the groups that someone could be in, and the others.
+fn sorted_out(take secrets: List<Secret>, facts: Facts) -> (List<Secret>, List<Secret>) {
+  claim every secret in result.0 { (old secrets).has(secret) }
+  claim every secret in old secrets {
+    result.0.has(secret) or is_ruled_out(secret.group, facts.statements)
+  }
+
+  var possible = List<Secret>(), ruled_out = List<Secret>()
+  for secret in take secrets {
+    if facts.rule_out(secret.group) { ruled_out.push(secret) } else { possible.push(secret) }
+  }
+
+  (possible, ruled_out)
 }
 
 // No statement is left out, and none is made up.
@@ -218,6 +261,7 @@ pub fn plan_of(statements: Statements, max_size: Size = default_max_size) -> Pla
       and are_secrets_of(
         result.secrets,
         grids_of(statements.protections, Vocabulary(statements), max_size),
+        result.facts.statements,
       )
   }
 
@@ -248,11 +292,13 @@ pub fn plan_of(statements: Statements, max_size: Size = default_max_size) -> Pla
   known = facts_of(impossible_grids, is_used, max_size)
   check_size(table_grids + protected_grids + impossible_grids, known, max_size)
 
+  (secrets, left_out) = secrets_of(protected_grids, known)
   Plan {
     dimensions: words.dimensions.map(dimension => dimension.name),
     tables: table_grids.map(grid => Table { name: grid.name.text, place: grid.name.place }),
     cells: cells_of(table_grids, statements.withholdings, words),
-    secrets: secrets_of(protected_grids),
+    secrets,
+    left_out,
     facts: known,
   }
 }

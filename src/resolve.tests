@@ -77,6 +77,15 @@ test "an `impossible` has the mistakes that a table can, and changes no row or t
     .starts_with("46: the other rows leave")
 }
 
+test "a `protect` that nobody could be in is refused, with just the statements that rule it out" {
+  facts = "impossible x where sex: f impossible y where area: a impossible z where sex: m"
+  message = "9: `p` has nobody to protect, as it's ruled out by x (plan:5), z (plan:5)"
+  expect mistake_in("protect p where age: 5 by area {facts} where age: 0-9") == message
+
+  // These leave nobody at all.
+  expect mistake_in("protect p {facts}") == message
+}
+
 test "tables and protected groups may differ only in case" {
   expect mistake_in("table Adults protect ADULTS") == "no mistake"
 }
@@ -123,13 +132,15 @@ fn kinds_in(group: Group, numbers: [List<Size>]) -> List<Int> {
 
 // A wrong cell often leaves the verdict as it was, so this looks at the cells themselves.
 test "each cell and protected group counts the same people as in the model" (seed: u64) {
-  world = model.random_world(seed)
+  world = model.random_world(seed, has_impossibles: each(false, true))
   statements = parse(world.text)
   (plan, numbers) = (plan_of(statements), numbering(statements))
   expect world.cells == plan.cells.map(cell => {
     Count { name: cell.name, kinds: kinds_in(cell.group, numbers), is_withheld: cell.is_withheld }
   })
 
+  expect world.left_out.map(count => count.kinds)
+    == plan.left_out.flat_map(own => own.groups).map(group => kinds_in(group, numbers))
   expect world.secrets == plan.secrets.map(secret => Count {
     name: secret.name,
     kinds: kinds_in(secret.group, numbers),
