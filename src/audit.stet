@@ -1,6 +1,7 @@
 // Finds the protected groups and the withheld cells whose counts the published cells give away.
 import big { Integer }
 import random
+import ./facts { Facts, Impossible }
 import ./fractions { Fraction }
 import ./groups { Group, Point }
 import ./identities { Identity, Term }
@@ -23,18 +24,57 @@ fn whole_identity(multiples: Vector) -> Identity {
   Identity { scale, terms: terms.reversed() }
 }
 
-// `redundant` has the published cells that the known ones already give.
-fn find_identities(matrix: Matrix, known: Span, redundant: [Size]) -> List<Identity?> {
-  sums = matrix.secrets.map(secret => known.solve(secret))
-  var relations = Relations(matrix.cells.size)
+// What the published cells give if some facts hold. `redundant` has those that the known ones
+// already give.
+type Elimination { matrix: Matrix, known: Span, redundant: List<Size> }
+
+fn Elimination.new(plan: Plan, facts: Facts) -> Elimination {
+  matrix = Matrix(plan, facts)
+  var known = Span(matrix.points.size), redundant = List<Size>()
+  for index, cell in plan.cells {
+    if cell.is_withheld { continue }
+    remainder = known.reduce(matrix.cells[index])
+    if remainder.rest.is_empty() { redundant.push(index) } else { known.add(index, remainder) }
+  }
+
+  Elimination { matrix, known, redundant }
+}
+
+// These don't yet name the statements that they rely on.
+fn Elimination.identities(self) -> List<Identity?> {
+  sums = @matrix.secrets.map(secret => @known.solve(secret))
+  var relations = Relations(@matrix.cells.size)
   if sums.any(sum => sum is not none) {
-    for cell in redundant {
-      others = known.solve(matrix.cells[cell]) else panic("the cell was found to be redundant")
+    for cell in @redundant {
+      others = @known.solve(@matrix.cells[cell]) else panic("the cell was found to be redundant")
       relations.add(vectors.of(others + [Entry { index: cell, amount: :whole(-1) }]))
     }
   }
 
   sums.map(found => found.map(sum => whole_identity(relations.shorten(sum))))
+}
+
+fn with_assumptions(identity: Identity, secret: Group, plan: Plan) -> Identity {
+  nearby = plan.facts.statements.filter(statement => {
+    statement.group.overlaps(secret)
+      or identity.terms.any(term => statement.group.overlaps(plan.cells[term.cell].group))
+  })
+
+  assumed = plan.facts.needed(nearby, fewer => identity.is_exact_given(secret, plan.cells, fewer))
+  Identity { ..identity, assumed }
+}
+
+// `elimination` is the one with all of the plan's facts.
+fn find_identities(plan: Plan, elimination: Elimination) -> List<Identity?> {
+  found = elimination.identities()
+  if plan.facts.statements.is_empty() or found.all(identity => identity is none) { return found }
+
+  // A group that's revealed without any statement gets an identity that needs none.
+  plain = Elimination(plan, plan.facts.only([])).identities()
+  List.filled_by(found.size, at => {
+    plain[at]
+      else found[at].map(identity => with_assumptions(identity, plan.secrets[at].group, plan))
+  })
 }
 
 // Picks at random among the shifts that no known cell shows. It leaves the count of a given safe
@@ -48,40 +88,50 @@ fn random_shift(plan: Plan, matrix: Matrix, known: Span, seed: u64) -> Shift {
   Shift { dimension_count: plan.dimensions.size, amounts }
 }
 
-spec fn is_right_verdict(verdict: Identity?, secret: Group, cells: [Cell]) -> Bool {
+spec fn is_right_verdict(
+  verdict: Identity?,
+  secret: Group,
+  cells: [Cell],
+  statements: [Impossible],
+) -> Bool {
   match verdict {
-    some(identity) => identity.is_disclosure(secret, cells)
-    none => is_hidden(secret, cells)
+    some(identity) => identity.is_disclosure(secret, cells, statements)
+    none => is_hidden(secret, cells, statements)
   }
 }
 
 // Every protected group has a disclosure, or else none exists.
 pub spec fn are_right_verdicts(verdicts: [Identity?], plan: Plan) -> Bool {
   verdicts.size == plan.secrets.size and every index, secret in plan.secrets {
-    is_right_verdict(verdicts[index], secret.group, plan.cells)
+    is_right_verdict(verdicts[index], secret.group, plan.cells, plan.facts.statements)
   }
 }
 
 // No protected count can be worked out from the published cells.
 pub spec fn hides_everything(plan: Plan) -> Bool {
-  every secret in plan.secrets { is_hidden(secret.group, plan.cells) }
+  every secret in plan.secrets { is_hidden(secret.group, plan.cells, plan.facts.statements) }
 }
 
 fn Audit.is_right_about(self, plan: Plan) -> Bool {
   claim if result {
-    are_right_verdicts(@identities, plan) and @shift.spares(plan.cells)
+    are_right_verdicts(@identities, plan) and @shift.spares(plan.cells, plan.facts)
   }
 
-  if @identities.size != plan.secrets.size or not @shift.is_invisible(plan.cells) { return false }
+  if @identities.size != plan.secrets.size or not @shift.is_invisible(plan.cells, plan.facts) {
+    return false
+  }
+
   for index, secret in plan.secrets {
     is_shown = match @identities[index] {
-      some(identity) => identity.reveals(secret.group, plan.cells)
-      none => @shift.changes(secret.group)
+      some(identity) => identity.reveals(secret.group, plan.cells, plan.facts)
+      none => @shift.changes(secret.group, plan.facts)
     }
 
     if not is_shown { return false }
-    prove if @identities[index] is none { is_hidden(secret.group, plan.cells) } by {
-      shifts.invisible_shift_hides(@shift, secret.group, plan.cells)
+    prove if @identities[index] is none {
+      is_hidden(secret.group, plan.cells, plan.facts.statements)
+    } by {
+      shifts.invisible_shift_hides(@shift, secret.group, plan.cells, plan.facts)
     }
   }
 
@@ -99,28 +149,30 @@ pub spec fn has_every_exposed(listed: [Size], plan: Plan) -> Bool {
   })
     and (every i in 0..listed.size, j in 0..i { listed[j] < listed[i] })
     and every index, cell in plan.cells {
-      if is_only_withheld(cell, plan) { listed.has(index) or is_hidden(cell.group, plan.cells) }
+      if is_only_withheld(cell, plan) {
+        listed.has(index) or is_hidden(cell.group, plan.cells, plan.facts.statements)
+      }
     }
 }
 
 // Returns the unprotected withheld cells that the shift doesn't show to be hidden.
 fn unshifted_cells(plan: Plan, shift: Shift) -> List<Size> {
-  claim if shift.spares(plan.cells) { has_every_exposed(result, plan) }
+  claim if shift.spares(plan.cells, plan.facts) { has_every_exposed(result, plan) }
 
   protected = Set.of(plan.secrets.map(secret => secret.group))
   var cells = List<Size>()
   for index, cell in plan.cells {
     if not cell.is_withheld or protected.has(cell.group) { continue }
-    if not shift.changes(cell.group) { cells.push(index) }
+    if not shift.changes(cell.group, plan.facts) { cells.push(index) }
   }
 
   prove every cell in plan.cells {
-    if shift.spares(plan.cells) and shift.effect(cell.group) != 0 {
-      is_hidden(cell.group, plan.cells)
+    if shift.spares(plan.cells, plan.facts) and shift.effect(cell.group, plan.facts) != 0 {
+      is_hidden(cell.group, plan.cells, plan.facts.statements)
     }
   } by {
-    if shift.spares(plan.cells) and shift.effect(cell.group) != 0 {
-      shifts.invisible_shift_hides(shift, cell.group, plan.cells)
+    if shift.spares(plan.cells, plan.facts) and shift.effect(cell.group, plan.facts) != 0 {
+      shifts.invisible_shift_hides(shift, cell.group, plan.cells, plan.facts)
     }
   }
 
@@ -132,15 +184,9 @@ pub fn run(plan: Plan) -> Audit {
   claim result.is_safe() == hides_everything(plan)
   claim has_every_exposed(result.exposed, plan)
 
-  matrix = Matrix(plan)
-  var known = Span(matrix.points.size), redundant = List<Size>()
-  for index, cell in plan.cells {
-    if cell.is_withheld { continue }
-    remainder = known.reduce(matrix.cells[index])
-    if remainder.rest.is_empty() { redundant.push(index) } else { known.add(index, remainder) }
-  }
-
-  identities = find_identities(matrix, known, redundant)
+  elimination = Elimination(plan, plan.facts)
+  identities = find_identities(plan, elimination)
+  Elimination { matrix, known, .. } = elimination
 
   // A shift can be unlucky, but only a bug would make three fail.
   for seed in 0..3 {

@@ -99,7 +99,7 @@ test "a wrong verdict fails the check" {
 }
 
 test "the same groups are revealed as in the model" (seed: u64) {
-  world = model.random_world(seed)
+  world = model.random_world(seed, has_impossibles: each(false, true))
   expect run(read_plan(world.text)).identities.map(found => found is not none) == world.revealed([])
 }
 
@@ -107,6 +107,14 @@ test "the model's worlds have plenty of both verdicts" {
   verdicts = List.filled_by(50, seed => model.random_world(u64(seed)).revealed([]))
   expect verdicts.count(revealed => revealed.has(true)) >= 15
   expect verdicts.count(revealed => revealed.has(false)) >= 15
+}
+
+test "the model's statements often reveal a group, and often leave one out" {
+  worlds = List.filled_by(200, seed => model.random_world(u64(seed), has_impossibles: true))
+  expect worlds.count(
+    world => world.revealed([]) != model.World { ..world, impossibles: [] }.revealed([])
+  ) >= 30
+  expect worlds.count(world => not world.left_out.is_empty()) >= 30
 }
 
 fn exposed_in(text: Str) -> List<Text> {

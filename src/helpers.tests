@@ -1,5 +1,5 @@
 import random
-import ./facts { Impossible }
+import ./facts { Facts, Impossible }
 import ./groups { Group, Point }
 import ./plan { Cell, Place, Plan }
 import ./reader { Count, Meaning }
@@ -42,6 +42,9 @@ pub fn is_member(person: Point, group: Group) -> Bool {
 pub fn impossible(group: Group) -> Impossible {
   Impossible { name: "", place: Place { file: "", line: 1, column: 1 }, group }
 }
+
+// Returns facts about a world whose one dimension is age.
+pub fn ruling_out(groups: [Group]) -> Facts { Facts(groups.map(impossible), [true], max_cases: 1) }
 
 pub fn cell(group: Group, is_withheld: Bool = false) -> Cell {
   Cell { name: "", table_index: 0, group, total_rank: 0, is_withheld }

@@ -182,6 +182,128 @@ test "withheld cells that cover each other get no warning" with scenarios {
   })
 }
 
+const no_married_children = """
+  category marital: single, married
+  impossible married_children where age: 0-15 where marital: married
+
+  """
+
+test "a statement can reveal a group, and is named" with scenarios {
+  plan = """
+    table spouses where marital: married
+    table adults where marital: married where age: 18+
+    protect teens where marital: married where age: 16-17
+    """
+  stdout = """
+    Checked 2 tables, with 2 cells published and 0 withheld.
+    The population splits into 6 elementary groups: 3 by age, 2 by marital.
+
+    teens (a.plan:5) is revealed by spouses (a.plan:3), adults (a.plan:4):
+      teens =
+        + spouses
+        - adults
+      assuming nobody is in married_children (a.plan:2)
+
+    Not safe: 1 of 1 protected group revealed.
+
+    # Withhold 1 more cell:
+    withhold adults
+    # Checked again, all tables together: no protected group is then revealed.
+
+    """
+  with_tool(() => {
+    write_file("a.plan", no_married_children + plan)
+    expect run_command("a.plan") == CommandResult { exit_code: 1, stdout }
+  })
+}
+
+test "a statement that leaves one age open reveals nothing" with scenarios {
+  plan = """
+    category marital: single, married
+    impossible married_children where age: 0-14 where marital: married
+    table spouses where marital: married
+    table adults where marital: married where age: 18+
+    protect teens where marital: married where age: 16-17
+    """
+  stdout = """
+    Checked 2 tables, with 2 cells published and 0 withheld.
+    The population splits into 8 elementary groups: 4 by age, 2 by marital.
+
+    Safe: 0 of 1 protected group revealed.
+
+    """
+  with_tool(() => {
+    write_file("a.plan", plan)
+    expect run_command("a.plan") == CommandResult { stdout }
+  })
+}
+
+test "statements combine through a category that no table uses" with scenarios {
+  plan = """
+    areas Mill, Quay
+    category work: employed, jobless
+    category travel: commutes, stays
+    table young where age: 10-17 where travel: commutes by area
+    protect teens where area: Mill where age: 16-17 where travel: commutes
+    """
+  statements = """
+    impossible jobless_commuters where work: jobless where travel: commutes
+    impossible quay_children where area: Quay where age: 0-9
+    impossible child_workers where age: 0-15 where work: employed
+    """
+  stdout = """
+    Checked 1 table, with 2 cells published and 0 withheld.
+    The population splits into 32 elementary groups: 2 by area, 4 by age, 2 by work, 2 by travel.
+
+    teens (a.plan:5) is revealed by young (a.plan:4):
+      teens =
+        + young[Mill]
+      assuming nobody is in jobless_commuters (b.plan:1)
+      assuming nobody is in child_workers (b.plan:3)
+
+    Not safe: 1 of 1 protected group revealed.
+
+    # Withhold 1 more cell:
+    withhold young[Mill]
+    # Checked again, all tables together: no protected group is then revealed.
+
+    """
+  with_tool(() => {
+    write_file("a.plan", plan)
+    write_file("b.plan", statements)
+    expect run_command("a.plan b.plan") == CommandResult { exit_code: 1, stdout }
+  })
+}
+
+test "a group that's revealed anyway gets an identity with no statement" with scenarios {
+  plan = """
+    table t where marital: married by age: 18+, 16-17, 0-15, total
+    withhold t[16-17]
+    protect teens where marital: married where age: 16-17
+    """
+  stdout = """
+    Checked 1 table, with 3 cells published and 1 withheld.
+    The population splits into 6 elementary groups: 3 by age, 2 by marital.
+
+    teens (a.plan:5) is revealed by t (a.plan:3):
+      teens =
+        + t[total]
+        - t[18+]
+        - t[0-15]
+
+    Not safe: 1 of 1 protected group revealed.
+
+    # Withhold 1 more cell:
+    withhold t[18+]
+    # Checked again, all tables together: no protected group is then revealed.
+
+    """
+  with_tool(() => {
+    write_file("a.plan", no_married_children + plan)
+    expect run_command("a.plan") == CommandResult { exit_code: 1, stdout }
+  })
+}
+
 test "a plan that can't be read in full gets no verdict" with scenarios {
   with_tool(() => {
     write_file("typo", "table t\n  by area: Mill, Key")

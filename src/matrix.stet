@@ -1,5 +1,6 @@
 // A plan's counts as vectors, with a column for each running total that any of them needs.
-import ./groups { Group, Point }
+import ./facts { Facts }
+import ./groups { Corner, Group, Point }
 import ./plan { Plan }
 import ./span { Span }
 import ./vectors { Entry, Vector }
@@ -8,9 +9,9 @@ import ./vectors { Entry, Vector }
 pub data Matrix { points: List<Point>, cells: List<Vector>, secrets: List<Vector> }
 
 // Gives each point that hasn't been seen yet the next free column.
-fn entries_of(group: Group, edit columns: Map<Point, Size>) -> List<Entry> {
+fn entries_of(corners: [Corner], edit columns: Map<Point, Size>) -> List<Entry> {
   var entries = List<Entry>()
-  for corner in group.corners() {
+  for corner in corners {
     next_column = columns.size
     entries.push(Entry {
       index: columns.get_or_insert(corner.point, next_column),
@@ -21,10 +22,11 @@ fn entries_of(group: Group, edit columns: Map<Point, Size>) -> List<Entry> {
   entries
 }
 
-pub fn Matrix.new(plan: Plan) -> Matrix {
+// Two sums of counts get the same vector just if they're the same whenever these facts hold.
+pub fn Matrix.new(plan: Plan, facts: Facts) -> Matrix {
   var columns = Map<Point, Size>()
-  cells = plan.cells.map(cell => entries_of(cell.group, edit columns))
-  secrets = plan.secrets.map(secret => entries_of(secret.group, edit columns))
+  cells = plan.cells.map(cell => entries_of(facts.corners(cell.group), edit columns))
+  secrets = plan.secrets.map(secret => entries_of(facts.corners(secret.group), edit columns))
   arranged(columns, cells, secrets)
 }
 
@@ -57,8 +59,8 @@ fn renumbered(entries: [Entry], columns: [Size]) -> Vector {
 // Says whether some multiples of the parts' counts always add up to the whole's.
 pub fn is_combination(whole: Group, parts: [Group]) -> Bool {
   var columns = Map<Point, Size>()
-  cells = parts.map(part => entries_of(part, edit columns))
-  target = entries_of(whole, edit columns)
+  cells = parts.map(part => entries_of(part.corners(), edit columns))
+  target = entries_of(whole.corners(), edit columns)
   matrix = arranged(columns, cells, [target])
 
   var known = Span(matrix.points.size)

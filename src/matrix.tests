@@ -12,6 +12,7 @@ test "the cells of a table with no totals need no elimination" (value_counts: Va
     categories.add(" category c{index}: {List.filled_by(count, n => "v{n}").join(", ")}")
   }
 
-  cells = Matrix(read_plan(layout + categories)).cells
+  plan = read_plan(layout + categories)
+  cells = Matrix(plan, plan.facts).cells
   expect Set.of(cells.map(cell => cell[0].index)).size == cells.size
 }

@@ -350,11 +350,13 @@ pub fn is_combination(whole: [Int], parts: [List<Int>]) -> Bool {
 }
 
 // Says of each protected group whether it's a combination of the cells that are still published
-// once these are withheld too.
+// once these are withheld too, looking only at the kinds of person that are possible.
 pub fn World.revealed(self, also_withheld: [Text]) -> List<Bool> {
   published = @cells.filter(cell => not cell.is_withheld and not also_withheld.has(cell.name))
-  rows = independent(published.map(cell => cell.kinds))
-  @secrets.map(secret => eliminated(secret.kinds, rows).all(amount => amount == 0))
+  rows = independent(published.map(cell => cell.possible_kinds(@impossibles)))
+  @secrets.map(
+    secret => eliminated(secret.possible_kinds(@impossibles), rows).all(amount => amount == 0)
+  )
 }
 
 // Names the withheld cells that are combinations of the published ones, apart from those that count

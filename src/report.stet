@@ -62,6 +62,10 @@ fn disclosure(plan: Plan, secret: Secret, identity: Identity) -> Text {
     text.add("    {sign} {multiple(term.times.abs(), plan.cells[term.cell].name)}\n")
   }
 
+  for statement in identity.assumed {
+    text.add("  assuming nobody is in {named_at(statement.name, statement.place)}\n")
+  }
+
   text
 }
 
@@ -97,7 +101,7 @@ pub fn verdict(plan: Plan, audit: Audit) -> Text {
 // This is written in the plan language, so that it can be pasted into a plan.
 pub fn suggestion(plan: Plan, cells: [Size]) -> Text {
   proved require every secret in plan.secrets {
-    is_hidden(secret.group, plan.withholding(cells).cells)
+    is_hidden(secret.group, plan.withholding(cells).cells, plan.facts.statements)
   }
 
   var text = "\n# Withhold {cells.size.with_noun("more cell", "more cells")}:\n"

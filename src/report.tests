@@ -13,24 +13,44 @@ fn add_multiple(edit balance: Map<Int, Int>, sign: Int, text: Str, counts: [Coun
   }
 }
 
+fn is_exact(balance: Map<Int, Int>, assumed: [Count]) -> Bool {
+  balance.all((kind, amount) => amount == 0 or assumed.any(statement => statement.kinds[kind] == 1))
+}
+
 // The proofs stop at the identities, so this reads the printed text back.
-test "the printed arithmetic is true in the model, and uses no withheld cell" (seed: u64) {
-  world = model.random_world(seed)
+test "the printed arithmetic is true, with no withheld cell or needless statement" (seed: u64) {
+  world = model.random_world(seed, has_impossibles: each(false, true))
   plan = read_plan(world.text)
+  revealed_anyway = model.World { ..world, impossibles: [] }.revealed([])
   var printed = List<Text>()
   for paragraph in verdict(plan, audit.run(plan)).trim().split_text("\n\n") {
     lines = paragraph.lines()
     if lines.size == 1 or paragraph.starts_with("Warning: ") { continue }
 
-    var balance = Map<Int, Int>()
+    var balance = Map<Int, Int>(), names = List<Text>()
     printed.push(lines[0].cut_text(" (").0)
     add_multiple(edit balance, -1, lines[1].trim().trim_suffix(" ="), world.secrets)
     for line in lines[2..] {
+      if line.strip_prefix("  assuming nobody is in ") is some(rest) {
+        names.push(rest.cut(' ').0)
+        continue
+      }
+
+      expect names.is_empty()
       (sign, some(term)) = line.trim().cut(' ') else panic("not a term: {line}")
       add_multiple(edit balance, if sign == "+" { 1 } else { -1 }, term, world.cells)
     }
 
-    expect balance.all((_, amount) => amount == 0)
+    assumed = world.impossibles.filter(statement => names.has(statement.name))
+    expect assumed.map(statement => statement.name) == names
+    expect is_exact(balance, assumed)
+    for spare in assumed {
+      expect not is_exact(balance, assumed.filter(other => other != spare))
+    }
+
+    secret =
+      world.secrets.find_where(secret => secret.name == printed.last()) else panic("no such group")
+    expect names.is_empty() == revealed_anyway[secret]
   }
 
   for index, is_revealed in world.revealed([]) {

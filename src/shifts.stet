@@ -1,6 +1,7 @@
 // The evidence that a group is safe, and the check that it has to pass before it's believed. The
 // check uses only the groups' definitions, and nothing from the search that found the evidence.
 import big { Integer }
+import ./facts { Facts, Impossible }
 import ./groups { Corner, Group, Point }
 import ./identities { Identity, Term }
 import ./plan { Cell }
@@ -8,14 +9,15 @@ import ./values { one_if }
 
 // A way to add and remove people, given as how much it changes each running total. If no published
 // cell shows it, then no arithmetic on those cells can give the count of a group that it changes.
+// It adds and removes only possible people, since each person is replaced by their stand-in.
 pub data Shift { dimension_count: Size, amounts: Map<Point, Integer> }
   where every point, _ in amounts { point.size == dimension_count }
 
-pub fn Shift.changes(self, group: Group) -> Bool {
-  require group.sides.size == @dimension_count
-  claim result == (@effect(group) != 0)
+pub fn Shift.changes(self, group: Group, facts: Facts) -> Bool {
+  require group.sides.size == @dimension_count, facts.is_used.size == @dimension_count
+  claim result == (@effect(group, facts) != 0)
 
-  corners = group.corners()
+  corners = facts.corners(group)
   var change = Integer.from_int(0)
   for index, corner in corners {
     invariant change.value()
@@ -25,30 +27,34 @@ pub fn Shift.changes(self, group: Group) -> Bool {
     change = if corner.is_added { change.add(amount) } else { change.sub(amount) }
   }
 
-  proof effect_by_corners(@amounts.entry_list(), group, corners)
+  proof effect_by_corners(@amounts.entry_list(), group, corners, facts)
   not change.is_zero()
 }
 
-pub fn Shift.is_invisible(self, cells: [Cell]) -> Bool {
-  claim result == @spares(cells)
+pub fn Shift.is_invisible(self, cells: [Cell], facts: Facts) -> Bool {
+  claim result == @spares(cells, facts)
 
-  cells.all(cell => cell.is_withheld or not @changes(cell.group))
+  facts.is_used.size == @dimension_count
+    and cells.all(cell => cell.is_withheld or not @changes(cell.group, facts))
 }
 
-// This is what safe means: there is no disclosure, with any cells and any multiples of them.
-pub spec fn is_hidden(secret: Group, cells: [Cell]) -> Bool {
-  every identity: Identity { not identity.is_disclosure(secret, cells) }
+// This is what safe means: there is no disclosure, with any multiples of any cells, and any of the
+// statements.
+pub spec fn is_hidden(secret: Group, cells: [Cell], statements: [Impossible]) -> Bool {
+  every identity: Identity { not identity.is_disclosure(secret, cells, statements) }
 }
 
-pub proof fn invisible_shift_hides(shift: Shift, secret: Group, cells: [Cell]) {
-  require shift.spares(cells), shift.effect(secret) != 0
-  claim is_hidden(secret, cells)
+pub proof fn invisible_shift_hides(shift: Shift, secret: Group, cells: [Cell], facts: Facts) {
+  require shift.spares(cells, facts), shift.effect(secret, facts) != 0
+  claim is_hidden(secret, cells, facts.statements)
 
-  prove every identity: Identity { not identity.is_disclosure(secret, cells) } by {
-    if identity.is_disclosure(secret, cells) {
-      effects_balance(identity, secret, cells, shift.amounts.entry_list())
+  prove every identity: Identity {
+    not identity.is_disclosure(secret, cells, facts.statements)
+  } by {
+    if identity.is_disclosure(secret, cells, facts.statements) {
+      effects_balance(identity, secret, cells, shift.amounts.entry_list(), facts)
       prove every term in identity.terms {
-        term_effect(term, cells, shift.amounts.entry_list()) == 0
+        term_effect(term, cells, shift.amounts.entry_list(), facts) == 0
       }
     }
   }
@@ -62,10 +68,14 @@ type Entry = MapEntry<Point, Integer>
 // How a group's count changes when one person is added at a point, and people are removed and added
 // just below it, so that only the running total at that point changes. It goes through the first
 // `depth` dimensions.
-spec fn bump(group: Group, point: Point, depth: Int) -> Int {
-  if depth <= 0 or depth > point.size { return one_if(group.has(point)) }
-  here = bump(group, point, depth - 1)
-  if point[depth - 1] == 0 { here } else { here - bump(group, below(point, depth - 1), depth - 1) }
+spec fn bump(group: Group, point: Point, depth: Int, facts: Facts) -> Int {
+  if depth <= 0 or depth > point.size { return one_if(facts.counts(group, point)) }
+  here = bump(group, point, depth - 1, facts)
+  if point[depth - 1] == 0 {
+    here
+  } else {
+    here - bump(group, below(point, depth - 1), depth - 1, facts)
+  }
 }
 
 spec fn below(point: Point, dimension: Int) -> Point {
@@ -76,74 +86,102 @@ spec fn below(point: Point, dimension: Int) -> Point {
   }
 }
 
-spec fn effect_of(entries: [Entry], group: Group) -> Int {
-  entries.sum(entry => entry.value.value() * bump(group, entry.key, entry.key.size))
+spec fn effect_of(entries: [Entry], group: Group, facts: Facts) -> Int {
+  entries.sum(entry => entry.value.value() * bump(group, entry.key, entry.key.size, facts))
 }
 
 // How much the shift changes a group's count.
-pub spec fn Shift.effect(self, group: Group) -> Int { effect_of(@amounts.entry_list(), group) }
+pub spec fn Shift.effect(self, group: Group, facts: Facts) -> Int {
+  effect_of(@amounts.entry_list(), group, facts)
+}
 
-pub spec fn Shift.spares(self, cells: [Cell]) -> Bool {
-  every cell in cells { cell.is_withheld or @effect(cell.group) == 0 }
+pub spec fn Shift.spares(self, cells: [Cell], facts: Facts) -> Bool {
+  facts.is_used.size == @dimension_count
+    and every cell in cells { cell.is_withheld or @effect(cell.group, facts) == 0 }
 }
 
 // First, an identity that holds for every population holds for the effects of a shift too.
-spec fn term_bump(term: Term, cells: [Cell], point: Point, depth: Int) -> Int {
+spec fn term_bump(term: Term, cells: [Cell], point: Point, depth: Int, facts: Facts) -> Int {
   if term.cell >= cells.size { return 0 }
-  term.times.value() * bump(cells[term.cell].group, point, depth)
+  term.times.value() * bump(cells[term.cell].group, point, depth, facts)
 }
 
-spec fn term_effect(term: Term, cells: [Cell], entries: [Entry]) -> Int {
+spec fn term_effect(term: Term, cells: [Cell], entries: [Entry], facts: Facts) -> Int {
   if term.cell >= cells.size { return 0 }
-  term.times.value() * effect_of(entries, cells[term.cell].group)
+  term.times.value() * effect_of(entries, cells[term.cell].group, facts)
 }
 
-proof fn bumps_balance(identity: Identity, secret: Group, cells: [Cell], point: Point, depth: Int) {
-  require identity.is_disclosure(secret, cells), 0 <= depth <= point.size
-  claim identity.terms.sum(term => term_bump(term, cells, point, depth))
-    == identity.scale.value() * bump(secret, point, depth)
+proof fn bumps_balance(
+  identity: Identity,
+  secret: Group,
+  cells: [Cell],
+  point: Point,
+  depth: Int,
+  facts: Facts,
+) {
+  require identity.is_disclosure(secret, cells, facts.statements),
+    point.size == facts.is_used.size,
+    0 <= depth <= point.size
+  claim identity.terms.sum(term => term_bump(term, cells, point, depth, facts))
+    == identity.scale.value() * bump(secret, point, depth, facts)
 
   if depth == 0 {
-    identities.disclosure_balances(identity, secret, cells, point)
+    person = facts.stand_in(point) else return
+    identities.disclosure_balances(identity, secret, cells, facts.statements, person)
     sum_same(
       identity.terms,
-      term => term_bump(term, cells, point, depth),
-      term => term.share(cells, point),
+      term => term_bump(term, cells, point, depth, facts),
+      term => term.share(cells, person),
     )
   } else {
-    bumps_balance(identity, secret, cells, point, depth - 1)
-    bumps_balance(identity, secret, cells, below(point, depth - 1), depth - 1)
-    term_bumps_deepen(identity.terms, cells, point, depth)
+    bumps_balance(identity, secret, cells, point, depth - 1, facts)
+    bumps_balance(identity, secret, cells, below(point, depth - 1), depth - 1, facts)
+    term_bumps_deepen(identity.terms, cells, point, depth, facts)
   }
 }
 
-proof fn term_bumps_deepen(terms: [Term], cells: [Cell], point: Point, depth: Int) {
+proof fn term_bumps_deepen(terms: [Term], cells: [Cell], point: Point, depth: Int, facts: Facts) {
   require 0 < depth <= point.size
-  claim terms.sum(term => term_bump(term, cells, point, depth))
-    == terms.sum(term => term_bump(term, cells, point, depth - 1))
+  claim terms.sum(term => term_bump(term, cells, point, depth, facts))
+    == terms.sum(term => term_bump(term, cells, point, depth - 1, facts))
       - if point[depth - 1] == 0 {
         0
       } else {
-        terms.sum(term => term_bump(term, cells, below(point, depth - 1), depth - 1))
+        terms.sum(term => term_bump(term, cells, below(point, depth - 1), depth - 1, facts))
       }
 }
 
-proof fn term_effects_grow(terms: [Term], cells: [Cell], entries: [Entry], last: Entry) {
-  claim terms.sum(term => term_effect(term, cells, entries + [last]))
-    == terms.sum(term => term_effect(term, cells, entries))
-      + last.value.value() * terms.sum(term => term_bump(term, cells, last.key, last.key.size))
+proof fn term_effects_grow(
+  terms: [Term],
+  cells: [Cell],
+  entries: [Entry],
+  last: Entry,
+  facts: Facts,
+) {
+  claim terms.sum(term => term_effect(term, cells, entries + [last], facts))
+    == terms.sum(term => term_effect(term, cells, entries, facts))
+      + last.value.value() * terms.sum(
+        term => term_bump(term, cells, last.key, last.key.size, facts)
+      )
 }
 
-proof fn effects_balance(identity: Identity, secret: Group, cells: [Cell], entries: [Entry]) {
-  require identity.is_disclosure(secret, cells)
-  claim identity.terms.sum(term => term_effect(term, cells, entries))
-    == identity.scale.value() * effect_of(entries, secret)
+proof fn effects_balance(
+  identity: Identity,
+  secret: Group,
+  cells: [Cell],
+  entries: [Entry],
+  facts: Facts,
+) {
+  require identity.is_disclosure(secret, cells, facts.statements),
+    every entry in entries { entry.key.size == facts.is_used.size }
+  claim identity.terms.sum(term => term_effect(term, cells, entries, facts))
+    == identity.scale.value() * effect_of(entries, secret, facts)
 
   if entries.last() is some(last) {
     earlier = entries[..entries.size - 1]
-    effects_balance(identity, secret, cells, earlier)
-    bumps_balance(identity, secret, cells, last.key, last.key.size)
-    term_effects_grow(identity.terms, cells, earlier, last)
+    effects_balance(identity, secret, cells, earlier, facts)
+    bumps_balance(identity, secret, cells, last.key, last.key.size, facts)
+    term_effects_grow(identity.terms, cells, earlier, last, facts)
   }
 }
 
@@ -164,9 +202,11 @@ spec fn signed_amount(entries: [Entry], corner: Corner) -> Int {
   })
 }
 
-spec fn are_corners_of(corners: [Corner], group: Group) -> Bool {
+spec fn are_corners_of(corners: [Corner], group: Group, facts: Facts) -> Bool {
   (every corner in corners { corner.point.size == group.sides.size }) and every person: Point {
-    corners.sum(corner => corner.weight(person)) == one_if(group.has(person))
+    if person.size == group.sides.size {
+      corners.sum(corner => corner.weight(person)) == one_if(facts.counts(group, person))
+    }
   }
 }
 
@@ -181,13 +221,15 @@ proof fn corner_bumps_deepen(corners: [Corner], point: Point, depth: Int) {
       }
 }
 
-proof fn bump_by_corners(group: Group, corners: [Corner], point: Point, depth: Int) {
-  require are_corners_of(corners, group), point.size == group.sides.size, 0 <= depth <= point.size
-  claim bump(group, point, depth) == corners.sum(corner => corner_bump(corner, point, depth))
+proof fn bump_by_corners(group: Group, corners: [Corner], point: Point, depth: Int, facts: Facts) {
+  require are_corners_of(corners, group, facts),
+    point.size == group.sides.size,
+    0 <= depth <= point.size
+  claim bump(group, point, depth, facts) == corners.sum(corner => corner_bump(corner, point, depth))
 
   if depth > 0 {
-    bump_by_corners(group, corners, point, depth - 1)
-    bump_by_corners(group, corners, below(point, depth - 1), depth - 1)
+    bump_by_corners(group, corners, point, depth - 1, facts)
+    bump_by_corners(group, corners, below(point, depth - 1), depth - 1, facts)
     corner_bumps_deepen(corners, point, depth)
   }
 }
@@ -198,15 +240,15 @@ proof fn signed_amounts_grow(corners: [Corner], entries: [Entry], last: Entry) {
       + last.value.value() * corners.sum(corner => corner_bump(corner, last.key, last.key.size))
 }
 
-proof fn effect_by_corners(entries: [Entry], group: Group, corners: [Corner]) {
-  require are_corners_of(corners, group),
+proof fn effect_by_corners(entries: [Entry], group: Group, corners: [Corner], facts: Facts) {
+  require are_corners_of(corners, group, facts),
     every entry in entries { entry.key.size == group.sides.size }
-  claim effect_of(entries, group) == corners.sum(corner => signed_amount(entries, corner))
+  claim effect_of(entries, group, facts) == corners.sum(corner => signed_amount(entries, corner))
 
   if entries.last() is some(last) {
     earlier = entries[..entries.size - 1]
-    effect_by_corners(earlier, group, corners)
-    bump_by_corners(group, corners, last.key, last.key.size)
+    effect_by_corners(earlier, group, corners, facts)
+    bump_by_corners(group, corners, last.key, last.key.size, facts)
     signed_amounts_grow(corners, earlier, last)
   }
 }

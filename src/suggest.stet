@@ -117,7 +117,7 @@ fn search(plan: Plan, findings: Audit) -> List<Size> {
     for term in identity.terms { tables_used.add(plan.cells[term.cell].table_index) }
   }
 
-  matrix = Matrix(plan)
+  matrix = Matrix(plan, plan.facts)
   var order = by_importance(plan, revealed)
   var best = refused_in_order(matrix, revealed, order)
 
@@ -135,7 +135,9 @@ fn search(plan: Plan, findings: Audit) -> List<Size> {
 
 // `findings` is the plan's audit.
 pub fn cells_to_withhold(plan: Plan, findings: Audit) -> List<Size> {
-  claim every secret in plan.secrets { is_hidden(secret.group, plan.withholding(result).cells) }
+  claim every secret in plan.secrets {
+    is_hidden(secret.group, plan.withholding(result).cells, plan.facts.statements)
+  }
 
   cells = search(plan, findings)
   if not audit.run(plan.withholding(cells)).is_safe() {

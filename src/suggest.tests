@@ -52,8 +52,14 @@ test "one broad cell is withheld in place of several detailed ones" {
   expect suggested(text) == ["broad[0-17]"]
 }
 
+test "a cell that's always 0 is never suggested" {
+  text = "table t by age: 18+, 16-17, 0-15, total protect p where age: 16-17"
+  expect suggested(text) == ["t[16-17]", "t[0-15]"]
+  expect suggested(text + " impossible x where age: 0-15") == ["t[18+]", "t[16-17]"]
+}
+
 test "in the model, the suggestion is enough, and every cell of it is needed" (seed: u64) {
-  world = model.random_world(seed)
+  world = model.random_world(seed, has_impossibles: each(false, true))
   names = suggested(world.text)
   expect not world.revealed(names).has(true)
   for name in names {
