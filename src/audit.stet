@@ -4,7 +4,7 @@ import random
 import ./facts { Facts, Impossible }
 import ./fractions { Fraction }
 import ./groups { Group, Point }
-import ./identities { Identity, Term }
+import ./identities { Identity, Term, have_same_people }
 import ./matrix { Matrix }
 import ./plan { Cell, Plan }
 import ./shifts { Shift, is_hidden }
@@ -142,7 +142,13 @@ spec fn is_only_withheld(cell: Cell, plan: Plan) -> Bool {
   cell.is_withheld and every secret in plan.secrets { secret.group != cell.group }
 }
 
-// These are unprotected withheld cells, each once and in order, and no other can be worked out.
+spec fn is_protected(cell: Cell, plan: Plan) -> Bool {
+  any secret in plan.secrets {
+    have_same_people(cell.group, secret.group, plan.facts.statements)
+  }
+}
+
+// These are withheld cells, each once and in order, and no other unprotected one can be worked out.
 pub spec fn has_every_exposed(listed: [Size], plan: Plan) -> Bool {
   (every index in listed {
     index < plan.cells.size and is_only_withheld(plan.cells[index], plan)
@@ -150,19 +156,46 @@ pub spec fn has_every_exposed(listed: [Size], plan: Plan) -> Bool {
     and (every i in 0..listed.size, j in 0..i { listed[j] < listed[i] })
     and every index, cell in plan.cells {
       if is_only_withheld(cell, plan) {
-        listed.has(index) or is_hidden(cell.group, plan.cells, plan.facts.statements)
+        listed.has(index)
+          or is_protected(cell, plan)
+          or is_hidden(cell.group, plan.cells, plan.facts.statements)
       }
     }
 }
 
+spec fn are_protected(indexes: Set<Size>, plan: Plan) -> Bool {
+  every index, cell in plan.cells {
+    if indexes.has(index) { is_protected(cell, plan) }
+  }
+}
+
+// Returns the withheld cells that the statements leave with just a protected group's people.
+fn protected_by_facts(plan: Plan, matrix: Matrix) -> Set<Size> {
+  claim are_protected(result, plan)
+
+  var cells = Set<Size>()
+  if plan.facts.statements.is_empty() { return cells }
+
+  var by_vector = Map<Vector, Size>()
+  for secret, vector in matrix.secrets { by_vector[vector] = secret }
+  for index, cell in plan.cells {
+    if not cell.is_withheld { continue }
+    secret = by_vector.get(matrix.cells[index]) else continue
+    if identities.are_same(cell.group, plan.secrets[secret].group, plan.facts) { cells.add(index) }
+  }
+
+  cells
+}
+
 // Returns the unprotected withheld cells that the shift doesn't show to be hidden.
-fn unshifted_cells(plan: Plan, shift: Shift) -> List<Size> {
+fn unshifted_cells(plan: Plan, shift: Shift, also_protected: Set<Size>) -> List<Size> {
+  proved require are_protected(also_protected, plan)
   claim if shift.spares(plan.cells, plan.facts) { has_every_exposed(result, plan) }
 
   protected = Set.of(plan.secrets.map(secret => secret.group))
   var cells = List<Size>()
   for index, cell in plan.cells {
-    if not cell.is_withheld or protected.has(cell.group) { continue }
+    if not cell.is_withheld or protected.has(cell.group) or also_protected.has(index) { continue }
     if not shift.changes(cell.group, plan.facts) { cells.push(index) }
   }
 
@@ -187,11 +220,12 @@ pub fn run(plan: Plan) -> Audit {
   elimination = Elimination(plan, plan.facts)
   identities = find_identities(plan, elimination)
   Elimination { matrix, known, .. } = elimination
+  also_protected = protected_by_facts(plan, matrix)
 
   // A shift can be unlucky, but only a bug would make three fail.
   for seed in 0..3 {
     shift = random_shift(plan, matrix, known, u64(seed))
-    audit = Audit { identities, exposed: unshifted_cells(plan, shift), shift }
+    audit = Audit { identities, exposed: unshifted_cells(plan, shift, also_protected), shift }
 
     // Elimination is slow for a hidden cell, so it only confirms the ones that the shift leaves.
     // They get no identities, since thousands of cells could each need thousands of terms.

@@ -151,8 +151,13 @@ test "a cell is left out just if a protected group has the same people, however 
   expect exposed_in(text + "protect p by age: 0-16, 17, 0-18") == ["t[0-17]"]
 }
 
+test "a cell that's always 0 is exposed, even if a `protect` names it" {
+  text = "table t by age: 0-15, 16+ withhold t[*] impossible x where age: 0-15 "
+  expect exposed_in(text + each("", "protect p by age: 0-15, 16+")) == ["t[0-15]"]
+}
+
 test "the same cells are exposed as in the model" (seed: u64) {
-  world = model.random_world(seed)
+  world = model.random_world(seed, has_impossibles: each(false, true))
   expect exposed_in(world.text) == world.exposed()
 }
 

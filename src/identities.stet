@@ -178,3 +178,19 @@ pub fn Identity.reveals(self, secret: Group, cells: [Cell], facts: Facts) -> Boo
 
   true
 }
+
+pub spec fn have_same_people(a: Group, b: Group, statements: [Impossible]) -> Bool {
+  every person: Point {
+    if is_possible(person, statements) { a.has(person) == b.has(person) }
+  }
+}
+
+// Checks that two groups have the same possible people.
+pub fn are_same(a: Group, b: Group, facts: Facts) -> Bool {
+  claim if result { have_same_people(a, b, facts.statements) }
+
+  var difference = Map<Point, Integer>()
+  add_group(edit difference, a, Integer.from_int(1), facts)
+  add_group(edit difference, b, Integer.from_int(-1), facts)
+  difference.all((_, amount) => amount.is_zero())
+}

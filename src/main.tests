@@ -304,6 +304,69 @@ test "a group that's revealed anyway gets an identity with no statement" with sc
   })
 }
 
+test "a withheld cell that's always 0 is listed, and hides nothing" with scenarios {
+  plan = """
+    table t where marital: married by age: 0-15, 16-17, 18+, total
+    withhold t[0-15]
+    withhold t[16-17]
+    protect teens where marital: married where age: 16-17
+    """
+  stdout = """
+    Checked 1 table, with 2 cells published and 2 withheld.
+    The population splits into 6 elementary groups: 3 by age, 2 by marital.
+
+    teens (a.plan:6) is revealed by t (a.plan:3):
+      teens =
+        + t[total]
+        - t[18+]
+      assuming nobody is in married_children (a.plan:2)
+
+    Warning: 1 unprotected withheld cell can be worked out:
+      t[0-15]
+
+    Not safe: 1 of 1 protected group revealed.
+
+    # Withhold 1 more cell:
+    withhold t[18+]
+    # Checked again, all tables together: no protected group is then revealed.
+
+    """
+  with_tool(() => {
+    write_file("a.plan", no_married_children + plan)
+    expect run_command("a.plan") == CommandResult { exit_code: 1, stdout }
+  })
+}
+
+test "a withheld cell with a protected group's possible people isn't listed" with scenarios {
+  plan = """
+    table t where marital: married by age: 0-17, 18+, total
+    withhold t[0-17]
+    protect young by age: 0-15, 16-17 by marital
+    """
+  stdout = """
+    Checked 1 table, with 2 cells published and 1 withheld.
+    The population splits into 6 elementary groups: 3 by age, 2 by marital.
+    Left out 1 impossible group of young (a.plan:5).
+
+    young[16-17, married] (a.plan:5) is revealed by t (a.plan:3):
+      young[16-17, married] =
+        + t[total]
+        - t[18+]
+      assuming nobody is in married_children (a.plan:2)
+
+    Not safe: 1 of 3 protected groups revealed.
+
+    # Withhold 1 more cell:
+    withhold t[18+]
+    # Checked again, all tables together: no protected group is then revealed.
+
+    """
+  with_tool(() => {
+    write_file("a.plan", no_married_children + plan)
+    expect run_command("a.plan") == CommandResult { exit_code: 1, stdout }
+  })
+}
+
 test "a plan that can't be read in full gets no verdict" with scenarios {
   with_tool(() => {
     write_file("typo", "table t\n  by area: Mill, Key")
@@ -465,7 +528,7 @@ fn warned_in(output: Str) -> List<Text> {
 }
 
 test "the files of a random plan get the model's verdict, in any order" (seed: u64) with scenarios {
-  world = model.random_world(seed)
+  world = model.random_world(seed, has_impossibles: each(false, true))
   exposed = world.exposed()
   var revealed = List<Text>()
   for index, is_revealed in world.revealed([]) {

@@ -360,11 +360,13 @@ pub fn World.revealed(self, also_withheld: [Text]) -> List<Bool> {
 }
 
 // Names the withheld cells that are combinations of the published ones, apart from those that count
-// the same people as a protected group.
+// the same possible people as a protected group.
 pub fn World.exposed(self) -> List<Text> {
-  rows = independent(@cells.filter(cell => not cell.is_withheld).map(cell => cell.kinds))
-  @cells
-    .filter(cell => cell.is_withheld and not @secrets.any(secret => secret.kinds == cell.kinds))
+  cells = @cells.map(cell => Count { ..cell, kinds: cell.possible_kinds(@impossibles) })
+  protected = @secrets.map(secret => secret.possible_kinds(@impossibles))
+  rows = independent(cells.filter(cell => not cell.is_withheld).map(cell => cell.kinds))
+  cells
+    .filter(cell => cell.is_withheld and not protected.has(cell.kinds))
     .filter(cell => eliminated(cell.kinds, rows).all(amount => amount == 0))
     .map(cell => cell.name)
 }
