@@ -57,8 +57,8 @@ pub fn Move.crosses(self, group: Group) -> Bool {
 
   side = group.sides[@dimension]
   not side.is_all()
+    and (if side.has(@to) { not side.has_all(@from) } else { side.overlaps(@from) })
     and group.overlaps(@among)
-    and if side.has(@to) { not side.has_all(@from) } else { side.overlaps(@from) }
 }
 
 // Returns the people who end up in the group, as pieces that don't overlap.

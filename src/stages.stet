@@ -23,17 +23,22 @@ pub fn limited_dimensions(group: Group) -> List<Size> {
 // picks one with few ties, such as a category before the age that eight categories depend on.
 // Returns none if no group limits any dimension.
 pub fn next_dimension(ruled_out: [Group], is_used: [Bool]) -> Size? {
-  var ties = Map<Size, Set<Size>>(), mentions = Map<Size, Int>()
+  var ties = Map<Size, Set<Size>>(), sides = Map<Size, List<Values>>()
   for group in ruled_out {
     limited = limited_dimensions(group)
     for dimension in limited {
       ties.get_or_insert(dimension, Set()).extend(limited)
-      mentions.increment(dimension)
+      sides.get_or_insert(dimension, []).push(group.sides[dimension])
     }
   }
 
-  // An unused dimension cuts no cell, and taking one that has just two ties shortens a chain.
-  ties.keys().min_by(at => (ties[at].size + if is_used[at] { 2 } else { 0 }, mentions[at], -at))
+  ties.keys().min_by(at => {
+    // An unused dimension cuts no cell, and taking one that has just two ties shortens a chain.
+    cost = ties[at].size + if is_used[at] { 2 } else { 0 }
+
+    // Groups that differ only in the chosen dimension, such as one for each area, share a case.
+    (cost, sides[at].size, -Set.of(sides[at]).size, -at)
+  })
 }
 
 fn cases_of(ruled_out: [Group], dimension: Size, max_cases: Int) -> List<Case> {

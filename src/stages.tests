@@ -37,3 +37,11 @@ test "a category goes before the age that several depend on, and an unused one g
   expect next_dimension(ruled_out, [true, true, false, true]) == 2
   expect next_dimension([groups.everyone(4)], [true, true, true, true]) is none
 }
+
+test "groups that differ in one dimension are moved along it" {
+  ruled_out = List.filled_by(
+    3,
+    n => children_with(1, values.range(n, n + 1)).with_side(2, values.range(1, none)),
+  )
+  expect next_dimension(ruled_out, [true, true, true, true]) == 1
+}
