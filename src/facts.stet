@@ -211,6 +211,8 @@ pub fn Facts.corners(self, group: Group) -> List<Corner> {
     }
   }
 
+  if @is_anyone_possible and @moves.is_empty() { return group.corners() }
+
   pieces = @pieces(group)
   var corners = List<Corner>()
   for done, piece in pieces {
