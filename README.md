@@ -33,8 +33,8 @@ withhold children[Moor, female]
 To accept a suggestion, paste its lines into any of the files.
 
 A withheld cell that the published cells give away is listed just before the verdict, unless it counts
-the same people as a protected group. This changes no verdict, exit code or suggestion. If the count
-should be private, add a `protect` for it.
+the same possible people as a protected group. This changes no verdict, exit code or suggestion. If
+the count should be private, add a `protect` for it.
 
     Warning: 2 unprotected withheld cells can be worked out:
       people[Quay, female]
@@ -55,6 +55,7 @@ should be private, add a `protect` for it.
 areas Mill, Quay, Heath, Moor              # the smallest areas. Everyone lives in exactly one
 category sex: female, male                 # everyone has exactly one of the values
 category tenure: owned, council, private
+category marital: single, married, widowed
 
 define area Town = Mill or Quay            # a name for some values. These may overlap
 define tenure rented = council or private
@@ -72,6 +73,10 @@ withhold renters[Moor, 85+, *]             # a row for each `by`, in order. * is
 protect oldest                             # written like a table. Each of its cells is private
   where age: 90+
   by area
+
+impossible married_children                # everyone knows that nobody meets all these `where`s
+  where age: 0-15
+  where marital: married or widowed
 ```
 
 A `where` or a `by` names `area`, `age` or a category. A `by` has these kinds of row:
@@ -102,29 +107,54 @@ A `where` or a `by` names `area`, `age` or a category. A `by` has these kinds of
 - `protect p where area: Town` protects the count for the whole of Town. To protect the count for
   each area in it, add `by area`.
 
+### People who can't exist
+
+An `impossible` has a name, one or more `where`s and no `by`. Statements may overlap, and what follows
+from several together counts, even through a category that no table uses. They don't change which
+rows or totals a table may have.
+
+A count can be worked out if a sum of multiples of published cells gives it in every population with
+no impossible person. That goes for the verdict, the warning and the suggestion. A disclosure names
+the statements that it relies on, and relies on none if the group is revealed without them:
+
+    teens (a.plan:5) is revealed by spouses (a.plan:3), adults (a.plan:4):
+      teens =
+        + spouses
+        - adults
+      assuming nobody is in married_children (a.plan:2)
+
+A withheld cell with no possible person is known to be 0, so it's in the warning. A protected group
+with none is left out, and the report says so. It's a mistake if that leaves a `protect` with no group.
+
+    Left out 1 impossible group of young (a.plan:5).
+
 ## How sure is it?
 
 These are **checked on every run**, by checks that are proved right for every plan and population.
 If a check ever failed, the program would stop with an error and not print that result.
 
-- Each disclosure is an exact identity, true whatever the counts are, and uses no withheld cell.
-- If a group isn't reported, then no sum of multiples of the published cells gives its count.
-- With the suggested cells withheld too, that holds for every protected group, across all tables.
+- Each disclosure is an exact identity, true whatever the counts are, so long as nobody is in the
+  statements that it names. It uses no withheld cell.
+- If a group is neither reported nor left out, then no sum of multiples of the published cells gives
+  its count, even with all the `impossible` statements.
+- With the suggested cells withheld too, that holds for the reported groups as well, across all tables.
 - If a withheld cell isn't in the warning, then no such sum gives its count, or else it counts the
-  same people as a protected group.
+  same possible people as a protected group.
 - Once the command line is accepted, the exit code is 0 only if no protected count can be worked
-  out, and 1 only if one can.
+  out, and 1 only if one can. Groups that were left out don't count.
 
 These are **proved**, for every run that ends without a crash:
 
 - No report is printed until every file on the command line has been read.
 - If a file can't be read or the plan is refused, the exit code is 2, and no report is printed.
 - A plan is refused if any of its files is empty, or if any two of its areas, or of its categories,
-  have the same name. What counts as empty, and which capitals and spellings count as the same name,
-  is only tested: on random blank files, and on every letter that has a case.
+  have the same name, or if an area has the name of a `define area` or a `list area`. What counts as
+  empty, and which capitals and spellings count as the same name, is only tested: on random blank
+  files, and on every letter that has a case.
 - Every `table` and `protect` that was read has a cell for each combination of its rows, and there
   are no other cells. Each counts just the people who meet every `where` and are in its row of
-  every `by`.
+  every `by`. A protected group is then left out only if no possible person is in it.
+- Every `impossible` that was read is used, and rules out just the people who meet all its `where`s.
 - A cell is withheld just if a `withhold` for its table matches its labels, where `*` matches any.
 - A `where` takes from each row just the people that it rules out, and drops a row only if nobody
   is left in it.
@@ -143,7 +173,9 @@ and which items a `by` has, and end before the report's text. So these are **onl
   (src/reader.tests). The place is tested on a list of mistakes, each put into random plans.
 - Printing the report. Its arithmetic, warning and suggestions are read back and checked in the model.
 - That each cell in the warning really can be worked out, and that no protected group has just its
-  people. Random plans get the same list as in the model, in the same order.
+  possible people. Random plans get the same list as in the model, in the same order.
+- That a disclosure names no statement that it could do without, and none if the group is revealed
+  anyway. That every group with no possible person is left out, and counted in the report.
 - That the search finds an answer which passes the checks.
 - That no suggested cell could be published along with the rest.
 - That a plan which is too large is refused.
@@ -151,7 +183,7 @@ and which items a `by` has, and end before the report's text. So these are **onl
 ## Limits
 
 - It finds exact recovery by linear arithmetic. It doesn't find bounds, what follows once a cell
-  turns out to be 0, or what follows from outside knowledge, such as that no child is married.
+  turns out to be 0, or what follows from outside knowledge that no `impossible` states.
 - A suggestion favors keeping totals, and may not be the smallest possible. A printed identity may
   not be the shortest.
 - Elementary groups are never listed one by one (src/groups.stet says how). Memory mostly follows
@@ -159,6 +191,17 @@ and which items a `by` has, and end before the report's text. So these are **onl
   a cell's corners, count the places where its values start or stop in each dimension, in the order
   that they were declared, and multiply. `5-9` has 2, `85+` has 1, and `x or z` of `x, y, z, w`
   has 4. So one group with such an `or` in each of 12 categories has 16,777,216 corners.
+- `impossible` statements add to the size in three ways (src/facts.stet says how they're used):
+  - Each has corners of its own, as a cell does.
+  - A cell or a protected group may be cut into pieces, as `single` is into the children and the
+    single adults. It then counts the most corners that its pieces have at any point in the cutting.
+  - Finding what follows from them sorts people into cases, usually two for each statement. n cases
+    add n × n, which is counted with the first statement.
+- 10,000 cells with eight statements, each on age and a different category, usually take a second or
+  two. One table that crosses several of those categories, but not age, can take 10 to 15 seconds.
+  Statements that tie many categories to each other cost far more: 40 on random pairs of 12 categories
+  can make such a plan too large. The size leaves out finding which statements a disclosure needs,
+  which takes about 15 seconds for one that needs 2,000.
 - A typical cell has about 5 corners. 40,000 such cells take a second or two, and 400,000 about
   20 seconds and 1 GB. Allow 700 bytes for each corner with a dozen categories.
 - The size leaves out how many categories are declared, though each further one adds up to 50 bytes
@@ -166,8 +209,8 @@ and which items a `by` has, and end before the report's text. So these are **onl
   and 1 GB.
 - A plan whose size is over 10,000,000 is refused, with its size and its largest part. Declaring
   values next to those that they're joined with makes it smaller. If you have the memory, raise the
-  limit with `--max-size N`. If the plan has over 1,000,000 rows, counting may stop early, and
-  you're told the size so far.
+  limit with `--max-size N`. If the plan has over 1,000,000 rows, or has statements and a size over
+  1,000,000, counting may stop early, and you're told the size so far.
 - A `by` can't have more than 1,000,000 rows, plus one for each area or value of its dimension.
 - A plan within those limits can still run out of memory, or be slow. Several geographies whose
   zones are scattered at random over hundreds of areas can take minutes, because the exact multiples
