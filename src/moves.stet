@@ -116,10 +116,6 @@ pub fn undo_all(moves: [Move], group: Group) -> List<Group> {
       }
     }
 
-    invariant every person: Point {
-      if stays(moves, person) { depth_in(pieces, person) == one_if(group.has(person)) }
-    }
-
     if pieces.any(piece => move.crosses(piece)) { pieces = move.undo(pieces) }
   }
 

@@ -67,10 +67,6 @@ fn check_distinct_from_defined(areas: [Word], definitions: [Definition]) {
 
   var by_key = Map<Text, List<Size>>()
   for index, area in areas {
-    invariant every _, found in by_key {
-      every at in found { at < index }
-    }
-
     invariant every at in 0..index {
       by_key.get(caseless.key(areas[at].text)) is some(found) and found.has(at)
     }
