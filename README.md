@@ -198,10 +198,12 @@ and which items a `by` has, and end before the report's text. So these are **onl
   - Finding what follows from them sorts people into cases, usually two for each statement. n cases
     add n × n, which is counted with the first statement.
 - 10,000 cells with eight statements, each on age and a different category, usually take a second or
-  two. One table that crosses several of those categories, but not age, can take 10 to 15 seconds.
-  Statements that tie many categories to each other cost far more: 40 on random pairs of 12 categories
-  can make such a plan too large. The size leaves out finding which statements a disclosure needs,
-  which takes about 15 seconds for one that needs 2,000.
+  two, and up to 13 seconds in the slow case below. Cells that depend on all eight categories, and not
+  on age, are cut the most. A table of those can be too large, if it has a `where` on each category or
+  if the statements' ages don't overlap.
+- Statements that tie many categories to each other cost far more: 40 on random pairs of 12 categories
+  can make 6,000 cells too large. The size leaves out the time and memory for finding which statements
+  a disclosure needs. That takes about 15 seconds for one that needs 2,000.
 - A typical cell has about 5 corners. 40,000 such cells take a second or two, and 400,000 about
   20 seconds and 1 GB. Allow 700 bytes for each corner with a dozen categories.
 - The size leaves out how many categories are declared, though each further one adds up to 50 bytes
