@@ -1,9 +1,9 @@
 # Notes
 
 ## Open questions
-- **Is a withheld cell listed if it's also a protected group that was left out?** Nobody can be in
-  either, so the cell is known to be 0, yet it has "the same possible people" as that group. It's
-  listed, since a group that was left out is taken to be no longer protected.
+- **What's suggested if the kept cells alone reveal a group?** Nothing can then be withheld to meet
+  both rule 4 and rule 8. So no cell is suggested, even for other groups that could be saved. In place
+  of a suggestion, comments give each such group's arithmetic from kept cells. The exit code is 1.
 
 ## Rules that must always hold
 1. Every disclosure that I'm shown is an exact identity, true whatever the counts are, so long as
@@ -15,9 +15,12 @@
 5. I'm never told to withhold a cell that could be published with the rest.
 6. A plan with a mistake in it is refused, with the place, and is never called safe. That includes
    an empty file, an area or a category that's declared twice in any case, an area with the name of
-   a `define area` or a `list area` in any case, and a `protect` that nobody could be in.
+   a `define area` or a `list area` in any case, a `protect` that nobody could be in, and a cell
+   that's both kept and withheld.
 7. I'm warned of every unprotected withheld cell that the published cells and the statements give,
    and of no other.
+8. I'm never told to withhold a kept cell.
+9. Keeping a cell never changes which groups are reported as revealed.
 
 ## Other rules
 - Files with no `table`, or no `protect`, are refused, since a file was probably left out.
@@ -37,8 +40,12 @@
 - A `where` drops the rows of `each` or of a list that it leaves empty. Writing out such a row is a
   mistake, and so is a `step` outside a list that makes one. A row that it only partly rules out
   counts just the people who are left.
-- A `withhold` spells a row as its table does, so `a or b` doesn't match `b or a`. Withholding a cell
-  twice is allowed.
+- A `withhold` or a `keep` spells a row as its table does, so `a or b` doesn't match `b or a`.
+  Withholding a cell twice is allowed, and so is keeping it twice.
+- A cell that's both kept and withheld is reported at the word `keep`, whichever comes first. The message
+  names that statement's first such cell, and the file and line of the first `withhold` of it.
+- A `keep` is about one table's cell. Another table's cell with the same people can still be withheld.
+- A withheld cell that nobody can be in is in the warning, even if it's also a group that was left out.
 - A name has to be used with the same characters as it was declared with. Declaring it again in
   another Unicode spelling (NFKC), such as `e` with a separate accent for `é`, is a mistake.
 - In comparing the case of areas or categories, `ß` matches `SS`. `I` matches `i` and Turkish `ı`, and
