@@ -4,7 +4,7 @@ import ./facts { Facts }
 import ./groups { Group, Point, value_of }
 import ./plan { Cell, Secret }
 import ./rows { Row }
-import ./syntax { Choice, Layout, Withholding, Word }
+import ./syntax { Choice, Layout, Selection, Word }
 import ./vocabulary { Vocabulary }
 
 // The rows of one `by`, in order and by their labels.
@@ -54,9 +54,9 @@ pub spec fn matches(label: Text, pattern: Choice?) -> Bool {
   if pattern is some(choice) { rows.label_of(choice) == label } else { true }
 }
 
-pub spec fn is_named_by(labels: [Text], withholding: Withholding) -> Bool {
-  labels.size == withholding.labels.size
-    and every at, label in labels { matches(label, withholding.labels[at]) }
+pub spec fn is_named_by(labels: [Text], selection: Selection) -> Bool {
+  labels.size == selection.labels.size
+    and every at, label in labels { matches(label, selection.labels[at]) }
 }
 
 fn population_of(layout: Layout, words: Vocabulary) -> Group {
@@ -212,17 +212,17 @@ fn Grid.name_of(self, labels: Labels) -> Text {
   if @axes.is_empty() { @name.text } else { "{@name.text}[{labels.join(", ")}]" }
 }
 
-// Returns the cells that a `withhold` names.
-fn Grid.named_by(self, withholding: Withholding, words: Vocabulary) -> List<Labels> {
+// Returns the cells that a statement names.
+fn Grid.named_by(self, selection: Selection, words: Vocabulary) -> List<Labels> {
   claim if succeeds {
     every labels: Labels {
-      result.has(labels) == (@has_cell(labels) and is_named_by(labels, withholding))
+      result.has(labels) == (@has_cell(labels) and is_named_by(labels, selection))
     }
   }
 
   dimensions = @axes.map(axis => words.dimensions[axis.dimension].name)
-  if withholding.labels.size != @axes.size {
-    fail withholding.table_name.mistake("a cell of this table is written as {@name_of(dimensions)}")
+  if selection.labels.size != @axes.size {
+    fail selection.table_name.mistake("a cell of this table is written as {@name_of(dimensions)}")
   }
 
   var options = List<List<Text>>()
@@ -230,11 +230,11 @@ fn Grid.named_by(self, withholding: Withholding, words: Vocabulary) -> List<Labe
     invariant options.size == at
     invariant every done, own in options {
       every label: Text {
-        own.has(label) == (@axes[done].rows.has(label) and matches(label, withholding.labels[done]))
+        own.has(label) == (@axes[done].rows.has(label) and matches(label, selection.labels[done]))
       }
     }
 
-    if withholding.labels[at] is some(choice) {
+    if selection.labels[at] is some(choice) {
       label = rows.label_of(choice)
       if not axis.rows.has(label) {
         fail choice[0].mistake("`{@name.text}` has no {dimensions[at]} row `{label}`")
@@ -253,7 +253,7 @@ fn Grid.named_by(self, withholding: Withholding, words: Vocabulary) -> List<Labe
 pub fn Grid.cells(
   self,
   table_index: Size,
-  withholdings: [Withholding],
+  withholdings: [Selection],
   words: Vocabulary,
 ) -> List<Cell> {
   claim if succeeds {

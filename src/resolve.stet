@@ -5,7 +5,7 @@ import ./grids { Grid, Labels, is_named_by }
 import ./groups { Group }
 import ./plan { Cell, LeftOut, Plan, Secret, Table, named_at }
 import ./rows
-import ./syntax { Layout, Mistake, Statements, Withholding }
+import ./syntax { Layout, Mistake, Statements, Selection }
 import ./vocabulary { Declared, Vocabulary }
 
 // A plan of this size can take 7 GB, and more if it has over a dozen categories.
@@ -75,7 +75,7 @@ fn check_lists(statements: Statements, words: Vocabulary) {
 }
 
 // The cell counts the right people, and is withheld just if a `withhold` for its table names it.
-spec fn is_cell_of(cell: Cell, grid: Grid, labels: [Text], withholdings: [Withholding]) -> Bool {
+spec fn is_cell_of(cell: Cell, grid: Grid, labels: [Text], withholdings: [Selection]) -> Bool {
   grid.is_cell(labels, cell.group)
     and cell.is_withheld == any withholding in withholdings {
       withholding.table_name.text == grid.name.text and is_named_by(labels, withholding)
@@ -83,7 +83,7 @@ spec fn is_cell_of(cell: Cell, grid: Grid, labels: [Text], withholdings: [Withho
 }
 
 // No cell is left out, and none is made up.
-pub spec fn are_cells_of(cells: [Cell], tables: [Grid], withholdings: [Withholding]) -> Bool {
+pub spec fn are_cells_of(cells: [Cell], tables: [Grid], withholdings: [Selection]) -> Bool {
   (every grid in tables {
     every labels: Labels {
       if grid.has_cell(labels) {
@@ -141,7 +141,7 @@ fn grids_of(layouts: [Layout], words: Vocabulary, max_size: Size) -> List<Grid> 
   grids
 }
 
-fn cells_of(tables: [Grid], withholdings: [Withholding], words: Vocabulary) -> List<Cell> {
+fn cells_of(tables: [Grid], withholdings: [Selection], words: Vocabulary) -> List<Cell> {
   claim if succeeds { are_cells_of(result, tables, withholdings) }
 
   table_names = Set.of(tables.map(grid => grid.name.text))

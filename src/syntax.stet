@@ -26,8 +26,8 @@ pub data Category { name: Word, values: List<Word> }
 pub data Definition { dimension: Word, name: Word, meaning: Meaning, areas_before: Size }
 pub type Meaning = joined(Choice) | listed(List<Item>)
 
-// A label of none is a `*`.
-pub data Withholding { table_name: Word, labels: List<Choice?> }
+// The cells that a statement names. A label of none is a `*`.
+pub data Selection { table_name: Word, labels: List<Choice?> }
 
 // The statements of all the files. They may refer to each other in any order.
 pub data Statements {
@@ -37,7 +37,7 @@ pub data Statements {
   tables: List<Layout> = [],
   protections: List<Layout> = [],
   impossibles: List<Layout> = [],
-  withholdings: List<Withholding> = [],
+  withholdings: List<Selection> = [],
 }
 
 const keywords = Set.of(
@@ -227,7 +227,7 @@ fn Parser.label(edit self) -> Choice? {
   @choice()
 }
 
-fn Parser.withholding(edit self) -> Withholding {
+fn Parser.selection(edit self) -> Selection {
   table_name = @word("a table's name")
   var labels = List<Choice?>()
   if @eat("[") {
@@ -236,7 +236,7 @@ fn Parser.withholding(edit self) -> Withholding {
     @skip("]")
   }
 
-  Withholding { table_name, labels }
+  Selection { table_name, labels }
 }
 
 fn Parser.definition(edit self, is_list: Bool, areas_before: Size) -> Definition {
@@ -282,7 +282,7 @@ pub fn Statements.add_file(edit self, file: Str, contents: [u8]) {
     } else if parser.eat("impossible") {
       @impossibles.push(parser.impossible())
     } else if parser.eat("withhold") {
-      @withholdings.push(parser.withholding())
+      @withholdings.push(parser.selection())
     } else {
       fail parser.unexpected(
         "areas, category, define, list, table, protect, impossible or withhold"
