@@ -207,7 +207,7 @@ fn Grid.total_rank(self, labels: Labels) -> Size {
   rank
 }
 
-// This is also how a `withhold` names the cell.
+// This is also how a `withhold` or a `keep` names the cell.
 fn Grid.name_of(self, labels: Labels) -> Text {
   if @axes.is_empty() { @name.text } else { "{@name.text}[{labels.join(", ")}]" }
 }
@@ -249,11 +249,12 @@ fn Grid.named_by(self, selection: Selection, words: Vocabulary) -> List<Labels> 
   combinations(options)
 }
 
-// `withholdings` are the ones for this table.
+// `withholdings` and `keeps` are the ones for this table.
 pub fn Grid.cells(
   self,
   table_index: Size,
   withholdings: [Selection],
+  keeps: [Selection],
   words: Vocabulary,
 ) -> List<Cell> {
   claim if succeeds {
@@ -262,11 +263,15 @@ pub fn Grid.cells(
         and result[at].table_index == table_index
         and result[at].is_withheld
           == any withholding in withholdings { is_named_by(labels, withholding) }
+        and result[at].is_kept == any keep in keeps { is_named_by(labels, keep) }
     }
   }
 
   var withheld = Set<Labels>()
   for withholding in withholdings { withheld.extend(@named_by(withholding, words)) }
+
+  var kept = Set<Labels>()
+  for keep in keeps { kept.extend(@named_by(keep, words)) }
 
   @all_labels().map(labels => Cell {
     name: @name_of(labels),
@@ -274,6 +279,7 @@ pub fn Grid.cells(
     group: @group_of(labels),
     total_rank: @total_rank(labels),
     is_withheld: withheld.has(labels),
+    is_kept: kept.has(labels),
   })
 }
 

@@ -47,7 +47,7 @@ pub fn impossible(group: Group) -> Impossible {
 pub fn ruling_out(groups: [Group]) -> Facts { Facts(groups.map(impossible), [true], max_cases: 1) }
 
 pub fn cell(group: Group, is_withheld: Bool = false) -> Cell {
-  Cell { name: "", table_index: 0, group, total_rank: 0, is_withheld }
+  Cell { name: "", table_index: 0, group, total_rank: 0, is_withheld, is_kept: false }
 }
 
 // Names the values that a group has in each dimension, as the plain reader does.
@@ -77,6 +77,7 @@ pub fn expect_meaning(texts: [Text], meaning: Meaning) {
       name: cell.name,
       members: members_of(cell.group, words, every_age),
       is_withheld: cell.is_withheld,
+      is_kept: cell.is_kept,
     }
   })
 

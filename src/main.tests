@@ -621,6 +621,7 @@ const every_statement = """
   list age bands = 0-9 step 5, 10+
   table t where area: north by age: bands, total by sex: each, all
   withhold t[0-4, *]
+  keep t[5-9, f]
   protect p where area: north where age: 0-4 by sex
   impossible i where sex: m where age: 0-4
   """
@@ -750,6 +751,10 @@ const mistakes: List<Text> = [
   "table x by sex withhold ^x[f, *]",
   "table x by sex withhold x[^total]",
   "table x by area: a or b withhold x[^b or a]",
+  "areas ^keep",
+  "protect x keep ^x",
+  "table x by sex keep ^x[f, *]",
+  "table x by sex keep x[^total]",
 ]
 
 test "a mistake in any file of a random plan is refused, with its place" (seed: u64)

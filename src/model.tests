@@ -14,7 +14,7 @@ const dimensions: List<(Text, List<Text>)> = [
 const age = 1
 const kind_count = 4 * 6 * 2 * 2
 
-pub data Count { name: Text, kinds: List<Int>, is_withheld: Bool = false }
+pub data Count { name: Text, kinds: List<Int>, is_withheld: Bool = false, is_kept: Bool = false }
 
 // A plan's text, and what it means. `files` has the same text, cut into pieces between statements.
 // `left_out` has the protected groups with no possible person, and `secrets` has the others.
@@ -312,6 +312,36 @@ pub fn random_world(seed: u64, has_impossibles: Bool = false) -> World {
   }
 
   author.world()
+}
+
+// Returns a cell's table and labels.
+fn Count.parts(self) -> (Text, List<Text>) {
+  (table_name, rest) = @name.trim_suffix("]").cut('[')
+  labels = rest else return (table_name, [])
+  (table_name, labels.split_text(", ").map(label => copy label))
+}
+
+fn Count.is_named_by(self, table_name: Str, pattern: [Text]) -> Bool {
+  (own_table, labels) = @parts()
+  own_table == table_name and every at, label in pattern { label == "*" or label == labels[at] }
+}
+
+// Keeps some published cells, or none. The lines go at the ends of files, so no other line moves.
+pub fn World.with_keeps(self, seed: u64) -> World {
+  var world = copy self, rng = random.new(~seed)
+  for _ in 0..rng.below(12) {
+    (table_name, labels) = @cells[rng.below(@cells.size)].parts()
+    pattern: List<Text> = labels.map(label => if rng.below(4) == 0 { "*" } else { label })
+    if @cells.any(cell => cell.is_withheld and cell.is_named_by(table_name, pattern)) { continue }
+
+    world.files[rng.below(@files.size)].add("keep {name_of(table_name, pattern)}\n")
+    for edit cell in world.cells {
+      if cell.is_named_by(table_name, pattern) { cell.is_kept = true }
+    }
+  }
+
+  world.text = world.files.join("")
+  world
 }
 
 // Subtracts multiples of the rows until the vector is 0 wherever one of them starts.

@@ -16,6 +16,7 @@ pub data Cell {
   group: Group,
   total_rank: Size,  // how many of the table's breakdowns this cell is a total or a subtotal of
   is_withheld: Bool,
+  is_kept: Bool,  // it has to be published
 }
 
 // A protected group.

@@ -6,7 +6,12 @@ import ./model
 pub data Refused {}
 
 // `members` has the values that are counted in each dimension.
-pub data Count { name: Text, members: Map<Text, Set<Text>>, is_withheld: Bool = false }
+pub data Count {
+  name: Text,
+  members: Map<Text, Set<Text>>,
+  is_withheld: Bool = false,
+  is_kept: Bool = false,
+}
 
 // `values` has every value of each dimension. The last age stands for all the older ones too.
 // `secrets` has only the protected groups that someone could be in.
@@ -20,7 +25,7 @@ pub data Meaning {
 type Words = List<Text>
 
 const statement_starts: Words = [
-  "areas", "category", "define", "list", "table", "protect", "impossible", "withhold",
+  "areas", "category", "define", "list", "table", "protect", "impossible", "withhold", "keep",
 ]
 
 const clause_starts: Words = ["where", "by"]
@@ -162,7 +167,13 @@ fn Reader.rows(self, dimension: Text, words: [Text], allowed: Set<Text>) -> List
   rows
 }
 
-data Slot { owner: Text, labels: Words, members: Map<Text, Set<Text>>, is_withheld: Bool = false }
+data Slot {
+  owner: Text,
+  labels: Words,
+  members: Map<Text, Set<Text>>,
+  is_withheld: Bool = false,
+  is_kept: Bool = false,
+}
 
 fn Reader.layout(self, statement: [Text]) -> List<Slot> {
   clauses = pieces(statement[2..], clause_starts)
@@ -190,7 +201,8 @@ fn Reader.layout(self, statement: [Text]) -> List<Slot> {
   slots
 }
 
-fn withhold(edit cells: List<Slot>, statement: [Text]) {
+// Carries out a `withhold` or a `keep`.
+fn mark_cells(edit cells: List<Slot>, statement: [Text]) {
   var labels = List<Text>()
   if statement.size != 2 {
     need(statement.size > 3 and statement[2] == "[" and statement[statement.size - 1] == "]")
@@ -201,7 +213,8 @@ fn withhold(edit cells: List<Slot>, statement: [Text]) {
   for edit cell in cells {
     if cell.owner != statement[1] or cell.labels.size != labels.size { continue }
     if every at, label in labels { label == "*" or label == cell.labels[at] } {
-      (cell.is_withheld, is_found) = (true, true)
+      if statement[0] == "keep" { cell.is_kept = true } else { cell.is_withheld = true }
+      is_found = true
     }
   }
 
@@ -226,7 +239,7 @@ fn Reader.new(statements: [Words]) -> Reader {
         declared.push((dimension, name))
       }
       ["table" | "protect" | "impossible", name, ..] if is_name(name) => declared.push(("", name))
-      ["withhold", ..] => {}
+      ["withhold" | "keep", ..] => {}
       else => fail Refused {}
     }
   }
@@ -250,7 +263,7 @@ fn Reader.new(statements: [Words]) -> Reader {
 
 fn Slot.count(self) -> Count {
   name = if @labels.is_empty() { copy @owner } else { "{@owner}[{@labels.join(", ")}]" }
-  Count { name, members: @members, is_withheld: @is_withheld }
+  Count { name, members: @members, is_withheld: @is_withheld, is_kept: @is_kept }
 }
 
 // Tries each value of each dimension in turn, with the statements that those values still meet.
@@ -285,7 +298,7 @@ pub fn read_files(files: [Text]) -> Meaning {
   }
 
   for statement in statements {
-    if statement[0] == "withhold" { withhold(edit cells, statement) }
+    if statement[0] is "withhold" | "keep" { mark_cells(edit cells, statement) }
   }
 
   need(not cells.is_empty() and not secrets.is_empty())
@@ -309,11 +322,11 @@ fn Count.in_model(self, oldest: Int) -> model.Count {
     }
   }
 
-  model.Count { name: @name, kinds, is_withheld: @is_withheld }
+  model.Count { name: @name, kinds, is_withheld: @is_withheld, is_kept: @is_kept }
 }
 
 test "the plain reader finds the meaning that a random plan was written to have" (seed: u64) {
-  world = model.random_world(seed, has_impossibles: each(false, true))
+  world = model.random_world(seed, has_impossibles: each(false, true)).with_keeps(seed)
   meaning = read_files(world.files)
   oldest = meaning.values["age"].size - 1
   expect meaning.cells.map(cell => cell.in_model(oldest)) == world.cells

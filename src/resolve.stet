@@ -74,26 +74,32 @@ fn check_lists(statements: Statements, words: Vocabulary) {
   }
 }
 
-// The cell counts the right people, and is withheld just if a `withhold` for its table names it.
-spec fn is_cell_of(cell: Cell, grid: Grid, labels: [Text], withholdings: [Selection]) -> Bool {
+spec fn is_selected(grid: Grid, labels: [Text], selections: [Selection]) -> Bool {
+  any selection in selections {
+    selection.table_name.text == grid.name.text and is_named_by(labels, selection)
+  }
+}
+
+// The cell counts the right people. It's withheld just if a `withhold` for its table names it, and
+// kept just if a `keep` does.
+spec fn is_cell_of(cell: Cell, grid: Grid, labels: [Text], statements: Statements) -> Bool {
   grid.is_cell(labels, cell.group)
-    and cell.is_withheld == any withholding in withholdings {
-      withholding.table_name.text == grid.name.text and is_named_by(labels, withholding)
-    }
+    and cell.is_withheld == is_selected(grid, labels, statements.withholdings)
+    and cell.is_kept == is_selected(grid, labels, statements.keeps)
 }
 
 // No cell is left out, and none is made up.
-pub spec fn are_cells_of(cells: [Cell], tables: [Grid], withholdings: [Selection]) -> Bool {
+pub spec fn are_cells_of(cells: [Cell], tables: [Grid], statements: Statements) -> Bool {
   (every grid in tables {
     every labels: Labels {
       if grid.has_cell(labels) {
-        any cell in cells { is_cell_of(cell, grid, labels, withholdings) }
+        any cell in cells { is_cell_of(cell, grid, labels, statements) }
       }
     }
   })
     and every cell in cells {
       cell.table_index < tables.size and any labels: Labels {
-        is_cell_of(cell, tables[cell.table_index], labels, withholdings)
+        is_cell_of(cell, tables[cell.table_index], labels, statements)
       }
     }
 }
@@ -141,37 +147,44 @@ fn grids_of(layouts: [Layout], words: Vocabulary, max_size: Size) -> List<Grid> 
   grids
 }
 
-fn cells_of(tables: [Grid], withholdings: [Selection], words: Vocabulary) -> List<Cell> {
-  claim if succeeds { are_cells_of(result, tables, withholdings) }
+// Returns the selections for each of the tables, in their order.
+fn by_table(tables: [Grid], selections: [Selection]) -> List<List<Selection>> {
+  claim if succeeds {
+    result.size == tables.size and every index, grid in tables {
+      (every selection in result[index] {
+        selections.has(selection) and selection.table_name.text == grid.name.text
+      })
+        and every selection in selections {
+          if selection.table_name.text == grid.name.text { result[index].has(selection) }
+        }
+    }
+  }
 
   table_names = Set.of(tables.map(grid => grid.name.text))
-  for withholding in withholdings {
-    name = withholding.table_name
+  for selection in selections {
+    name = selection.table_name
     if not table_names.has(name.text) { fail name.mistake("unknown table `{name.text}`") }
   }
 
-  by_table = withholdings.group_by(withholding => withholding.table_name.text)
+  by_name = selections.group_by(selection => selection.table_name.text)
+  tables.map(grid => by_name.get(grid.name.text) else [])
+}
+
+fn cells_of(tables: [Grid], statements: Statements, words: Vocabulary) -> List<Cell> {
+  claim if succeeds { are_cells_of(result, tables, statements) }
+
+  withholdings = by_table(tables, statements.withholdings)
+  keeps = by_table(tables, statements.keeps)
   var cells = List<Cell>()
   for index, grid in tables {
-    invariant are_cells_of(cells, tables[..index], withholdings)
+    invariant are_cells_of(cells, tables[..index], statements)
 
-    own = by_table.get(grid.name.text) else []
-    prove every withholding in own {
-      withholdings.has(withholding) and withholding.table_name.text == grid.name.text
-    }
-
-    prove every withholding in withholdings {
-      if withholding.table_name.text == grid.name.text { own.has(withholding) }
-    }
-
-    added = grid.cells(index, own, words)
-    prove every at, labels in grid.all_labels() {
-      is_cell_of(added[at], grid, labels, withholdings)
-    }
+    added = grid.cells(index, withholdings[index], keeps[index], words)
+    prove every at, labels in grid.all_labels() { is_cell_of(added[at], grid, labels, statements) }
 
     prove every labels: Labels {
       if grid.has_cell(labels) {
-        any cell in added { is_cell_of(cell, grid, labels, withholdings) }
+        any cell in added { is_cell_of(cell, grid, labels, statements) }
       }
     }
 
@@ -256,7 +269,7 @@ pub fn plan_of(statements: Statements, max_size: Size = default_max_size) -> Pla
     are_cells_of(
       result.cells,
       grids_of(statements.tables, Vocabulary(statements), max_size),
-      statements.withholdings,
+      statements,
     )
       and are_secrets_of(
         result.secrets,
@@ -296,7 +309,7 @@ pub fn plan_of(statements: Statements, max_size: Size = default_max_size) -> Pla
   Plan {
     dimensions: words.dimensions.map(dimension => dimension.name),
     tables: table_grids.map(grid => Table { name: grid.name.text, place: grid.name.place }),
-    cells: cells_of(table_grids, statements.withholdings, words),
+    cells: cells_of(table_grids, statements, words),
     secrets,
     left_out,
     facts: known,

@@ -58,6 +58,23 @@ test "a withholding has to name cells that exist" {
   expect mistake_in("withhold everyone[a]") == "10: a cell of this table is written as everyone"
 }
 
+fn kept_by(line: Str) -> List<Text> {
+  read_plan(two_tables + line).cells.filter(cell => cell.is_kept).map(cell => cell.name)
+}
+
+test "a `keep` names the cells that a `withhold` would, and may name them twice" {
+  cells = each("everyone", "adults[b or c, total]", "adults[a, *]", "adults[*, *]")
+  expect kept_by("keep {cells}") == withheld_by("withhold {cells}")
+  expect kept_by("keep {cells} keep {cells}") == kept_by("keep {cells}")
+  expect withheld_by("keep {cells}") == [] and kept_by("withhold {cells}") == []
+}
+
+test "a `keep` has the mistakes that a `withhold` does" {
+  cells = each("adult[a, f]", "adults[c or b, f]", "adults[a]", "adults", "everyone[a]", "adults[a")
+  expect mistake_in("keep     {cells}") == mistake_in("withhold {cells}")
+  expect mistake_in("keep {cells}") != "no mistake"
+}
+
 test "mistakes in a table or a protected group are refused" {
   expect mistake_in("protect adults") == "9: `adults` is already declared, at plan:4"
   expect mistake_in("table t by sex by sex") == "19: there is already a `by sex`"
@@ -132,11 +149,16 @@ fn kinds_in(group: Group, numbers: [List<Size>]) -> List<Int> {
 
 // A wrong cell often leaves the verdict as it was, so this looks at the cells themselves.
 test "each cell and protected group counts the same people as in the model" (seed: u64) {
-  world = model.random_world(seed, has_impossibles: each(false, true))
+  world = model.random_world(seed, has_impossibles: each(false, true)).with_keeps(seed)
   statements = parse(world.text)
   (plan, numbers) = (plan_of(statements), numbering(statements))
   expect world.cells == plan.cells.map(cell => {
-    Count { name: cell.name, kinds: kinds_in(cell.group, numbers), is_withheld: cell.is_withheld }
+    Count {
+      name: cell.name,
+      kinds: kinds_in(cell.group, numbers),
+      is_withheld: cell.is_withheld,
+      is_kept: cell.is_kept,
+    }
   })
 
   expect world.left_out.map(count => count.kinds)

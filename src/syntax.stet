@@ -26,7 +26,7 @@ pub data Category { name: Word, values: List<Word> }
 pub data Definition { dimension: Word, name: Word, meaning: Meaning, areas_before: Size }
 pub type Meaning = joined(Choice) | listed(List<Item>)
 
-// The cells that a statement names. A label of none is a `*`.
+// The cells that a `withhold` or a `keep` names. A label of none is a `*`.
 pub data Selection { table_name: Word, labels: List<Choice?> }
 
 // The statements of all the files. They may refer to each other in any order.
@@ -38,10 +38,11 @@ pub data Statements {
   protections: List<Layout> = [],
   impossibles: List<Layout> = [],
   withholdings: List<Selection> = [],
+  keeps: List<Selection> = [],
 }
 
 const keywords = Set.of(
-  "areas category define list table protect impossible withhold where by or step each all total".words()
+  "areas category define list table protect impossible withhold keep where by or step each all total".words()
     .map(word => copy word)
 )
 
@@ -283,9 +284,11 @@ pub fn Statements.add_file(edit self, file: Str, contents: [u8]) {
       @impossibles.push(parser.impossible())
     } else if parser.eat("withhold") {
       @withholdings.push(parser.selection())
+    } else if parser.eat("keep") {
+      @keeps.push(parser.selection())
     } else {
       fail parser.unexpected(
-        "areas, category, define, list, table, protect, impossible or withhold"
+        "areas, category, define, list, table, protect, impossible, withhold or keep"
       )
     }
   }

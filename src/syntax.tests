@@ -42,6 +42,13 @@ test "a withholding has a label or a star for each breakdown" {
     == ["a|b", "*", "total", "all"]
 }
 
+test "`keep` starts a statement, and can't be a name" {
+  statements = parse("keep t[a, *] keep u areas Keep, keeper")
+  expect statements.keeps.map(keep => keep.labels.size) == [2, 0]
+  expect statements.withholdings.is_empty()
+  expect mistake_in("table keep") == "1:7: expected a name, but found the keyword `keep`"
+}
+
 test "a mistake says where it is and what was expected" {
   expect mistake_in("areas a,\ntable t")
     == "2:1: expected an area's name, but found the keyword `table`"
@@ -50,8 +57,8 @@ test "a mistake says where it is and what was expected" {
   expect mistake_in("areas é; b") == "1:8: unexpected character `;`"
   expect mistake_in("table t by age: 0–4") == "1:18: unexpected character U+2013"
   expect mistake_in("table t\n  wehre sex: f")
-    == "2:3: expected areas, category, define, list, table, protect, impossible or withhold, but "
-      + "found `wehre`"
+    == "2:3: expected areas, category, define, list, table, protect, impossible, withhold or keep, "
+      + "but found `wehre`"
 }
 
 test "an `impossible` has at least one `where`, and no `by`" {
