@@ -2,9 +2,9 @@
 import big { Integer }
 import ./facts { Facts }
 import ./groups { Group, Point, value_of }
-import ./plan { Cell, Secret }
+import ./plan { Cell, Place, Secret }
 import ./rows { Row }
-import ./syntax { Choice, Layout, Selection, Word }
+import ./syntax { Choice, Layout, Mistake, Selection, Word }
 import ./vocabulary { Vocabulary }
 
 // The rows of one `by`, in order and by their labels.
@@ -249,6 +249,15 @@ fn Grid.named_by(self, selection: Selection, words: Vocabulary) -> List<Labels> 
   combinations(options)
 }
 
+// Returns the place of the first of these that names the cell.
+fn Grid.place_naming(self, labels: Labels, selections: [Selection], words: Vocabulary) -> Place {
+  for selection in selections {
+    if @named_by(selection, words).has(labels) { return selection.place }
+  }
+
+  panic("one of them names the cell")
+}
+
 // `withholdings` and `keeps` are the ones for this table.
 pub fn Grid.cells(
   self,
@@ -267,11 +276,26 @@ pub fn Grid.cells(
     }
   }
 
+  claim if succeeds {
+    every cell in result { not (cell.is_kept and cell.is_withheld) }
+  }
+
   var withheld = Set<Labels>()
   for withholding in withholdings { withheld.extend(@named_by(withholding, words)) }
 
   var kept = Set<Labels>()
-  for keep in keeps { kept.extend(@named_by(keep, words)) }
+  for keep in keeps {
+    named = @named_by(keep, words)
+    if named.first_where(labels => withheld.has(labels)) is some(both) {
+      other = @place_naming(both, withholdings, words)
+      fail Mistake {
+        place: keep.place,
+        message: "`{@name_of(both)}` is kept here, but withheld at {other.file}:{other.line}",
+      }
+    }
+
+    kept.extend(named)
+  }
 
   @all_labels().map(labels => Cell {
     name: @name_of(labels),

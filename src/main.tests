@@ -510,6 +510,42 @@ test "a `protect` that two statements rule out is refused at its name" with scen
   })
 }
 
+test "a cell that's kept and then withheld is refused at the `keep`" with scenarios {
+  plan = """
+    table t by age: 0-15, 16-17, 18+
+    protect teens where age: 16-17
+    keep t[*]
+    withhold t[16-17]
+    """
+  with_tool(() => {
+    write_file("a.plan", plan)
+    expect run_command("a.plan")
+      == refusal("a.plan:3:1: `t[16-17]` is kept here, but withheld at a.plan:4")
+  })
+}
+
+test "a kept cell's first `withhold` is named, in either order of files" with scenarios {
+  with_tool(() => {
+    write_file("law", "keep minors[Mill, 18+]\nkeep\n  minors[Quay, *]")
+    write_file(
+      "cuts",
+      "withhold minors[Mill, 0-17]\nwithhold\n  minors[*, 0-17] withhold minors[Quay, *]",
+    )
+    expect run_command("shared ann {each("law cuts", "cuts law")}")
+      == refusal("law:2:1: `minors[Quay, 0-17]` is kept here, but withheld at cuts:2")
+  })
+}
+
+test "a `keep` of a row that doesn't exist is refused" with scenarios {
+  with_tool(() => {
+    write_file(
+      "a.plan",
+      "table t by age: 0-17, 18+\nprotect teens where age: 16-17\n\nkeep t[16+]\n",
+    )
+    expect run_command("a.plan") == refusal("a.plan:4:8: `t` has no age row `16+`")
+  })
+}
+
 // Saves each text as a file, and returns their names.
 fn write_files(texts: [Text]) -> List<Text> {
   names = List.filled_by(texts.size, index => "file{index}")
@@ -661,8 +697,9 @@ test "no slip of one character is wrongly accepted or refused" with scenarios {
 }
 
 // Drops, repeats, swaps or replaces a word in one of a random plan's files.
-fn damaged_files(seed: u64, has_impossibles: Bool = false) -> List<Text> {
-  world = model.random_world(seed, has_impossibles)
+fn damaged_files(seed: u64, has_impossibles: Bool = false, has_keeps: Bool = false) -> List<Text> {
+  var world = model.random_world(seed, has_impossibles)
+  if has_keeps { world = world.with_keeps(seed) }
   var rng = random.new(seed +% 1), files = world.files.map(file => reader.words_of(file))
   files.retain(words => words.size >= 2)
   others = files.flat_map(words => words) + reader.keywords
@@ -687,7 +724,7 @@ fn damaged_files(seed: u64, has_impossibles: Bool = false) -> List<Text> {
 
 test "a random plan with a wrong word is refused, or read as it now stands" (seed: u64)
     with scenarios {
-  files = damaged_files(seed, has_impossibles: each(false, true))
+  files = damaged_files(seed, has_impossibles: each(false, true), has_keeps: each(false, true))
   with_tool(() => _ = expect_right_reading(files))
 }
 
@@ -755,6 +792,8 @@ const mistakes: List<Text> = [
   "protect x keep ^x",
   "table x by sex keep ^x[f, *]",
   "table x by sex keep x[^total]",
+  "table x ^keep x withhold x",
+  "table x by sex by car withhold x[f, *] ^keep x[*, no]",
 ]
 
 test "a mistake in any file of a random plan is refused, with its place" (seed: u64)

@@ -301,6 +301,7 @@ pub fn read_files(files: [Text]) -> Meaning {
     if statement[0] is "withhold" | "keep" { mark_cells(edit cells, statement) }
   }
 
+  need(not cells.any(cell => cell.is_kept and cell.is_withheld))
   need(not cells.is_empty() and not secrets.is_empty())
   possible = secrets.filter(slot => slot.has_possible_person(reader.values.keys(), impossibles))
   need(secrets.all(slot => possible.any(other => other.owner == slot.owner)))

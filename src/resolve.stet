@@ -81,11 +81,12 @@ spec fn is_selected(grid: Grid, labels: [Text], selections: [Selection]) -> Bool
 }
 
 // The cell counts the right people. It's withheld just if a `withhold` for its table names it, and
-// kept just if a `keep` does.
+// kept just if a `keep` does, and it isn't both.
 spec fn is_cell_of(cell: Cell, grid: Grid, labels: [Text], statements: Statements) -> Bool {
   grid.is_cell(labels, cell.group)
     and cell.is_withheld == is_selected(grid, labels, statements.withholdings)
     and cell.is_kept == is_selected(grid, labels, statements.keeps)
+    and not (cell.is_kept and cell.is_withheld)
 }
 
 // No cell is left out, and none is made up.

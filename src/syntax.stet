@@ -26,8 +26,9 @@ pub data Category { name: Word, values: List<Word> }
 pub data Definition { dimension: Word, name: Word, meaning: Meaning, areas_before: Size }
 pub type Meaning = joined(Choice) | listed(List<Item>)
 
-// The cells that a `withhold` or a `keep` names. A label of none is a `*`.
-pub data Selection { table_name: Word, labels: List<Choice?> }
+// The cells that a `withhold` or a `keep` names. `place` is that word's, and a label of none is
+// a `*`.
+pub data Selection { place: Place, table_name: Word, labels: List<Choice?> }
 
 // The statements of all the files. They may refer to each other in any order.
 pub data Statements {
@@ -228,7 +229,7 @@ fn Parser.label(edit self) -> Choice? {
   @choice()
 }
 
-fn Parser.selection(edit self) -> Selection {
+fn Parser.selection(edit self, place: Place) -> Selection {
   table_name = @word("a table's name")
   var labels = List<Choice?>()
   if @eat("[") {
@@ -237,7 +238,7 @@ fn Parser.selection(edit self) -> Selection {
     @skip("]")
   }
 
-  Selection { table_name, labels }
+  Selection { place, table_name, labels }
 }
 
 fn Parser.definition(edit self, is_list: Bool, areas_before: Size) -> Definition {
@@ -266,6 +267,7 @@ pub fn Statements.add_file(edit self, file: Str, contents: [u8]) {
 
   var parser = Parser { tokens: tokens_of(file, decode(file, contents)) }
   while not parser.peek().text.is_empty() {
+    place = parser.peek().place
     if parser.eat("areas") {
       @areas.append(parser.words("an area's name"))
     } else if parser.eat("category") {
@@ -283,9 +285,9 @@ pub fn Statements.add_file(edit self, file: Str, contents: [u8]) {
     } else if parser.eat("impossible") {
       @impossibles.push(parser.impossible())
     } else if parser.eat("withhold") {
-      @withholdings.push(parser.selection())
+      @withholdings.push(parser.selection(place))
     } else if parser.eat("keep") {
-      @keeps.push(parser.selection())
+      @keeps.push(parser.selection(place))
     } else {
       fail parser.unexpected(
         "areas, category, define, list, table, protect, impossible, withhold or keep"
