@@ -74,7 +74,7 @@ fn check(plan: Plan) -> u8 {
   io.write_stdout(report.overview(plan) + report.verdict(plan, findings))
   if findings.is_safe() { return exit_safe }
 
-  io.write_stdout(report.suggestion(plan, suggest.cells_to_withhold(plan, findings)))
+  io.write_stdout(report.suggestion(plan, suggest.for_plan(plan, findings)))
   exit_revealed
 }
 

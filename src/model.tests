@@ -327,21 +327,29 @@ fn Count.is_named_by(self, table_name: Str, pattern: [Text]) -> Bool {
 }
 
 // Keeps some published cells, or none. The lines go at the ends of files, so no other line moves.
+// One time in three, it leaves out any line that would let the kept cells reveal a group.
 pub fn World.with_keeps(self, seed: u64) -> World {
   var world = copy self, rng = random.new(~seed)
-  for _ in 0..rng.below(12) {
+  may_reveal = rng.below(3) > 0
+  for _ in 0..rng.below(20) {
     (table_name, labels) = @cells[rng.below(@cells.size)].parts()
     pattern: List<Text> = labels.map(label => if rng.below(4) == 0 { "*" } else { label })
-    if @cells.any(cell => cell.is_withheld and cell.is_named_by(table_name, pattern)) { continue }
-
-    world.files[rng.below(@files.size)].add("keep {name_of(table_name, pattern)}\n")
-    for edit cell in world.cells {
+    var next = copy world
+    next.files[rng.below(@files.size)].add("keep {name_of(table_name, pattern)}\n")
+    for edit cell in next.cells {
       if cell.is_named_by(table_name, pattern) { cell.is_kept = true }
     }
+
+    if next.cells.any(cell => cell.is_kept and cell.is_withheld) { continue }
+    if may_reveal or not next.revealed(next.unkept()).has(true) { world = next }
   }
 
   world.text = world.files.join("")
   world
+}
+
+pub fn World.unkept(self) -> List<Text> {
+  @cells.filter(cell => not cell.is_kept).map(cell => cell.name)
 }
 
 // Subtracts multiples of the rows until the vector is 0 wherever one of them starts.

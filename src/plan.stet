@@ -47,3 +47,19 @@ pub fn Plan.withholding(self, cells: [Size]) -> Plan {
   for cell in cells { plan.cells[cell].is_withheld = true }
   plan
 }
+
+// Returns the plan with every cell withheld that may be.
+pub fn Plan.only_kept(self) -> Plan {
+  claim identical(result.facts, @facts)
+  claim result.secrets == @secrets and result.cells.size == @cells.size
+  claim every index, cell in @cells {
+    result.cells[index] == Cell { ..cell, is_withheld: cell.is_withheld or not cell.is_kept }
+  }
+
+  var plan = copy self
+  for edit cell in plan.cells {
+    if not cell.is_kept { cell.is_withheld = true }
+  }
+
+  plan
+}

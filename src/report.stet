@@ -3,7 +3,7 @@ import big { Integer }
 import ./audit { Audit, are_right_verdicts, has_every_exposed }
 import ./identities { Identity }
 import ./plan { Plan, Secret, named_at }
-import ./shifts { is_hidden }
+import ./suggest { Suggestion }
 
 // Counts the pieces that the edges of the plan's groups cut a dimension into.
 fn piece_count(plan: Plan, dimension: Size) -> Int {
@@ -52,11 +52,8 @@ fn multiple(times: Integer, name: Str) -> Text {
   if times.to_int() == 1 { name } else { "{times} * {name}" }
 }
 
-fn disclosure(plan: Plan, secret: Secret, identity: Identity) -> Text {
-  used = Set.of(identity.terms.map(term => plan.cells[term.cell].table_index))
-  tables = used.map(index => named_at(plan.tables[index].name, plan.tables[index].place))
-  var text = "{named_at(secret.name, secret.place)} is revealed by {tables.join(", ")}:\n"
-  text.add("  {multiple(identity.scale, secret.name)} =\n")
+fn arithmetic(plan: Plan, secret: Secret, identity: Identity) -> Text {
+  var text = "  {multiple(identity.scale, secret.name)} =\n"
   for term in identity.terms.sorted_by(term => term.times.negative) {
     sign = if term.times.negative { "-" } else { "+" }
     text.add("    {sign} {multiple(term.times.abs(), plan.cells[term.cell].name)}\n")
@@ -67,6 +64,13 @@ fn disclosure(plan: Plan, secret: Secret, identity: Identity) -> Text {
   }
 
   text
+}
+
+fn disclosure(plan: Plan, secret: Secret, identity: Identity) -> Text {
+  used = Set.of(identity.terms.map(term => plan.cells[term.cell].table_index))
+  tables = used.map(index => named_at(plan.tables[index].name, plan.tables[index].place))
+  "{named_at(secret.name, secret.place)} is revealed by {tables.join(", ")}:\n"
+    + arithmetic(plan, secret, identity)
 }
 
 fn warning(plan: Plan, exposed: [Size]) -> Text {
@@ -98,14 +102,31 @@ pub fn verdict(plan: Plan, audit: Audit) -> Text {
   text
 }
 
-// This is written in the plan language, so that it can be pasted into a plan.
-pub fn suggestion(plan: Plan, cells: [Size]) -> Text {
-  proved require every secret in plan.secrets {
-    is_hidden(secret.group, plan.withholding(cells).cells, plan.facts.statements)
-  }
-
+fn withhold_lines(plan: Plan, cells: [Size]) -> Text {
   var text = "\n# Withhold {cells.size.with_noun("more cell", "more cells")}:\n"
   for cell in cells { text.add("withhold {plan.cells[cell].name}\n") }
   text.add("# Checked again, all tables together: no protected group is then revealed.\n")
   text
+}
+
+fn why_blocked(plan: Plan, identities: [Identity?]) -> Text {
+  count =
+    identities.count(found => found is not none).with_noun("protected group", "protected groups")
+  var text = "\n# No withholding can make this plan safe, as the kept cells alone reveal {count}:\n"
+  for index, found in identities {
+    identity = found else continue
+    for line in arithmetic(plan, plan.secrets[index], identity).lines() { text.add("# {line}\n") }
+  }
+
+  text
+}
+
+// This is written in the plan language, so that it can be pasted into a plan.
+pub fn suggestion(plan: Plan, suggested: Suggestion) -> Text {
+  proved require suggested.is_right_for(plan)
+
+  match suggested {
+    :withhold(cells) => withhold_lines(plan, cells)
+    :blocked(identities) => why_blocked(plan, identities)
+  }
 }

@@ -3,7 +3,8 @@ import ./model
 
 fn suggested(text: Str) -> List<Text> {
   plan = read_plan(text)
-  cells_to_withhold(plan, audit.run(plan)).map(cell => plan.cells[cell].name)
+  :withhold(cells) = for_plan(plan, audit.run(plan)) else panic("nothing was suggested")
+  cells.map(cell => plan.cells[cell].name)
 }
 
 const grid = """
@@ -65,4 +66,42 @@ test "in the model, the suggestion is enough, and every cell of it is needed" (s
   for name in names {
     expect world.revealed(names.filter(other => other != name)).has(true)
   }
+}
+
+test "a rectangle goes around kept cells" {
+  expect suggested(grid + "protect x where area: b where job: q keep t[d, *] keep t[*, s]")
+    == ["t[b, q]", "t[b, r]", "t[c, q]", "t[c, r]"]
+}
+
+test "in the model, only unkept and needed cells are suggested, unless none would do" (seed: u64) {
+  world = model.random_world(seed, has_impossibles: each(false, true)).with_keeps(seed)
+  unkept = world.unkept()
+  if world.revealed(unkept).has(true) {
+    plan = read_plan(world.text)
+    expect for_plan(plan, audit.run(plan)) is :blocked(identities)
+      and identities.map(found => found is not none) == world.revealed(unkept)
+    return
+  }
+
+  names = suggested(world.text)
+  expect not world.revealed(names).has(true)
+  for name in names {
+    expect unkept.has(name)
+    expect world.revealed(names.filter(other => other != name)).has(true)
+  }
+}
+
+test "the model's keeps often change a suggestion, and often block one" {
+  var changed = 0, blocked = 0
+  for seed in 0..100 {
+    plain = model.random_world(u64(seed))
+    world = plain.with_keeps(u64(seed))
+    if world.revealed(world.unkept()).has(true) {
+      blocked += 1
+    } else if suggested(world.text) != suggested(plain.text) {
+      changed += 1
+    }
+  }
+
+  expect changed >= 10 and blocked >= 10
 }
