@@ -249,13 +249,34 @@ fn Grid.named_by(self, selection: Selection, words: Vocabulary) -> List<Labels> 
   combinations(options)
 }
 
-// Returns the place of the first of these that names the cell.
-fn Grid.place_naming(self, labels: Labels, selections: [Selection], words: Vocabulary) -> Place {
-  for selection in selections {
-    if @named_by(selection, words).has(labels) { return selection.place }
+fn Grid.named_by_any(self, selections: [Selection], words: Vocabulary) -> Set<Labels> {
+  claim if succeeds {
+    every labels: Labels {
+      result.has(labels)
+        == (@has_cell(labels) and any selection in selections { is_named_by(labels, selection) })
+    }
   }
 
-  panic("one of them names the cell")
+  var named = Set<Labels>()
+  for selection in selections { named.extend(@named_by(selection, words)) }
+  named
+}
+
+// Returns the place of the first statement that names one of the cells, and the first that it
+// names.
+fn Grid.first_naming(
+  self,
+  cells: Set<Labels>,
+  selections: [Selection],
+  words: Vocabulary,
+) -> (Place, Labels) {
+  for selection in selections {
+    for labels in @named_by(selection, words) {
+      if cells.has(labels) { return (selection.place, labels) }
+    }
+  }
+
+  panic("one of the statements names one of the cells")
 }
 
 // `withholdings` and `keeps` are the ones for this table.
@@ -280,21 +301,15 @@ pub fn Grid.cells(
     every cell in result { not (cell.is_kept and cell.is_withheld) }
   }
 
-  var withheld = Set<Labels>()
-  for withholding in withholdings { withheld.extend(@named_by(withholding, words)) }
-
-  var kept = Set<Labels>()
-  for keep in keeps {
-    named = @named_by(keep, words)
-    if named.first_where(labels => withheld.has(labels)) is some(both) {
-      other = @place_naming(both, withholdings, words)
-      fail Mistake {
-        place: keep.place,
-        message: "`{@name_of(both)}` is kept here, but withheld at {other.file}:{other.line}",
-      }
+  withheld = @named_by_any(withholdings, words)
+  kept = @named_by_any(keeps, words)
+  if kept.has_any(withheld) {
+    (place, both) = @first_naming(withheld, keeps, words)
+    (other, _) = @first_naming(Set.of([both]), withholdings, words)
+    fail Mistake {
+      place,
+      message: "`{@name_of(both)}` is kept here, but withheld at {other.file}:{other.line}",
     }
-
-    kept.extend(named)
   }
 
   @all_labels().map(labels => Cell {

@@ -6,6 +6,7 @@
 // very fewest cells is NP-hard, and isn't tried.
 import ./audit { Audit, are_right_verdicts, hides_everything }
 import ./groups { Group }
+import ./guess { Guess }
 import ./identities { Identity }
 import ./matrix { Matrix }
 import ./plan { Plan }
@@ -18,13 +19,21 @@ import ./vectors { Vector }
 // `unknown` is indexed by the leading column, since only a new row with that lead can reduce it.
 type Release { known: Span, unknown: List<List<Vector>> }
 
-fn Release.new(matrix: Matrix, secrets: [Size]) -> Release {
-  var release = Release {
-    known: Span(matrix.points.size),
-    unknown: List.filled(matrix.points.size, List<Vector>()),
+// Returns none if the cells reveal a protected group.
+fn Release.of(matrix: Matrix, secrets: [Size], cells: [Size]) -> Release? {
+  var known = Span(matrix.points.size)
+  for cell in cells {
+    remainder = known.reduce(matrix.cells[cell])
+    if not remainder.rest.is_empty() { known.add(cell, remainder) }
   }
 
-  for secret in secrets { release.track(matrix.secrets[secret]) }
+  var release = Release { known, unknown: List.filled(matrix.points.size, List<Vector>()) }
+  for secret in secrets {
+    rest = release.known.reduce(matrix.secrets[secret]).rest
+    if rest.is_empty() { return none }
+    release.track(rest)
+  }
+
   release
 }
 
@@ -52,21 +61,10 @@ fn Release.add(edit self, cell: Size, vector: Vector) -> Bool {
   true
 }
 
-fn release_of_kept(plan: Plan, matrix: Matrix, secrets: [Size]) -> Release {
-  var release = Release(matrix, secrets)
-  for index, cell in plan.cells {
-    if cell.is_kept and not release.add(index, matrix.cells[index]) {
-      panic("the kept cells were found to reveal nothing")
-    }
-  }
-
-  release
-}
-
-fn refused_in_order(matrix: Matrix, kept: Release, order: [Size]) -> List<Size> {
+fn refused_in_order(matrix: Matrix, take start: Release, order: [Size]) -> List<Size> {
   claim every cell in result { order.has(cell) }
 
-  var release = copy kept, refused = List<Size>()
+  var release = start, refused = List<Size>()
   for cell in order {
     if not release.add(cell, matrix.cells[cell]) { refused.push(cell) }
   }
@@ -94,7 +92,7 @@ fn distance(a: Group, b: Group) -> Int {
 }
 
 spec fn may_withhold(plan: Plan, cells: [Size]) -> Bool {
-  every cell in cells { cell < plan.cells.size and not plan.cells[cell].is_kept }
+  every index, cell in plan.cells { not (cell.is_kept and cells.has(index)) }
 }
 
 // Broad cells come before detailed ones. Among equals, those near the revealed groups come last, so
@@ -130,8 +128,54 @@ fn loss(plan: Plan, withheld: [Size]) -> (Int, Int) {
   (withheld.size, withheld.sum(cell => plan.cells[cell].total_rank))
 }
 
-fn search(plan: Plan, findings: Audit) -> List<Size> {
-  claim may_withhold(plan, result)
+// Returns the least loss that `refused_in` gives for a few orders. One broad cell can do the job of
+// many detailed ones, so each of the tables gets a turn at bearing the loss.
+fn least_refused(
+  plan: Plan,
+  take first_order: List<Size>,
+  tables: Set<Size>,
+  refused_in: fn([Size]) -> List<Size>,
+) -> List<Size> {
+  var order = first_order
+  var best = refused_in(order)
+  for table_index in tables {
+    other_order = with_table_last(plan, order, table_index)
+    if other_order == order { continue }
+    refused = refused_in(other_order)
+    if loss(plan, refused) < loss(plan, best) { (order, best) = (other_order, refused) }
+  }
+
+  best
+}
+
+// Works out exactly which of the `others` to refuse, or returns none if the kept cells reveal a
+// protected group. A wrong guess only costs time.
+fn refused_around(
+  plan: Plan,
+  matrix: Matrix,
+  secrets: [Size],
+  kept: [Size],
+  others: [Size],
+  guessed: Set<Size>,
+) -> List<Size>? {
+  claim if result is some(cells) {
+    every cell in cells { others.has(cell) }
+  }
+
+  // Elimination is quickest in the tables' own order, with totals after their parts.
+  released = (kept + others.filter(cell => not guessed.has(cell))).sorted_by(
+    cell => (plan.cells[cell].total_rank, cell)
+  )
+  if Release.of(matrix, secrets, released) is some(release) {
+    return refused_in_order(matrix, release, others.filter(cell => guessed.has(cell)))
+  }
+
+  refused_in_order(matrix, try Release.of(matrix, secrets, kept), others)
+}
+
+// Returns none if the kept cells alone reveal a protected group.
+fn search(plan: Plan, findings: Audit) -> List<Size>? {
+  claim if result is some(cells) { may_withhold(plan, cells) }
 
   var revealed = List<Size>(), tables_used = Set<Size>()
   for secret, found in findings.identities {
@@ -141,35 +185,19 @@ fn search(plan: Plan, findings: Audit) -> List<Size> {
   }
 
   matrix = Matrix(plan, plan.facts)
-  kept = release_of_kept(plan, matrix, revealed)
-  var order = by_importance(plan, revealed)
-  var best = refused_in_order(matrix, kept, order)
-
-  // One broad cell can do the job of many detailed ones, so each table that helps to reveal
-  // something gets a turn at bearing the loss.
-  for table_index in tables_used {
-    other_order = with_table_last(plan, order, table_index)
-    if other_order == order { continue }
-    refused = refused_in_order(matrix, kept, other_order)
-    if loss(plan, refused) < loss(plan, best) { (order, best) = (other_order, refused) }
+  others = by_importance(plan, revealed)
+  kept = List.filled_by(plan.cells.size, at => Size(at)).filter(at => plan.cells[at].is_kept)
+  if kept.is_empty() {
+    start = try Release.of(matrix, revealed, [])
+    return least_refused(plan, others, tables_used, order => refused_in_order(matrix, start, order))
   }
 
-  best
-}
-
-// The kept cells alone mustn't reveal anything.
-fn cells_to_withhold(plan: Plan, findings: Audit) -> List<Size> {
-  claim may_withhold(plan, result)
-  claim every secret in plan.secrets {
-    is_hidden(secret.group, plan.withholding(result).cells, plan.facts.statements)
+  var guessed = Set<Size>()
+  if Guess.of(matrix, revealed, kept) is some(guess) {
+    guessed.extend(least_refused(plan, others, tables_used, order => guess.refused(matrix, order)))
   }
 
-  cells = search(plan, findings)
-  if not audit.run(plan.withholding(cells)).is_safe() {
-    panic("the suggested withholdings failed their check")
-  }
-
-  cells
+  refused_around(plan, matrix, revealed, kept, others, guessed)
 }
 
 // Either cells to withhold, or the reason that none would do. That has an item for each protected
@@ -190,10 +218,15 @@ pub spec fn Suggestion.is_right_for(self, plan: Plan) -> Bool {
 pub fn for_plan(plan: Plan, findings: Audit) -> Suggestion {
   claim result.is_right_for(plan)
 
-  if plan.cells.any(cell => cell.is_kept) {
+  cells = search(plan, findings) else {
     of_kept = audit.run(plan.only_kept())
-    if not of_kept.is_safe() { return :blocked(of_kept.identities) }
+    if of_kept.is_safe() { panic("the reason for suggesting nothing failed its check") }
+    return :blocked(of_kept.identities)
   }
 
-  :withhold(cells_to_withhold(plan, findings))
+  if not audit.run(plan.withholding(cells)).is_safe() {
+    panic("the suggested withholdings failed their check")
+  }
+
+  :withhold(cells)
 }

@@ -1,5 +1,7 @@
+import random
 import ./helpers { read_plan }
 import ./model
+import ./plan { Cell }
 
 fn suggested(text: Str) -> List<Text> {
   plan = read_plan(text)
@@ -104,4 +106,38 @@ test "the model's keeps often change a suggestion, and often block one" {
   }
 
   expect changed >= 10 and blocked >= 10
+}
+
+// Returns the positions of the plan's cells that pass the test.
+fn cells_where(plan: Plan, is_wanted: fn(Cell) -> Bool) -> List<Size> {
+  List.filled_by(plan.cells.size, at => Size(at)).filter(at => is_wanted(plan.cells[at]))
+}
+
+test "the guess refuses the same cells as exact arithmetic" (seed: u64) {
+  world = model.random_world(seed, has_impossibles: each(false, true)).with_keeps(seed)
+  plan = read_plan(world.text)
+  matrix = Matrix(plan, plan.facts)
+  secrets = List.filled_by(plan.secrets.size, at => Size(at))
+  (kept, others) = (cells_where(plan, cell => cell.is_kept), by_importance(plan, secrets))
+  expect Guess.of(matrix, secrets, kept).map(guess => guess.refused(matrix, others).sorted())
+    == Release.of(matrix, secrets, kept).map(start => refused_in_order(matrix, start, others))
+}
+
+test "whatever is guessed, the refused cells are enough, and each is needed" (seed: u64) {
+  world = model.random_world(seed).with_keeps(seed)
+  plan = read_plan(world.text)
+  secrets = List.filled_by(plan.secrets.size, at => Size(at))
+  (kept, others) = (cells_where(plan, cell => cell.is_kept), by_importance(plan, secrets))
+  var rng = random.new(seed)
+  chance = each(0, 3, 4)
+  guessed = Set.of(others.filter(_ => rng.below(4) < chance))
+  found = refused_around(plan, Matrix(plan, plan.facts), secrets, kept, others, guessed)
+  expect (found is none) == world.revealed(world.unkept()).has(true)
+
+  cells = found else return
+  names = cells.map(cell => plan.cells[cell].name)
+  expect not world.revealed(names).has(true)
+  for name in names {
+    expect world.revealed(names.filter(other => other != name)).has(true)
+  }
 }
