@@ -235,3 +235,21 @@ pub fn run(plan: Plan) -> Audit {
 
   panic("the evidence for a verdict failed its check")
 }
+
+// Two plans that differ only in which cells are kept have the same groups reported as revealed.
+pub proof fn keeping_changes_no_verdict(plan: Plan, other: Plan, secret: Size) {
+  require other.secrets == plan.secrets,
+    other.facts.statements == plan.facts.statements,
+    other.cells.size == plan.cells.size,
+    secret < plan.secrets.size
+  require every at, cell in plan.cells {
+    other.cells[at] == Cell { ..cell, is_kept: other.cells[at].is_kept }
+  }
+
+  claim if run(plan) returns audit and run(other) returns other_audit {
+    (audit.identities[secret] is none) == (other_audit.identities[secret] is none)
+  }
+
+  shifts.stays_hidden(plan.secrets[secret].group, plan.cells, other.cells, plan.facts.statements)
+  shifts.stays_hidden(plan.secrets[secret].group, other.cells, plan.cells, plan.facts.statements)
+}

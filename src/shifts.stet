@@ -44,6 +44,24 @@ pub spec fn is_hidden(secret: Group, cells: [Cell], statements: [Impossible]) ->
   every identity: Identity { not identity.is_disclosure(secret, cells, statements) }
 }
 
+// Withholding more of the same cells reveals nothing new, whichever are kept.
+pub proof fn stays_hidden(secret: Group, cells: [Cell], fewer: [Cell], statements: [Impossible]) {
+  require cells.size == fewer.size,
+    every at, cell in cells {
+      fewer[at].group == cell.group and (fewer[at].is_withheld or not cell.is_withheld)
+    }
+
+  claim if is_hidden(secret, cells, statements) { is_hidden(secret, fewer, statements) }
+
+  prove every identity: Identity {
+    if identity.is_disclosure(secret, fewer, statements) {
+      identity.is_disclosure(secret, cells, statements)
+    }
+  } by {
+    identities.disclosure_stands(identity, secret, fewer, cells, statements)
+  }
+}
+
 pub proof fn invisible_shift_hides(shift: Shift, secret: Group, cells: [Cell], facts: Facts) {
   require shift.spares(cells, facts), shift.effect(secret, facts) != 0
   claim is_hidden(secret, cells, facts.statements)

@@ -9,7 +9,7 @@ import ./groups { Group }
 import ./guess { Guess }
 import ./identities { Identity }
 import ./matrix { Matrix }
-import ./plan { Plan }
+import ./plan { Cell, Plan }
 import ./shifts { is_hidden }
 import ./span { Span }
 import ./values
@@ -229,4 +229,21 @@ pub fn for_plan(plan: Plan, findings: Audit) -> Suggestion {
   }
 
   :withhold(cells)
+}
+
+// If withholding some cells that aren't kept would hide every group, then cells are suggested.
+pub proof fn never_gives_up_needlessly(plan: Plan, suggested: Suggestion, safer: [Cell]) {
+  require safer.size == plan.cells.size,
+    every at, cell in plan.cells {
+      safer[at].group == cell.group and not (cell.is_kept and safer[at].is_withheld)
+    }
+
+  require every secret in plan.secrets { is_hidden(secret.group, safer, plan.facts.statements) }
+  claim if suggested is :blocked(_) { not suggested.is_right_for(plan) }
+
+  prove every secret in plan.secrets {
+    is_hidden(secret.group, plan.only_kept().cells, plan.facts.statements)
+  } by {
+    shifts.stays_hidden(secret.group, safer, plan.only_kept().cells, plan.facts.statements)
+  }
 }
