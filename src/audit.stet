@@ -250,6 +250,7 @@ pub proof fn keeping_changes_no_verdict(plan: Plan, other: Plan, secret: Size) {
     (audit.identities[secret] is none) == (other_audit.identities[secret] is none)
   }
 
+  // Each plan withholds all that the other does.
   shifts.stays_hidden(plan.secrets[secret].group, plan.cells, other.cells, plan.facts.statements)
   shifts.stays_hidden(plan.secrets[secret].group, other.cells, plan.cells, plan.facts.statements)
 }

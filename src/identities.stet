@@ -92,31 +92,6 @@ pub proof fn disclosure_balances(
     == identity.terms.sum(term => term.value(cells, people))
 }
 
-// A disclosure still stands among other cells that count the same people, and withhold no more.
-pub proof fn disclosure_stands(
-  identity: Identity,
-  secret: Group,
-  cells: [Cell],
-  others: [Cell],
-  statements: [Impossible],
-) {
-  require cells.size == others.size,
-    every at, cell in cells {
-      others[at].group == cell.group and (cell.is_withheld or not others[at].is_withheld)
-    }
-
-  claim if identity.is_disclosure(secret, cells, statements) {
-    identity.is_disclosure(secret, others, statements)
-  }
-
-  prove every people: List<Point> {
-    identity.terms.sum(term => term.value(cells, people))
-      == identity.terms.sum(term => term.value(others, people))
-  } by {
-    sum_same(identity.terms, term => term.value(cells, people), term => term.value(others, people))
-  }
-}
-
 // An amount for each of some running totals.
 type Amounts = Map<Point, Integer>
 

@@ -57,8 +57,6 @@ pub proof fn stays_hidden(secret: Group, cells: [Cell], fewer: [Cell], statement
     if identity.is_disclosure(secret, fewer, statements) {
       identity.is_disclosure(secret, cells, statements)
     }
-  } by {
-    identities.disclosure_stands(identity, secret, fewer, cells, statements)
   }
 }
 
