@@ -69,6 +69,7 @@ table renters                              # a cell for each combination of rows
   by sex                                   # short for `by sex: each`
 
 withhold renters[Moor, 85+, *]             # a row for each `by`, in order. * is all of its rows
+keep renters[total, *, female]             # these have to be published, so they're never suggested
 
 protect oldest                             # written like a table. Each of its cells is private
   where age: 90+
@@ -107,6 +108,21 @@ A `where` or a `by` names `area`, `age` or a category. A `by` has these kinds of
 - `protect p where area: Town` protects the count for the whole of Town. To protect the count for
   each area in it, add `by area`.
 
+### Cells that have to be published
+
+A `keep` names cells just as a `withhold` does, and a cell can be kept twice. The suggestion never names
+a kept cell. It names others in their place, even if that takes more cells, or a total. A `keep` changes
+nothing down to the verdict, nor the exit code. But a cell that's both kept and withheld is a mistake,
+which is reported at the `keep`.
+
+If the kept cells alone reveal a protected group, no cell is suggested, even for the other groups. The
+report ends with the kept cells that are to blame:
+
+    # No withholding can make this plan safe, as the kept cells alone reveal 1 protected group:
+    #   teens =
+    #     + workers
+    #     - voters
+
 ### People who can't exist
 
 An `impossible` has a name, one or more `where`s and no `by`. Statements may overlap, and what follows
@@ -138,6 +154,8 @@ If a check ever failed, the program would stop with an error and not print that 
 - If a group is neither reported nor left out, then no sum of multiples of the published cells gives
   its count, even with all the `impossible` statements.
 - With the suggested cells withheld too, that holds for the reported groups as well, across all tables.
+- If you're told that no withholding can make the plan safe, then none that spares the kept cells can.
+  Each group that the kept cells alone reveal then has an exact identity that uses only them.
 - If a withheld cell isn't in the warning, then no such sum gives its count, or else it counts the
   same possible people as a protected group.
 - Once the command line is accepted, the exit code is 0 only if no protected count can be worked
@@ -156,6 +174,9 @@ These are **proved**, for every run that ends without a crash:
   every `by`. A protected group is then left out only if no possible person is in it.
 - Every `impossible` that was read is used, and rules out just the people who meet all its `where`s.
 - A cell is withheld just if a `withhold` for its table matches its labels, where `*` matches any.
+  It's kept just if a `keep` does. A plan with a cell that's both is refused.
+- No suggested cell is a kept one.
+- If two plans' cells differ only in which are kept, the same groups are found to be revealed.
 - A `where` takes from each row just the people that it rules out, and drops a row only if nobody
   is left in it.
 - In a `where` or a row, `or` gives the values of its names together.
@@ -176,6 +197,8 @@ and which items a `by` has, and end before the report's text. So these are **onl
   possible people. Random plans get the same list as in the model, in the same order.
 - That a disclosure names no statement that it could do without, and none if the group is revealed
   anyway. That every group with no possible person is left out, and counted in the report.
+- That a `keep` changes nothing else above the suggestion, and what the mistake says about a cell
+  that's both kept and withheld.
 - That the search finds an answer which passes the checks.
 - That no suggested cell could be published along with the rest.
 - That a plan which is too large is refused.
@@ -184,7 +207,7 @@ and which items a `by` has, and end before the report's text. So these are **onl
 
 - It finds exact recovery by linear arithmetic. It doesn't find bounds, what follows once a cell
   turns out to be 0, or what follows from outside knowledge that no `impossible` states.
-- A suggestion favors keeping totals, and may not be the smallest possible. A printed identity may
+- A suggestion favors publishing totals, and may not be the smallest possible. A printed identity may
   not be the shortest.
 - Elementary groups are never listed one by one (src/groups.stet says how). Memory mostly follows
   the plan's *size*, which is the number of corners of all its cells and protected groups. To count
@@ -221,3 +244,7 @@ and which items a `by` has, and end before the report's text. So these are **onl
 - 40,000 cells with a tenth of them withheld usually take a second or two. The slow case is one table
   with three long `by`s that all have totals, and withheld cells scattered at random. At 34 by 34 by
   35 rows, that takes under 10 seconds with each `total` last, but 4 minutes with each `total` first.
+- 10,000 cells with a `keep` line for each of 5,000 usually take a second or two. The slow case is one
+  table with many `by`s that all have totals, and kept cells scattered at random. With four such `by`s,
+  the suggestion takes up to 8 seconds. With five or more it can take over 5 minutes, though the report
+  is printed as far as the verdict first.

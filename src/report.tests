@@ -92,3 +92,24 @@ test "groups that are left out are counted for each `protect`, and still split t
     "Left out 1 impossible group of bands (plan:4).",
   ]
 }
+
+test "the kept cells' arithmetic is all in comments, with its multiples and statements" {
+  plan = read_plan("""
+    areas a, b, c
+    table t by area: a or b, b or c, a or c, a
+    keep t[a or b] keep t[b or c] keep t[a or c]
+    impossible x where area: a where age: 0-15
+    protect p where area: a where age: 16+
+    protect q where area: b or c
+    """)
+  expect suggestion(plan, suggest.for_plan(plan, audit.run(plan))).lines()[1..] == [
+    "# No withholding can make this plan safe, as the kept cells alone reveal 2 protected groups:",
+    "#   2 * p =",
+    "#     + t[a or b]",
+    "#     + t[a or c]",
+    "#     - t[b or c]",
+    "#   assuming nobody is in x (plan:4)",
+    "#   q =",
+    "#     + t[b or c]",
+  ]
+}
