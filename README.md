@@ -153,9 +153,9 @@ If a check ever failed, the program would stop with an error and not print that 
   statements that it names. It uses no withheld cell.
 - If a group is neither reported nor left out, then no sum of multiples of the published cells gives
   its count, even with all the `impossible` statements.
-- With the suggested cells withheld too, that holds for the reported groups as well, across all tables.
-- If you're told that no withholding can make the plan safe, then none that spares the kept cells can.
-  Each group that the kept cells alone reveal then has an exact identity that uses only them.
+- If you withhold the suggested cells, no such sum over all the tables gives any protected count.
+- You're told that no withholding can make the plan safe only if the kept cells alone reveal a group.
+  Every group that they reveal then gets an exact identity that uses only kept cells.
 - If a withheld cell isn't in the warning, then no such sum gives its count, or else it counts the
   same possible people as a protected group.
 - Once the command line is accepted, the exit code is 0 only if no protected count can be worked
@@ -176,29 +176,31 @@ These are **proved**, for every run that ends without a crash:
 - A cell is withheld just if a `withhold` for its table matches its labels, where `*` matches any.
   It's kept just if a `keep` does. A plan with a cell that's both is refused.
 - No suggested cell is a kept one.
-- If two plans' cells differ only in which are kept, the same groups are found to be revealed.
+- Which cells are kept makes no difference to which groups are found to be revealed.
 - A `where` takes from each row just the people that it rules out, and drops a row only if nobody
   is left in it.
 - In a `where` or a row, `or` gives the values of its names together.
 - The bands of a `step` have the given width, and cover its range with no gap or overlap.
 
-The proofs start after the text has been read into statements, take as given what each name means
-and which items a `by` has, and end before the report's text. So these are **only tested**:
+Both lists are about the plan as the program understood it. The checks and proofs start after the text
+has been read into statements, take as given what each name means and which items a `by` has, and end
+before the report's text. So these are **only tested**:
 
 - Reading each file's text into statements, and passing all of those on. Working out what an age
   band, a value, a `define`, `each` or `total` stands for, gathering a `by`'s items and lists, and
   naming rows and cells. Random plans that use the whole language, over several files, are compared
   cell by cell with a plain model (src/model.tests).
-- That a plan with any other mistake is refused, and one with none is accepted. Plans with a wrong
-  character or word have to be refused, or else read as a second, plain reader reads them
-  (src/reader.tests). The place is tested on a list of mistakes, each put into random plans.
+- That a plan with any other mistake is refused, such as a `withhold` or a `keep` that names no cell,
+  and that one with none is accepted. Plans with a wrong character or word have to be refused, or else
+  read as a second, plain reader reads them (src/reader.tests). The place is tested on a list of
+  mistakes, each put into random plans.
 - Printing the report. Its arithmetic, warning and suggestions are read back and checked in the model.
 - That each cell in the warning really can be worked out, and that no protected group has just its
   possible people. Random plans get the same list as in the model, in the same order.
 - That a disclosure names no statement that it could do without, and none if the group is revealed
   anyway. That every group with no possible person is left out, and counted in the report.
-- That a `keep` changes nothing else above the suggestion, and what the mistake says about a cell
-  that's both kept and withheld.
+- That a `keep` leaves the report's text the same down to the verdict.
+- The message and the place that are given for a cell that's both kept and withheld.
 - That the search finds an answer which passes the checks.
 - That no suggested cell could be published along with the rest.
 - That a plan which is too large is refused.
