@@ -774,6 +774,50 @@ test "a `keep` of a row that doesn't exist is refused" with scenarios {
   })
 }
 
+const stray_hash_message = "a `#` can't be part of a name. To begin a comment after other text, put a space on each side of it"
+
+test "a `#` in a name is refused, and doesn't drop the rest of its line" with scenarios {
+  plan = """
+    areas Mill, Ward#1, Ward#2
+    protect p where age: 16-17 where area: Ward#1
+    table a where area: Ward#1 where age: 16+
+    table b where area: Ward#1 where age: 18+
+    """
+  with_tool(() => {
+    write_file("a.plan", plan)
+    expect run_command("a.plan") == refusal("a.plan:1:17: {stray_hash_message}")
+  })
+}
+
+test "a `#` needs a space after it too, except in a comment" with scenarios {
+  plan = """
+    areas Mill, Ward
+    protect p where age: 16-17 where area: Ward
+    table a where area: Ward where age: 16+
+    """
+  with_tool(() => {
+    write_file("a.plan", plan)
+    write_file("b.plan", "# Voters in ward #1\ntable b where area: Ward #1 where age: 18+\n")
+    expect run_command("a.plan b.plan") == refusal("b.plan:2:26: {stray_hash_message}")
+  })
+}
+
+test "any `#` can begin a line of comment, or be inside a comment" with scenarios {
+  plan = "#Draft#2\r\ntable a where age: 16-99 # see note#1\r\n  #table b where age: 18-99\r\n"
+    + "protect p where age: 16-17\t#\r\n"
+  stdout = """
+    Checked 1 table, with 1 cell published and 0 withheld.
+    The population splits into 4 elementary groups: 4 by age.
+
+    Safe: 0 of 1 protected group revealed.
+
+    """
+  with_tool(() => {
+    write_file("a.plan", plan)
+    expect run_command("a.plan") == CommandResult { stdout }
+  })
+}
+
 // Saves each text as a file, and returns their names.
 fn write_files(texts: [Text]) -> List<Text> {
   names = List.filled_by(texts.size, index => "file{index}")
