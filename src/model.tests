@@ -95,7 +95,7 @@ fn Author.insert(edit self, take statement: Statement) {
 fn Author.write(edit self, text: Str) { @insert(Statement { text }) }
 
 fn Author.gap(edit self) -> Text {
-  @rng.choice([" ", "\t", "\n", "\n\n  ", "\r\n", "# by sex\n"]) else panic("there are choices")
+  @rng.choice([" ", "\t", "\n", "\n\n  ", "\r\n", " # by sex\n"]) else panic("there are choices")
 }
 
 fn Author.mask(edit self, dimension: Size) -> Int {

@@ -44,11 +44,19 @@ fn is_name(word: Text) -> Bool {
   not keywords.has(word) and word.bytes.all(c => c.is_letter() or c.is_digit() or "_-+.'".has(c))
 }
 
+// A `#` that follows other text has to stand alone.
+fn without_comment(line: Str) -> Text {
+  spaced = line.replace("\t", " ") + " "
+  code = spaced.cut('#').0
+  need(code == spaced or code.bytes.all(c => c == ' ') or spaced.cut_text(" # ").0 + " " == code)
+  code
+}
+
 pub fn words_of(file: Str) -> Words {
   text = file.replace("\r\n", "\n")
   need(not text.chars.any(c => "\r\u{B}\u{C}\u{85}\u{2028}\u{2029}".chars.has(c)))
 
-  var code = text.lines().map(line => line.cut('#').0).join(" ").replace("\t", " ")
+  var code = text.lines().map(line => without_comment(line)).join(" ")
   for mark in [",", ":", "=", "[", "]", "*"] { code = code.replace(mark, " {mark} ") }
   code.split(' ').filter(word => not word.is_empty()).map(word => copy word)
 }

@@ -1,3 +1,5 @@
+import ./reader
+
 fn parse(text: Str) -> Statements {
   var statements = Statements {}
   statements.add_file("plan", text)
@@ -25,6 +27,23 @@ test "an accent may be written as a character of its own" {
 test "a comment runs from the first # to the end of its line" {
   statements = parse("table t # withhold t # not yet\nprotect p")
   expect statements.withholdings.is_empty() and statements.protections.size == 1
+}
+
+test "no short line loses a word, except to a comment that the plain reader sees too" {
+  line_end = each("", "\n", "\r\nb")
+  var lines: List<Text> = [""]
+  for _ in 0..6 {
+    lines = lines.flat_map(line => ["a", ",", " ", "\t", "#"].map(last => line + last))
+    for line in lines {
+      text = line + line_end
+      found = texts(tokens_of("plan", text)).join(" ") catch e { "refused at {e.place.column}" }
+      expected = (reader.words_of(text) + [""]).join(" ") catch _ {
+        "refused at {line.cut('#').0.size + 1}"
+      }
+
+      expect (text, found) == (text, expected)
+    }
+  }
 }
 
 test "a table has conditions and breakdowns" {
