@@ -15,8 +15,8 @@
 5. I'm never told to withhold a cell that could be published with the rest.
 6. A plan with a mistake in it is refused, with the place, and is never called safe. That includes
    an empty file, an area or a category that's declared twice in any case, an area with the name of
-   a `define area` or a `list area` in any case, a `protect` that nobody could be in, and a cell
-   that's both kept and withheld.
+   a `define area` or a `list area` in any case, a `protect` that nobody could be in, a cell that's
+   both kept and withheld, and a `#` that follows other text and doesn't stand alone.
 7. I'm warned of every unprotected withheld cell that the published cells and the statements give,
    and of no other.
 8. I'm never told to withhold a kept cell.

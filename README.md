@@ -94,6 +94,10 @@ A `where` or a `by` names `area`, `age` or a category. A `by` has these kinds of
 
 - Statements can be in any order and any file, and can run over several lines. Names are made of
   letters, digits and `_ - + . '`, and case matters. The language's own words can't be names.
+- A line that begins with `#`, after any spaces or tabs, is a comment. After other text, a `#` begins a
+  comment only if it has a space or tab before it, and a space, tab or the line's end after it. Any
+  other is a mistake, so `Ward#1` and `Ward #1` are refused. Inside a comment, a `#` is ordinary text.
+  `Ward # 1` isn't caught, and nor is a line that begins with a name such as `#1`: both are comments.
 - Two of the `areas`, or two categories, can't have names that differ only in upper and lower case,
   and nor can one of the `areas` and a `define area` or `list area`. No category can be `area` or
   `age` in any case. Other names can differ only in case, such as a category's values `a` and `A`, or

@@ -86,6 +86,23 @@ fn decode(file: Str, contents: [u8]) -> Str {
   }
 }
 
+// Returns the line without its comment. `start` is the line's place.
+fn without_comment(line: Str, start: Place) -> Str {
+  from line
+
+  (code, some(comment)) = line.cut('#') else return line
+
+  // Otherwise a name such as `Ward#1` would silently take the rest of its line with it.
+  is_whole_line = code.bytes.all(byte => byte is ' ' | '\t')
+  stands_alone = code.bytes.last() is some(' ' | '\t') and comment.get(0) is none | some(' ' | '\t')
+  if is_whole_line or stands_alone { return code }
+  fail Mistake {
+    place: Place { ..start, column: code.char_count() + 1 },
+    message: "a `#` can't be part of a name. To begin a comment after other text, put a space on "
+      + "each side of it",
+  }
+}
+
 // A token is a word or one character of punctuation, and the last is empty.
 fn tokens_of(file: Str, text: Str) -> List<Word> {
   var tokens = List<Word>(), end = Place { file, line: 1, column: 1 }
@@ -99,7 +116,8 @@ fn tokens_of(file: Str, text: Str) -> List<Word> {
       }
     }
 
-    var input = scan.new(line.cut('#').0), column = 1
+    code = without_comment(line, Place { file, line: index + 1, column: 1 })
+    var input = scan.new(code), column = 1
     while input.peek() is some(c) {
       place = Place { file, line: index + 1, column }
       start = input.offset()
