@@ -818,6 +818,52 @@ test "any `#` can begin a line of comment, or be inside a comment" with scenario
   })
 }
 
+const ages_to_120 = """
+  table a where age: 0-120
+  table b where age: 0-89
+  protect p where age: 90+
+
+  """
+
+test "a plan whose ages end at 120 is refused, with both cures" with scenarios {
+  with_tool(() => {
+    write_file("a.plan", ages_to_120)
+    expect run_command("a.plan") == refusal(
+      "a.plan:1:20: the plan's ages end at 120, so unseen older people could hide a disclosure. "
+        + "Write an open band such as `0+` in place of `0-120`, or add a line such as "
+        + "`impossible too_old where age: 121+`"
+    )
+
+    write_file("a.plan", ages_to_120.replace("0-120", "0+"))
+    expect run_command("a.plan").exit_code == 1
+  })
+}
+
+test "once nobody can be over 120, the disclosure is found" with scenarios {
+  stdout = """
+    Checked 2 tables, with 2 cells published and 0 withheld.
+    The population splits into 3 elementary groups: 3 by age.
+
+    p (a.plan:3) is revealed by a (a.plan:1), b (a.plan:2):
+      p =
+        + a
+        - b
+      assuming nobody is in too_old (b.plan:1)
+
+    Not safe: 1 of 1 protected group revealed.
+
+    # Withhold 1 more cell:
+    withhold b
+    # Checked again, all tables together: no protected group is then revealed.
+
+    """
+  with_tool(() => {
+    write_file("a.plan", ages_to_120 + "keep a\n")
+    write_file("b.plan", "impossible too_old where age: 121+\n")
+    expect run_command("a.plan b.plan") == CommandResult { exit_code: 1, stdout }
+  })
+}
+
 // Saves each text as a file, and returns their names.
 fn write_files(texts: [Text]) -> List<Text> {
   names = List.filled_by(texts.size, index => "file{index}")
