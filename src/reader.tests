@@ -286,6 +286,29 @@ fn Slot.has_possible_person(self, dimensions: [Text], impossibles: [Slot]) -> Bo
   })
 }
 
+// Returns a statement's age bands. Those in a `withhold` or a `keep` only repeat a table's rows.
+fn bands_in(statement: [Text]) -> Words {
+  words: Words = match statement {
+    ["define" | "list", "age", _, "=", ..] => copy statement[3..]
+    ["table" | "protect" | "impossible", _, ..] =>
+      pieces(statement[2..], clause_starts).filter(clause => clause[1] == "age").flat_map(own => own)
+    else => []
+  }
+
+  List.filled_by(words.size, at => at)
+    .filter(at => words[at][0].is_digit() and words[at - 1] != "step")
+    .map(at => words[at])
+}
+
+// Any band that ends at 100 or more needs an open one that starts there or later.
+fn need_open_ending(bands: [Text]) {
+  open_starts = bands.filter_map(band => band.strip_suffix("+")?.to_int())
+  for band in bands.filter(band => not band.ends_with("+")) {
+    (_, last) = closed_band(band)
+    need(last < 100 or open_starts.any(start => start >= last))
+  }
+}
+
 pub fn read_files(files: [Text]) -> Meaning {
   need(files.all(file => file.contains("#") or not words_of(file).is_empty()))
   statements = files.flat_map(file => pieces(words_of(file), statement_starts))
@@ -309,6 +332,7 @@ pub fn read_files(files: [Text]) -> Meaning {
     if statement[0] is "withhold" | "keep" { mark_cells(edit cells, statement) }
   }
 
+  need_open_ending(statements.flat_map(statement => bands_in(statement)))
   need(not cells.any(cell => cell.is_kept and cell.is_withheld))
   need(not cells.is_empty() and not secrets.is_empty())
   possible = secrets.filter(slot => slot.has_possible_person(reader.values.keys(), impossibles))
