@@ -16,7 +16,8 @@
 6. A plan with a mistake in it is refused, with the place, and is never called safe. That includes
    an empty file, an area or a category that's declared twice in any case, an area with the name of
    a `define area` or a `list area` in any case, a `protect` that nobody could be in, a cell that's
-   both kept and withheld, and a `#` that follows other text and doesn't stand alone.
+   both kept and withheld, a `#` that follows other text and doesn't stand alone, and a highest age
+   of 100 or more that's never written as an open band.
 7. I'm warned of every unprotected withheld cell that the published cells and the statements give,
    and of no other.
 8. I'm never told to withhold a kept cell.
@@ -53,6 +54,7 @@
 - The warning is about the plan as given, before any suggestion. It lists cells in the order that the
   tables were read, and then in the order of their rows, with the last `by` changing fastest.
 - A multiple of a count gives the count away, so `2 * group = a + b - c` is a disclosure.
-- Ages have no upper limit, so `0-120` isn't everyone.
+- The first band that ends at the highest age goes by the order of the files, and may be a label in a
+  `withhold` or a `keep`. The width of a `step` isn't an age, and nor is a category's value.
 - The same files in the same order give the same report. Their order can change which identity and
   which suggestion are printed, but not which groups are revealed.

@@ -103,6 +103,12 @@ A `where` or a `by` names `area`, `age` or a category. A `by` has these kinds of
   `age` in any case. Other names can differ only in case, such as a category's values `a` and `A`, or
   two defined names. Misspellings, dropped accents and look-alikes from different alphabets aren't
   caught: once declared, they stand for other people.
+- Ages have no upper limit, so `0-120` isn't everyone. If the highest age that's written anywhere in
+  the plan is 100 or more, it has to be written somewhere as an open band. Otherwise the plan is
+  refused at the first band or single age that ends there. Write an open band in its place, or add a
+  line such as `impossible too_old where age: 121+`. Ages that end at 99 or less aren't caught. Nor is
+  `0-120` if `120+` or a later open band is written anywhere, even in a `define` that nothing uses.
+  People over 120 are then possible, unless an `impossible` rules them out.
 - A file with nothing but spaces, tabs, line ends or a byte order mark is a mistake, since it may have
   been emptied by accident. A comment is enough to get it accepted.
 - The rows beside a `total` may include subtotals, but some way of combining them has to count

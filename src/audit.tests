@@ -57,7 +57,7 @@ test "a withheld cell is recovered along its shortest line" {
 test "ages have no upper limit" {
   expect findings("table t by age: 0-99, 100-120, all protect p where age: 100-120 or 121+")
     == ["1 = -1 t[0-99], 1 t[all]"]
-  expect findings("table t by age: 0-99, 100-120 protect p where age: 100+") == ["safe"]
+  expect findings("table t by age: 0-99, 100-120 protect p where age: 100-120 or 121+") == ["safe"]
 }
 
 test "multiples that don't fit in an Int are still exact" {

@@ -290,12 +290,14 @@ fn Slot.has_possible_person(self, dimensions: [Text], impossibles: [Slot]) -> Bo
 fn bands_in(statement: [Text]) -> Words {
   words: Words = match statement {
     ["define" | "list", "age", _, "=", ..] => copy statement[3..]
-    ["table" | "protect" | "impossible", _, ..] =>
-      pieces(statement[2..], clause_starts).filter(clause => clause[1] == "age").flat_map(own => own)
+    ["table" | "protect" | "impossible", _, ..] => pieces(statement[2..], clause_starts)
+      .filter(clause => clause[1] == "age")
+      .flat_map(own => own)
     else => []
   }
 
-  List.filled_by(words.size, at => at)
+  List
+    .filled_by(words.size, at => at)
     .filter(at => words[at][0].is_digit() and words[at - 1] != "step")
     .map(at => words[at])
 }

@@ -81,7 +81,7 @@ test "an `impossible` splits the population, but is neither a table nor a cell" 
 
 test "groups that are left out are counted for each `protect`, and still split the population" {
   plan = read_plan("""
-    table t impossible x where age: 100+
+    table t impossible x where age: 100-1999 or 2000+
     protect years by age: 0-1999 step 1
     protect adults where age: 18+
     protect bands by age: 90+, 100+

@@ -1,5 +1,6 @@
 // Turns statements into a plan.
 import big { Integer }
+import ./ages
 import ./facts { Facts, Impossible, is_ruled_out }
 import ./grids { Grid, Labels, is_named_by }
 import ./groups { Group }
@@ -286,6 +287,10 @@ pub fn plan_of(statements: Statements, max_size: Size = default_max_size) -> Pla
     )
   }
 
+  claim if succeeds {
+    ages.end_openly(ages.bands_in(statements, Vocabulary(statements).ages()))
+  }
+
   words = Vocabulary(statements)
   check_lists(statements, words)
 
@@ -307,10 +312,12 @@ pub fn plan_of(statements: Statements, max_size: Size = default_max_size) -> Pla
   check_size(table_grids + protected_grids + impossible_grids, known, max_size)
 
   (secrets, left_out) = secrets_of(protected_grids, known)
+  cells = cells_of(table_grids, statements, words)
+  ages.check_ending(ages.bands_in(statements, words.ages()), statements.files)
   Plan {
     dimensions: words.dimensions.map(dimension => dimension.name),
     tables: table_grids.map(grid => Table { name: grid.name.text, place: grid.name.place }),
-    cells: cells_of(table_grids, statements, words),
+    cells,
     secrets,
     left_out,
     facts: known,

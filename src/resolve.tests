@@ -216,3 +216,10 @@ test "a statement adds its own corners, the square of its cases, and the corners
 
   panic("the plan was accepted")
 }
+
+test "the open band that's offered for a `step` replaces its last band" {
+  expect mistake_in("table t by age: 0-119 step 5")
+    .starts_with("17: the plan's ages end at 119, so")
+  expect mistake_in("table t by age: 0-119 step 5").contains("`115+` in place of `115-119`")
+  expect mistake_in("table t by age: 0-114 step 5, 115+") == "no mistake"
+}

@@ -32,6 +32,7 @@ pub data Selection { place: Place, table_name: Word, labels: List<Choice?> }
 
 // The statements of all the files. They may refer to each other in any order.
 pub data Statements {
+  files: List<Text> = [],
   areas: List<Word> = [],
   categories: List<Category> = [],
   definitions: List<Definition> = [],
@@ -283,6 +284,7 @@ pub fn Statements.add_file(edit self, file: Str, contents: [u8]) {
     }
   }
 
+  @files.push(file)
   var parser = Parser { tokens: tokens_of(file, decode(file, contents)) }
   while not parser.peek().text.is_empty() {
     place = parser.peek().place

@@ -88,7 +88,7 @@ fn check_distinct_from_defined(areas: [Word], definitions: [Definition]) {
 
 pub fn Dimension.is_age(self) -> Bool { @name == "age" }
 
-fn looks_like_ages(word: Word) -> Bool { word.text[0].is_digit() }
+pub fn looks_like_ages(word: Word) -> Bool { word.text[0].is_digit() }
 
 fn parse_age(digits: Str) -> Size? { Size.of(try digits.parse_digits(10)) }
 
@@ -224,6 +224,10 @@ pub fn Vocabulary.new(statements: Statements) -> Vocabulary {
   for definition in statements.definitions { _ = vocabulary.index_of(definition.dimension) }
   check_distinct_from_defined(statements.areas, statements.definitions)
   vocabulary
+}
+
+pub fn Vocabulary.ages(self) -> read Dimension {
+  @dimensions.first_where(dimension => dimension.is_age()) else panic("age is built in")
 }
 
 pub fn Vocabulary.index_of(self, name: Word) -> Size {

@@ -21,8 +21,8 @@ expect_exit() {
 
 expect_exit 1 'protect p where age: x1' 'define age x%d = x%d' 'define age x600001 = 5'
 expect_exit 2 'protect p' 'define age x%d = x%d' 'define age x600001 = x1'
-expect_exit 0 'protect p where age:' '%d or' '0'
-expect_exit 0 'protect p list age years =' '%d,' '0'
+expect_exit 0 'protect p where age:' '%d or' '0 or 600000+'
+expect_exit 0 'protect p list age years =' '%d,' '0, 600000+'
 expect_exit 0 'protect p areas' 'a%d,' 'a0'
 expect_exit 2 'protect p' 'where age: %d' ''
 expect_exit 2 'protect p withhold t[' '%d,' '0]'

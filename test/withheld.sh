@@ -24,7 +24,7 @@ expect_warning totals.plan 2,000
 # Each withheld cell is the sum of up to 36,000 published ones.
 {
   echo 'category sex: f, m protect women where sex: f'
-  echo 'table years by age: 0-35999 step 1'
+  echo 'table years by age: 0-35999 step 1 define age older = 36000+'
   echo 'withhold sums[*] table sums by age:'
   seq 8 9 35999 | sed 's/^/0-/' | paste -s -d , -
 } > sums.plan
