@@ -864,6 +864,53 @@ test "once nobody can be over 120, the disclosure is found" with scenarios {
   })
 }
 
+const declared_total_advice =
+  "would count other people than the rest. For a total, write `total` or `all` in a table's `by`"
+
+test "a total can't be declared as a category's value" with scenarios {
+  plan = """
+    category sex: female, male, Total
+    table t by sex
+    withhold t[female]
+    protect p where sex: female
+    """
+  with_tool(() => {
+    write_file("a.plan", plan)
+    expect run_command("a.plan")
+      == refusal("a.plan:1:29: a value named `Total` {declared_total_advice}")
+  })
+}
+
+test "a total can't be declared as an area" with scenarios {
+  plan = "areas Mill, Quay\ntable t by area\nwithhold t[Mill]\nprotect p where area: Mill\n"
+  with_tool(() => {
+    write_file("a.plan", plan)
+    write_file("b.plan", "areas Allerton, ALL\n")
+    expect run_command("a.plan b.plan")
+      == refusal("b.plan:1:17: a value named `ALL` {declared_total_advice}")
+  })
+}
+
+test "a `define` can be called Total, and a category's value isn't an age" with scenarios {
+  plan = """
+    category hours: 0-120, more
+    define hours Total = 0-120 or more
+    table t by age: 0-109 step 55, 110+ by hours: each, Total
+    protect p where age: 16-17
+    """
+  stdout = """
+    Checked 1 table, with 9 cells published and 0 withheld.
+    The population splits into 10 elementary groups: 5 by age, 2 by hours.
+
+    Safe: 0 of 1 protected group revealed.
+
+    """
+  with_tool(() => {
+    write_file("a.plan", plan)
+    expect run_command("a.plan") == CommandResult { stdout }
+  })
+}
+
 // Saves each text as a file, and returns their names.
 fn write_files(texts: [Text]) -> List<Text> {
   names = List.filled_by(texts.size, index => "file{index}")
