@@ -1125,6 +1125,8 @@ const mistakes: List<Text> = [
   "areas x, ^X",
   "areas x list area ^X = a",
   "define area X = a areas ^x",
+  "areas x, ^aLL, y",
+  "category k: ^TOTAL, x",
   "category ^area: x",
   "category ^AGE: x",
   "category K: x category ^k: y",

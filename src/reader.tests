@@ -253,6 +253,7 @@ fn Reader.new(statements: [Words]) -> Reader {
   }
 
   for dimension, own in values {
+    need(not own.any(name => name.lower_ascii() is "total" | "all"))
     declared.append(own.map(name => (copy dimension, copy name)))
   }
 

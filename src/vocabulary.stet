@@ -180,7 +180,18 @@ fn Dimension.new(name: Str, members: [Word], definitions: [Definition]) -> Dimen
   dimension
 }
 
+spec fn has_no_total(members: [Word]) -> Bool {
+  every member in members {
+    not caseless.is_same(member.text, "total") and not caseless.is_same(member.text, "all")
+  }
+}
+
 pub fn Vocabulary.new(statements: Statements) -> Vocabulary {
+  claim if succeeds {
+    has_no_total(statements.areas)
+      and every category in statements.categories { has_no_total(category.values) }
+  }
+
   // No area or category is declared twice, in any case.
   claim if succeeds {
     every i in 0..statements.areas.size, j in 0..i {

@@ -97,6 +97,29 @@ test "a built-in name can't be a category in any case" {
     == "1:10: `{built_in}` is built in, so it can't be a category"
 }
 
+test "no spelling of `total` or `all` can be an area or a value, but any can be another name" {
+  word = each("total", "all")
+  var names: List<Text> = ["Ｔｏｔａｌ", "ＡＬＬ"]
+  for capitals in 1..1 << word.size {
+    letters = List.filled_by(word.size, at => {
+      letter = word[at..at + 1]
+      if ((capitals >> at) & 1) == 1 { letter.upper_ascii() } else { letter }
+    })
+
+    names.push(letters.join(""))
+  }
+
+  for name in names {
+    for marked in ["areas a, ^@, b", "areas a areas ^@", "category b: x category c: ^@, y"] {
+      text = marked.replace("^", "").replace("@", name)
+      expect (text, mistake_in(text).cut(' ').0) == (text, "1:{marked.cut('^').0.size + 1}:")
+    }
+
+    others = "areas @s, Sub@ category @: x define area @ = @s list @ @ = x define age @ = 5"
+    expect mistake_in(others.replace("@", name)) == "no mistake"
+  }
+}
+
 test "names that differ in more than case are distinct" {
   expect mistake_in("areas Mill, Mil, \u{41C}ill, état, Etat, Kır, Kir, ILA, İLA") == "no mistake"
   expect mistake_in("areas Kır\nareas Kir\nareas KİR")
