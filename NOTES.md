@@ -16,8 +16,9 @@
 6. A plan with a mistake in it is refused, with the place, and is never called safe. That includes
    an empty file, an area or a category that's declared twice in any case, an area with the name of
    a `define area` or a `list area` in any case, a `protect` that nobody could be in, a cell that's
-   both kept and withheld, a `#` that follows other text and doesn't stand alone, and a highest age
-   of 100 or more that's never written as an open band.
+   both kept and withheld, a `#` that follows other text and doesn't stand alone, a highest age
+   of 100 or more that's never written as an open band, and an area or a category's value that's
+   named `total` or `all` in any case.
 7. I'm warned of every unprotected withheld cell that the published cells and the statements give,
    and of no other.
 8. I'm never told to withhold a kept cell.

@@ -103,6 +103,9 @@ A `where` or a `by` names `area`, `age` or a category. A `by` has these kinds of
   `age` in any case. Other names can differ only in case, such as a category's values `a` and `A`, or
   two defined names. Misspellings, dropped accents and look-alikes from different alphabets aren't
   caught: once declared, they stand for other people.
+- None of the `areas`, and no category's value, can be named `total` or `all` in any case, since it
+  would count as other people. Other names, such as a `define`'s, can be `Total` or `All`. A total
+  under any other name, such as `Both`, `Totals` or `All_persons`, isn't caught.
 - Ages have no upper limit, so `0-120` isn't everyone. If the highest age that's written anywhere in
   the plan is 100 or more, it has to be written somewhere as an open band. Otherwise the plan is
   refused at the first band or single age that ends there. Write an open band in its place, or add a

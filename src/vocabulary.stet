@@ -186,6 +186,20 @@ spec fn has_no_total(members: [Word]) -> Bool {
   }
 }
 
+// Such a name was probably copied from a table's headings, where it's the sum of the others.
+fn check_no_total(members: [Word]) {
+  claim if succeeds { has_no_total(members) }
+
+  totals = [caseless.key("total"), caseless.key("all")]
+  for member in members {
+    if not totals.has(caseless.key(member.text)) { continue }
+    fail member.mistake(
+      "a value named `{member.text}` would count other people than the rest. For a total, write "
+        + "`total` or `all` in a table's `by`"
+    )
+  }
+}
+
 pub fn Vocabulary.new(statements: Statements) -> Vocabulary {
   claim if succeeds {
     has_no_total(statements.areas)
@@ -219,9 +233,11 @@ pub fn Vocabulary.new(statements: Statements) -> Vocabulary {
       }
     }
 
+    check_no_total(category.values)
     members[category.name.text] = category.values
   }
 
+  check_no_total(statements.areas)
   check_distinct_in_any_case(statements.categories.map(category => category.name))
   check_distinct_in_any_case(statements.areas)
 
