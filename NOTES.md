@@ -1,9 +1,7 @@
 # Notes
 
 ## Open questions
-- **What's suggested if the kept cells alone reveal a group?** Nothing can then be withheld to meet
-  both rule 4 and rule 8. So no cell is suggested, even for other groups that could be saved. In place
-  of a suggestion, comments give each such group's arithmetic from kept cells. The exit code is 1.
+None.
 
 ## Rules that must always hold
 1. Every disclosure that I'm shown is an exact identity, true whatever the counts are, so long as
@@ -23,6 +21,8 @@
    and of no other.
 8. I'm never told to withhold a kept cell.
 9. Keeping a cell never changes which groups are reported as revealed.
+10. If the kept cells alone reveal a group, no cell is suggested, even for other groups. The kept
+    cells' arithmetic is printed as comments, and the exit code is 1.
 
 ## Other rules
 - Files with no `table`, or no `protect`, are refused, since a file was probably left out.
