@@ -1,0 +1,62 @@
+#!/bin/sh
+# Checks large tables with totals and cells scattered at random, which should each take seconds.
+set -eu
+
+# Declares a category c1, c2 and so on for each number in $1, with that many values.
+categories() {
+  number=0
+  for size in $1; do
+    number=$((number + 1))
+    echo "category c$number: $(seq "$size" | sed 's/^/v/' | paste -s -d , -)"
+  done
+}
+
+# Prints a table t of the categories $1, in which each `by` has the rows $2.
+table() {
+  echo 'table t'
+  seq "$(echo "$1" | wc -w)" | sed "s/.*/by c&: $2/"
+}
+
+# Prints the labels of $2 random cells of that table, leaving out the first. If $3 is 1, they
+# include totals.
+draw() {
+  awk -v sizes="$1" -v wanted="$2" -v totals="$3" 'BEGIN {
+    count = split(sizes, size)
+    cells = state = 1
+    for (c = 1; c <= count; c++) cells *= size[c] + totals
+    for (n = 1; n < cells; n++) {
+      state = state * 16807 % 2147483647
+      if (state % (cells - n) >= wanted) continue
+      wanted--
+      rest = n
+      for (c = 1; c <= count; c++) {
+        row = rest % (size[c] + totals) + 1
+        rest = int(rest / (size[c] + totals))
+        printf "%s%s", (row > size[c] ? "total" : "v" row), (c < count ? ", " : "\n")
+      }
+    }
+  }'
+}
+
+# Expects the file plan to get a suggestion within $2 seconds, which makes it safe. $1 names the case.
+expect_suggestion() {
+  code=0
+  timeout "$2" "$PROGRAM" plan > report || code=$?
+  if [ "$code" != 1 ]; then
+    echo "$1: expected a suggestion within $2 seconds, but got exit code $code"
+    exit 1
+  fi
+
+  grep '^withhold ' report > more
+  timeout "$2" "$PROGRAM" plan more > rechecked
+}
+
+large='33 33 34'
+{
+  categories "$large"
+  echo 'protect p where c1: v1 where c2: v1 where c3: v1'
+} > start
+draw "$large" 4000 1 | sed 's/.*/withhold t[&]/' > withheld
+
+{ cat start withheld; table "$large" 'total, each'; } > plan
+expect_suggestion 'total first' 60
