@@ -58,5 +58,34 @@ large='33 33 34'
 } > start
 draw "$large" 4000 1 | sed 's/.*/withhold t[&]/' > withheld
 
+# However the same cells are written, the report comes as quickly, and warns of as many.
+expect_same_findings() {
+  expect_suggestion "$1" 30
+  grep -e '^Warning' -e '^Not safe' report >> findings
+  test "$(sort -u findings | wc -l)" = 2
+}
+
 { cat start withheld; table "$large" 'total, each'; } > plan
-expect_suggestion 'total first' 60
+expect_same_findings 'total first'
+
+{ cat start withheld; table "$large" 'each, total'; } > plan
+expect_same_findings 'total last'
+
+{ cat start withheld; table "$large" 'all, each'; } | sed '/^by c2/s/all, each/each, all/' |
+  sed 's/total/all/g' > plan
+expect_same_findings 'some first and some last'
+
+# The totals are in tables of their own, ahead of their parts. Table t13 is by c1 and by c3.
+{
+  cat start
+  for used in '' 1 2 3 12 13 23 123; do echo "table t$used $(echo "$used" | sed 's/./ by c&/g')"; done
+  awk -F '[][]|, ' '{
+    used = labels = ""
+    for (c = 1; c <= 3; c++) if ($(c + 1) != "total") {
+      labels = labels (used ? ", " : "") $(c + 1)
+      used = used c
+    }
+    print "withhold t" used (used ? "[" labels "]" : "")
+  }' withheld
+} > plan
+expect_same_findings 'totals in other tables'
