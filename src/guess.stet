@@ -4,36 +4,16 @@
 // that order makes exact elimination long, and its fractions large. This does the same work modulo
 // a prime. It's only wrong if the prime divides some number that matters, and it isn't trusted.
 import ./matrix { Matrix }
+import ./residues { Residue, inverse, prime }
 import ./vectors { Vector }
-
-const prime = 2_147_483_647
-
-type Residue = Int where 0 <= it < prime
 
 data Entry { index: Size, amount: Residue }
 
 // The entries that aren't zero, from the highest index down.
 type Row = List<Entry>
 
-// By Fermat's little theorem, this is the amount to the power of `prime - 2`.
-fn inverse(amount: Residue) -> Residue {
-  if amount == 1 or amount == prime - 1 { return amount }
-
-  var product: Residue = 1, square = amount, exponent = prime - 2
-  while exponent > 0 {
-    if exponent % 2 == 1 { product = product * square % prime }
-    square = square * square % prime
-    exponent /= 2
-  }
-
-  product
-}
-
 fn row_of(vector: Vector) -> Row {
-  vector.map(entry => {
-    :whole(amount) = entry.amount else panic("a matrix has only small whole numbers")
-    Entry { index: entry.index, amount: amount.floor_mod(prime) }
-  })
+  vector.map(entry => Entry { index: entry.index, amount: residues.of(entry.amount) })
 }
 
 // A row that's being added up. `columns` has those with an amount.
