@@ -1,15 +1,16 @@
 // Finds the protected groups and the withheld cells whose counts the published cells give away.
 import big { Integer }
 import random
+import ./basis { Basis }
+import ./elimination { Elimination }
 import ./facts { Facts, Impossible }
 import ./fractions { Fraction }
 import ./groups { Group, Point }
 import ./identities { Identity, Term, have_same_people }
-import ./matrix { Matrix }
+import ./matrix { Corners, Matrix }
 import ./plan { Cell, Plan }
 import ./shifts { Shift, is_hidden }
 import ./shorten { Relations }
-import ./span { Span }
 import ./vectors { Entry, Vector }
 
 // `identities` has an item for each protected group, which is none if the group is safe. `shift`
@@ -24,29 +25,34 @@ fn whole_identity(multiples: Vector) -> Identity {
   Identity { scale, terms: terms.reversed() }
 }
 
-// What the published cells give if some facts hold. `redundant` has those that the known ones
-// already give.
-type Elimination { matrix: Matrix, known: Span, redundant: List<Size> }
+// With fewer withheld cells than this, running totals are quicker than a basis of cells.
+const default_many_withheld = 100
 
-fn Elimination.new(plan: Plan, facts: Facts) -> Elimination {
-  matrix = Matrix(plan, facts)
-  var known = Span(matrix.points.size), redundant = List<Size>()
-  for index, cell in plan.cells {
-    if cell.is_withheld { continue }
-    remainder = known.reduce(matrix.cells[index])
-    if remainder.rest.is_empty() { redundant.push(index) } else { known.add(index, remainder) }
+// What the published cells give if some facts hold. The elimination is in terms of the basis if
+// there is one, and otherwise of the running totals at the points.
+type Published { points: List<Point>, basis: Basis?, elimination: Elimination }
+
+fn Published.new(plan: Plan, facts: Facts, many_withheld: Size) -> Published {
+  Corners { matrix, points } = Corners(plan, facts)
+  cells =
+    List.filled_by(plan.cells.size, at => Size(at)).filter(at => not plan.cells[at].is_withheld)
+
+  if plan.cells.size - cells.size >= many_withheld
+      and Basis.of(plan, matrix) is some((basis, by_cell)) {
+    return Published { points, basis, elimination: Elimination(by_cell, cells) }
   }
 
-  Elimination { matrix, known, redundant }
+  Published { points, basis: none, elimination: Elimination(matrix, cells) }
 }
 
 // These don't yet name the statements that they rely on.
-fn Elimination.identities(self) -> List<Identity?> {
-  sums = @matrix.secrets.map(secret => @known.solve(secret))
-  var relations = Relations(@matrix.cells.size)
-  if sums.any(sum => sum is not none) {
-    for cell in @redundant {
-      others = @known.solve(@matrix.cells[cell]) else panic("the cell was found to be redundant")
+fn identities_in(elimination: Elimination) -> List<Identity?> {
+  Elimination { matrix, known, redundant } = elimination
+  sums = matrix.secrets.map(secret => known.solve(secret))
+  var relations = Relations(matrix.cells.size)
+  if sums.any(found => found is some(sum) and sum.size > 1) {
+    for cell in redundant {
+      others = known.solve(matrix.cells[cell]) else panic("the cell was found to be redundant")
       relations.add(vectors.of(others + [Entry { index: cell, amount: :whole(-1) }]))
     }
   }
@@ -65,26 +71,38 @@ fn with_assumptions(identity: Identity, secret: Group, plan: Plan) -> Identity {
 }
 
 // `elimination` is the one with all of the plan's facts.
-fn find_identities(plan: Plan, elimination: Elimination) -> List<Identity?> {
-  found = elimination.identities()
+fn find_identities(plan: Plan, elimination: Elimination, many_withheld: Size) -> List<Identity?> {
+  found = identities_in(elimination)
   if plan.facts.statements.is_empty() or found.all(identity => identity is none) { return found }
 
   // A group that's revealed without any statement gets an identity that needs none.
-  plain = Elimination(plan, plan.facts.only([])).identities()
+  plain = identities_in(Published(plan, plan.facts.only([]), many_withheld).elimination)
   List.filled_by(found.size, at => {
     plain[at]
       else found[at].map(identity => with_assumptions(identity, plan.secrets[at].group, plan))
   })
 }
 
+fn random_amounts(edit rng: random.Rng, count: Size) -> List<Fraction> {
+  List.filled_by(count, _ => Fraction.whole(rng.below(1 << 40)))
+}
+
 // Picks at random among the shifts that no known cell shows. It leaves the count of a given safe
 // group unchanged at most once in 2^40 tries.
-fn random_shift(plan: Plan, matrix: Matrix, known: Span, seed: u64) -> Shift {
+fn random_shift(plan: Plan, published: Published, seed: u64) -> Shift {
   var rng = random.new(seed)
-  changes = known.orthogonal(matrix.points.map(_ => Fraction.whole(rng.below(1 << 40))))
+  Elimination { matrix, known, .. } = published.elimination
+  var changes = known.orthogonal(random_amounts(edit rng, matrix.column_count))
+  if published.basis is some(basis) {
+    changes = basis.running_totals(
+      cell => vectors.dot(matrix.cells[cell], changes),
+      random_amounts(edit rng, published.points.size),
+    )
+  }
+
   scale = fractions.common_denominator(changes)
   var amounts = Map<Point, Integer>()
-  for column, point in matrix.points { amounts[point] = changes[column].scaled_up(scale) }
+  for column, point in published.points { amounts[point] = changes[column].scaled_up(scale) }
   Shift { dimension_count: plan.dimensions.size, amounts }
 }
 
@@ -212,19 +230,19 @@ fn unshifted_cells(plan: Plan, shift: Shift, also_protected: Set<Size>) -> List<
   cells
 }
 
-pub fn run(plan: Plan) -> Audit {
+pub fn run(plan: Plan, many_withheld: Size = default_many_withheld) -> Audit {
   claim are_right_verdicts(result.identities, plan)
   claim result.is_safe() == hides_everything(plan)
   claim has_every_exposed(result.exposed, plan)
 
-  elimination = Elimination(plan, plan.facts)
-  identities = find_identities(plan, elimination)
-  Elimination { matrix, known, .. } = elimination
+  published = Published(plan, plan.facts, many_withheld)
+  identities = find_identities(plan, published.elimination, many_withheld)
+  Elimination { matrix, known, .. } = published.elimination
   also_protected = protected_by_facts(plan, matrix)
 
   // A shift can be unlucky, but only a bug would make three fail.
   for seed in 0..3 {
-    shift = random_shift(plan, matrix, known, u64(seed))
+    shift = random_shift(plan, published, u64(seed))
     audit = Audit { identities, exposed: unshifted_cells(plan, shift, also_protected), shift }
 
     // Elimination is slow for a hidden cell, so it only confirms the ones that the shift leaves.

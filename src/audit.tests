@@ -2,10 +2,13 @@ import random
 import ./helpers { read_plan }
 import ./model
 
+// Small plans are tried both ways: with a basis of cells, and with running totals.
+fn run_each_way(plan: Plan) -> Audit { run(plan, many_withheld: each(0, plan.cells.size + 1)) }
+
 // Writes the identity of each protected group on one line.
 fn findings(text: Str) -> List<Text> {
   plan = read_plan(text)
-  run(plan).identities.map(found => {
+  run_each_way(plan).identities.map(found => {
     identity = found else return "safe"
     terms = identity.terms.map(term => "{term.times} {plan.cells[term.cell].name}")
     "{identity.scale} = {terms.join(", ")}"
@@ -70,6 +73,17 @@ test "multiples that don't fit in an Int are still exact" {
   expect run(plan).identities is [some(identity)] and identity.scale.to_int() is none
 }
 
+test "withheld cells are followed through bands that are too long to write as cells" {
+  bands = List.filled_by(98, age => "0-{age + 1}").join(", ")
+  text = """
+    table years by age: 0-98 step 1 withhold years[50] withhold years[60] withhold years[61]
+    table sums by age: {bands} withhold sums[0-60]
+    protect p by age: 50, 60
+    """
+  expect findings(text) == ["1 = -1 sums[0-49], 1 sums[0-50]", "safe"]
+  expect exposed_in(text) == []
+}
+
 type AreaMask = Int where 1 <= it <= 15
 
 fn row_of(mask: AreaMask) -> Text {
@@ -100,7 +114,8 @@ test "a wrong verdict fails the check" {
 
 test "the same groups are revealed as in the model" (seed: u64) {
   world = model.random_world(seed, has_impossibles: each(false, true))
-  expect run(read_plan(world.text)).identities.map(found => found is not none) == world.revealed([])
+  expect run_each_way(read_plan(world.text)).identities.map(found => found is not none)
+    == world.revealed([])
 }
 
 test "the model's worlds have plenty of both verdicts" {
@@ -119,7 +134,7 @@ test "the model's statements often reveal a group, and often leave one out" {
 
 fn exposed_in(text: Str) -> List<Text> {
   plan = read_plan(text)
-  run(plan).exposed.map(cell => plan.cells[cell].name)
+  run_each_way(plan).exposed.map(cell => plan.cells[cell].name)
 }
 
 test "a withheld cell is exposed by its total, until another is withheld" {

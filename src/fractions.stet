@@ -61,6 +61,8 @@ pub fn Fraction.times(self, other: Fraction) -> Fraction {
 
 pub fn Fraction.negated(self) -> Fraction { @times(:whole(-1)) }
 
+pub fn Fraction.minus(self, other: Fraction) -> Fraction { @plus(other.negated()) }
+
 pub fn Fraction.over(self, divisor: Fraction) -> Fraction {
   require not divisor.is_zero()
 

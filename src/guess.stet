@@ -44,7 +44,7 @@ pub type Guess { known: List<Row>, unknown: List<List<Row>>, sum: Sum }
 
 // Returns none if the kept cells seem to reveal a protected group.
 pub fn Guess.of(matrix: Matrix, secrets: [Size], kept: [Size]) -> Guess? {
-  size = matrix.points.size
+  size = matrix.column_count
   var guess = Guess {
     known: List.filled(size, List<Entry>()),
     unknown: List.filled(size, List<Row>()),

@@ -1,12 +1,16 @@
-// A plan's counts as vectors, with a column for each running total that any of them needs.
+// A plan's counts as vectors.
 import ./facts { Facts }
 import ./groups { Corner, Group, Point }
 import ./plan { Plan }
 import ./span { Span }
 import ./vectors { Entry, Vector }
 
-// `cells` and `secrets` are in the plan's order, and `points` has the point of each column.
-pub data Matrix { points: List<Point>, cells: List<Vector>, secrets: List<Vector> }
+// `cells` and `secrets` are in the plan's order. If `is_by_cell`, the columns stand for cells (see
+// basis.stet), and otherwise for running totals.
+pub data Matrix { column_count: Size, cells: List<Vector>, secrets: List<Vector>, is_by_cell: Bool }
+
+// A matrix with a column for each running total that any count needs, and the point of each.
+pub data Corners { matrix: Matrix, points: List<Point> }
 
 // Gives each point that hasn't been seen yet the next free column.
 fn entries_of(corners: [Corner], edit columns: Map<Point, Size>) -> List<Entry> {
@@ -23,14 +27,18 @@ fn entries_of(corners: [Corner], edit columns: Map<Point, Size>) -> List<Entry> 
 }
 
 // Two sums of counts get the same vector just if they're the same whenever these facts hold.
-pub fn Matrix.new(plan: Plan, facts: Facts) -> Matrix {
+pub fn Corners.new(plan: Plan, facts: Facts) -> Corners {
   var columns = Map<Point, Size>()
   cells = plan.cells.map(cell => entries_of(facts.corners(cell.group), edit columns))
   secrets = plan.secrets.map(secret => entries_of(facts.corners(secret.group), edit columns))
   arranged(columns, cells, secrets)
 }
 
-fn arranged(columns: Map<Point, Size>, cells: [List<Entry>], secrets: [List<Entry>]) -> Matrix {
+fn arranged(
+  columns: Map<Point, Size>,
+  take cells: List<List<Entry>>,
+  take secrets: List<List<Entry>>,
+) -> Corners {
   // A cell leads with the corner that the fewest cells share, or the lowest of those. So a table's
   // cells mostly lead with different columns, and need little elimination.
   var sharers = List.filled(columns.size, 0)
@@ -40,16 +48,18 @@ fn arranged(columns: Map<Point, Size>, cells: [List<Entry>], secrets: [List<Entr
 
   var points = columns.keys().sorted()
   points.sort_by_int(point => sharers[columns[point]])
-  points.reverse()
 
-  var sorted_column = List.filled(points.size, Size(0))
-  for column, point in points { sorted_column[columns[point]] = column }
+  var matrix = Matrix { column_count: points.size, cells, secrets, is_by_cell: false }
+  matrix.reorder(points.map(point => columns[point]))
+  Corners { matrix, points: points.reversed() }
+}
 
-  Matrix {
-    points,
-    cells: cells.map(entries => renumbered(entries, sorted_column)),
-    secrets: secrets.map(entries => renumbered(entries, sorted_column)),
-  }
+// Renumbers the columns. `columns` has them all, from the one that should be highest.
+pub fn Matrix.reorder(edit self, columns: [Size]) {
+  var numbers = List.filled(@column_count, Size(0))
+  for at, column in columns { numbers[column] = @column_count - 1 - at }
+  for edit cell in @cells { cell = renumbered(cell, numbers) }
+  for edit secret in @secrets { secret = renumbered(secret, numbers) }
 }
 
 fn renumbered(entries: [Entry], columns: [Size]) -> Vector {
@@ -61,9 +71,9 @@ pub fn is_combination(whole: Group, parts: [Group]) -> Bool {
   var columns = Map<Point, Size>()
   cells = parts.map(part => entries_of(part.corners(), edit columns))
   target = entries_of(whole.corners(), edit columns)
-  matrix = arranged(columns, cells, [target])
+  matrix = arranged(columns, cells, [target]).matrix
 
-  var known = Span(matrix.points.size)
+  var known = Span(matrix.column_count)
   for index, cell in matrix.cells {
     remainder = known.reduce(cell)
     if not remainder.rest.is_empty() { known.add(index, remainder) }

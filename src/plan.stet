@@ -19,6 +19,9 @@ pub data Cell {
   is_kept: Bool,  // it has to be published
 }
 
+// Counts the dimensions that the cell depends on.
+pub fn Cell.detail(self) -> Int { @group.sides.count(side => not side.is_all()) }
+
 // A protected group.
 pub data Secret { name: Text, place: Place, group: Group }
 

@@ -45,8 +45,11 @@ pub fn Span.remove_last(edit self) {
 // Returns the multiples of known vectors, indexed by source, that add up to this one.
 pub fn Span.solve(self, vector: Vector) -> Vector? {
   remainder = @reduce(vector)
-  if not remainder.rest.is_empty() { return none }
+  if remainder.rest.is_empty() { @sources_of(remainder) } else { none }
+}
 
+// Returns the multiples of known vectors, indexed by source, that `reduce` subtracted.
+pub fn Span.sources_of(self, remainder: Remainder) -> Vector {
   var rows = Sum(remainder.subtracted), sources = List<Entry>()
   while rows.pop() is some(used) {
     row = @rows[used.index]
@@ -57,17 +60,31 @@ pub fn Span.solve(self, vector: Vector) -> Vector? {
   vectors.of(sources)
 }
 
-// Returns an amount for each column, such that its dot product with every known vector is zero.
-// `free` has the amounts to use for the columns that no row leads with.
-pub fn Span.orthogonal(self, take free: List<Fraction>) -> List<Fraction> {
+// Returns an amount for each column, such that its dot product with every known vector is the one
+// that's given for its source. `free` has the amounts to use for the columns that no row leads
+// with.
+pub fn Span.with_products(
+  self,
+  product_of: fn(Size) -> Fraction,
+  take free: List<Fraction>,
+) -> List<Fraction> {
+  var products = List<Fraction>()
+  for row in @rows {
+    products.push(product_of(row.source).minus(vectors.dot(row.remainder.subtracted, products)))
+  }
+
   var amounts = free
   for column, lead_of in @row_by_lead {
     row = lead_of else continue
     entries = @rows[row].remainder.rest
-    var rest = fractions.zero
-    for entry in entries[1..] { rest = rest.plus(entry.amount.times(amounts[entry.index])) }
-    amounts[column] = rest.negated().over(entries[0].amount)
+    amounts[column] =
+      products[row].minus(vectors.dot(entries[1..], amounts)).over(entries[0].amount)
   }
 
   amounts
+}
+
+// Returns amounts whose dot product with every known vector is zero.
+pub fn Span.orthogonal(self, take free: List<Fraction>) -> List<Fraction> {
+  @with_products(_ => fractions.zero, free)
 }

@@ -21,12 +21,6 @@ fn combine(known: [Vector], multiples: Vector) -> Vector {
   sum.drain()
 }
 
-fn dot(vector: Vector, amounts: [Fraction]) -> Fraction {
-  var total = fractions.zero
-  for entry in vector { total = total.plus(entry.amount.times(amounts[entry.index])) }
-  total
-}
-
 test "three pairs give each of their members, in halves" {
   span = span_of([sparse([1, 1, 0]), sparse([0, 1, 1]), sparse([1, 0, 1])], 3)
   expect span.solve(sparse([2, 0, 0])) == sparse([1, -1, 1])
@@ -46,5 +40,17 @@ test "any combination of known vectors is found" (rows: List<(Dense, Small)>) {
 test "the orthogonal vector cancels every known one" (rows: [Dense; 3], free: Dense) {
   known = rows.map(row => sparse(row.map(amount => Int(amount))))
   amounts = span_of(known, 5).orthogonal(free.map(amount => Fraction.whole(amount)))
-  for vector in known { expect dot(vector, amounts).is_zero() }
+  for vector in known { expect vectors.dot(vector, amounts).is_zero() }
+}
+
+test "amounts are found that have any possible products" (
+  rows: [Dense; 4],
+  one: Dense,
+  free: Dense,
+) {
+  known = rows.map(row => sparse(row.map(amount => Int(amount))))
+  products = known.map(vector => vectors.dot(vector, one.map(amount => Fraction.whole(amount))))
+  amounts =
+    span_of(known, 5).with_products(at => products[at], free.map(amount => Fraction.whole(amount)))
+  expect known.map(vector => vectors.dot(vector, amounts)) == products
 }

@@ -8,7 +8,7 @@ import ./audit { Audit, are_right_verdicts, hides_everything }
 import ./groups { Group }
 import ./guess { Guess }
 import ./identities { Identity }
-import ./matrix { Matrix }
+import ./matrix { Corners, Matrix }
 import ./plan { Cell, Plan }
 import ./shifts { is_hidden }
 import ./span { Span }
@@ -21,13 +21,13 @@ type Release { known: Span, unknown: List<List<Vector>> }
 
 // Returns none if the cells reveal a protected group.
 fn Release.of(matrix: Matrix, secrets: [Size], cells: [Size]) -> Release? {
-  var known = Span(matrix.points.size)
+  var known = Span(matrix.column_count)
   for cell in cells {
     remainder = known.reduce(matrix.cells[cell])
     if not remainder.rest.is_empty() { known.add(cell, remainder) }
   }
 
-  var release = Release { known, unknown: List.filled(matrix.points.size, List<Vector>()) }
+  var release = Release { known, unknown: List.filled(matrix.column_count, List<Vector>()) }
   for secret in secrets {
     rest = release.known.reduce(matrix.secrets[secret]).rest
     if rest.is_empty() { return none }
@@ -104,8 +104,7 @@ fn by_importance(plan: Plan, secrets: [Size]) -> List<Size> {
   var ranked = List<(Int, Int, Size)>()
   for index, cell in plan.cells {
     if cell.is_withheld or cell.is_kept { continue }
-    detail = cell.group.sides.count(side => not side.is_all())
-    ranked.push((detail, -distance(cell.group, danger), index))
+    ranked.push((cell.detail(), -distance(cell.group, danger), index))
   }
 
   totals_first(plan, ranked.sorted().map(rank => rank.2))
@@ -184,7 +183,7 @@ fn search(plan: Plan, findings: Audit) -> List<Size>? {
     for term in identity.terms { tables_used.add(plan.cells[term.cell].table_index) }
   }
 
-  matrix = Matrix(plan, plan.facts)
+  matrix = Corners(plan, plan.facts).matrix
   others = by_importance(plan, revealed)
   kept = List.filled_by(plan.cells.size, at => Size(at)).filter(at => plan.cells[at].is_kept)
   if kept.is_empty() {

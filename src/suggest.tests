@@ -116,7 +116,7 @@ fn cells_where(plan: Plan, is_wanted: fn(Cell) -> Bool) -> List<Size> {
 test "the guess refuses the same cells as exact arithmetic" (seed: u64) {
   world = model.random_world(seed, has_impossibles: each(false, true)).with_keeps(seed)
   plan = read_plan(world.text)
-  matrix = Matrix(plan, plan.facts)
+  matrix = Corners(plan, plan.facts).matrix
   secrets = List.filled_by(plan.secrets.size, at => Size(at))
   (kept, others) = (cells_where(plan, cell => cell.is_kept), by_importance(plan, secrets))
   expect Guess.of(matrix, secrets, kept).map(guess => guess.refused(matrix, others).sorted())
@@ -131,7 +131,7 @@ test "whatever is guessed, the refused cells are enough, and each is needed" (se
   var rng = random.new(seed)
   chance = each(0, 3, 4)
   guessed = Set.of(others.filter(_ => rng.below(4) < chance))
-  found = refused_around(plan, Matrix(plan, plan.facts), secrets, kept, others, guessed)
+  found = refused_around(plan, Corners(plan, plan.facts).matrix, secrets, kept, others, guessed)
   expect (found is none) == world.revealed(world.unkept()).has(true)
 
   cells = found else return

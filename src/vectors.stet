@@ -46,3 +46,9 @@ pub fn of(entries: [Entry]) -> Vector {
   var sum = Sum(entries)
   sum.drain()
 }
+
+pub fn dot(entries: [Entry], amounts: [Fraction]) -> Fraction {
+  var total = fractions.zero
+  for entry in entries { total = total.plus(entry.amount.times(amounts[entry.index])) }
+  total
+}

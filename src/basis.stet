@@ -1,0 +1,65 @@
+// Writes a plan's counts in terms of its most detailed cells, in place of running totals.
+//
+// A withheld cell leaves a gap among the running totals, and elimination has to carry every gap
+// through the cells around it. In terms of cells, one that's published just drops out. What's left
+// is a short equation for each total, about the withheld cells that it covers.
+import ./fractions { Fraction }
+import ./matrix { Matrix }
+import ./plan { Plan }
+import ./span { Span }
+import ./vectors { Entry, Vector }
+
+// The cells that the more detailed ones don't give.
+pub type Basis { span: Span }
+
+// Totals rarely make a matrix longer than it was with running totals. But each of the bands `0-1`,
+// `0-2` and so on has two corners, however many cells it covers.
+const max_growth = 8
+
+// Returns the positions of all the cells, with totals after their parts, however they were written.
+pub fn parts_first(plan: Plan) -> List<Size> {
+  ranks = plan.cells.map(cell => (-cell.detail(), cell.total_rank))
+  List.filled_by(plan.cells.size, at => Size(at)).sorted_by(at => ranks[at])
+}
+
+fn unit(index: Size) -> Vector { [Entry { index, amount: fractions.one }] }
+
+// Rewrites the plan's matrix of running totals, or returns none if that would make it much longer.
+// The new one has a column for each cell, though only those of the basis are used, and a last
+// column that's shared by the protected groups that no cells give.
+pub fn Basis.of(plan: Plan, corners: Matrix) -> (Basis, Matrix)? {
+  var room = max_growth * (corners.cells.sum(cell => cell.size) + corners.secrets.sum(s => s.size))
+  var span = Span(corners.column_count), cells = List.filled(plan.cells.size, List<Entry>())
+  for cell in parts_first(plan) {
+    remainder = span.reduce(corners.cells[cell])
+    if remainder.rest.is_empty() {
+      cells[cell] = span.sources_of(remainder)
+    } else {
+      span.add(cell, remainder)
+      cells[cell] = unit(cell)
+    }
+
+    room -= cells[cell].size
+    if room < 0 { return none }
+  }
+
+  var secrets = List<Vector>()
+  for secret in corners.secrets {
+    vector = span.solve(secret) else unit(cells.size)
+    room -= vector.size
+    if room < 0 { return none }
+    secrets.push(vector)
+  }
+
+  (Basis { span }, Matrix { column_count: cells.size + 1, cells, secrets, is_by_cell: true })
+}
+
+// Returns a change to each running total, such that each cell of the basis changes as given. `free`
+// has the amounts to use for the running totals that this leaves open.
+pub fn Basis.running_totals(
+  self,
+  change_of: fn(Size) -> Fraction,
+  take free: List<Fraction>,
+) -> List<Fraction> {
+  @span.with_products(change_of, free)
+}
