@@ -89,3 +89,25 @@ expect_same_findings 'some first and some last'
   }' withheld
 } > plan
 expect_same_findings 'totals in other tables'
+
+# Protects $3 random inner cells of a table of the categories $1 with the rows $2. Expects a
+# suggestion within $4 seconds, of at most $5 cells and no total.
+expect_protection() {
+  {
+    categories "$1"
+    table "$1" "$2"
+    draw "$1" "$3" 0 | awk -F ', ' '{
+      printf "protect p%d", NR
+      for (c = 1; c <= NF; c++) printf " where c%d: %s", c, $c
+      print ""
+    }'
+  } > plan
+
+  expect_suggestion "$3 protected cells of $1" "$4"
+  test "$(wc -l < more)" -le "$5"
+  test "$(grep -c total more)" = 0
+}
+
+expect_protection '21 21 20' 'each, total' 1000 30 1350
+expect_protection '9 9 9 9' 'each, total' 1000 30 2200
+expect_protection "$large" 'each, total' 4000 90 4400
