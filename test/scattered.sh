@@ -111,3 +111,10 @@ expect_protection() {
 expect_protection '21 21 20' 'each, total' 1000 30 1350
 expect_protection '9 9 9 9' 'each, total' 1000 30 2200
 expect_protection "$large" 'each, total' 4000 90 4400
+
+# Neither the order of the rows, the number of categories nor the share that's protected matters.
+expect_protection '21 21 20' 'total, each' 1000 30 1350
+expect_protection '9 9 9 9' 'total, each' 300 30 1400
+expect_protection '6 6 6 5 4' 'each, total' 1000 30 2600
+expect_protection '200 8 6' 'total, each' 2500 30 3600
+expect_protection '100 100' 'each, total' 5000 30 5100
