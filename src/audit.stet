@@ -2,9 +2,9 @@
 import big { Integer }
 import random
 import ./basis { Basis }
-import ./elimination { Elimination }
+import ./elimination { Elimination, random_amounts }
 import ./facts { Facts, Impossible }
-import ./fractions { Fraction }
+import ./fractions
 import ./groups { Group, Point }
 import ./identities { Identity, Term, have_same_people }
 import ./matrix { Corners, Matrix }
@@ -48,7 +48,12 @@ fn Published.new(plan: Plan, facts: Facts, many_withheld: Size) -> Published {
 // These don't yet name the statements that they rely on.
 fn identities_in(elimination: Elimination) -> List<Identity?> {
   Elimination { matrix, known, redundant } = elimination
-  sums = matrix.secrets.map(secret => known.solve(secret))
+  var rng = random.new(0)
+  change = elimination.unseen_change(edit rng)
+  sums = matrix.secrets.map(secret => {
+    if vectors.dot(secret, change).is_zero() { known.solve(secret) } else { none }
+  })
+
   var relations = Relations(matrix.cells.size)
   if sums.any(found => found is some(sum) and sum.size > 1) {
     for cell in redundant {
@@ -83,19 +88,14 @@ fn find_identities(plan: Plan, elimination: Elimination, many_withheld: Size) ->
   })
 }
 
-fn random_amounts(edit rng: random.Rng, count: Size) -> List<Fraction> {
-  List.filled_by(count, _ => Fraction.whole(rng.below(1 << 40)))
-}
-
 // Picks at random among the shifts that no known cell shows. It leaves the count of a given safe
 // group unchanged at most once in 2^40 tries.
 fn random_shift(plan: Plan, published: Published, seed: u64) -> Shift {
   var rng = random.new(seed)
-  Elimination { matrix, known, .. } = published.elimination
-  var changes = known.orthogonal(random_amounts(edit rng, matrix.column_count))
+  var changes = published.elimination.unseen_change(edit rng)
   if published.basis is some(basis) {
     changes = basis.running_totals(
-      cell => vectors.dot(matrix.cells[cell], changes),
+      cell => vectors.dot(published.elimination.matrix.cells[cell], changes),
       random_amounts(edit rng, published.points.size),
     )
   }

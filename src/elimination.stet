@@ -1,4 +1,6 @@
 // Works out what some of a plan's cells give.
+import random
+import ./fractions { Fraction }
 import ./matrix { Matrix }
 import ./pivots
 import ./span { Span }
@@ -25,4 +27,15 @@ pub fn Elimination.new(take given: Matrix, cells: [Size]) -> Elimination {
   }
 
   Elimination { matrix, known, redundant: redundant.sorted() }
+}
+
+pub fn random_amounts(edit rng: random.Rng, count: Size) -> List<Fraction> {
+  List.filled_by(count, _ => Fraction.whole(rng.below(1 << 40)))
+}
+
+// Picks at random among the changes to the columns that leave every known cell as it was. So a
+// count that it changes is hidden, and that's far quicker to find than by reducing the count. It
+// leaves a given hidden count unchanged at most once in 2^40 tries.
+pub fn Elimination.unseen_change(self, edit rng: random.Rng) -> List<Fraction> {
+  @known.orthogonal(random_amounts(edit rng, @matrix.column_count))
 }

@@ -1,8 +1,8 @@
 // A quick guess at the cells that suggest.stet's search would refuse.
 //
-// Kept cells have to be released first, and if they're scattered over a table with many totals,
-// that order makes exact elimination long, and its fractions large. This does the same work modulo
-// a prime. It's only wrong if the prime divides some number that matters, and it isn't trusted.
+// The search has to release cells in order of importance. If protected, withheld or kept cells are
+// scattered over a table with many totals, that order makes exact elimination long, and its
+// fractions large. This does the same work modulo a prime, and it isn't trusted.
 import ./matrix { Matrix }
 import ./residues { Residue, inverse, prime }
 import ./vectors { Vector }
@@ -11,10 +11,6 @@ data Entry { index: Size, amount: Residue }
 
 // The entries that aren't zero, from the highest index down.
 type Row = List<Entry>
-
-fn row_of(vector: Vector) -> Row {
-  vector.map(entry => Entry { index: entry.index, amount: residues.of(entry.amount) })
-}
 
 // A row that's being added up. `columns` has those with an amount.
 type Sum { amounts: List<Residue?>, columns: Heap<Size> }
@@ -39,31 +35,45 @@ fn Sum.pop(edit self) -> Entry? {
 }
 
 // The cells that have been released so far, and what they leave unknown of each protected count.
-// Both are indexed by the leading column. `sum` is room for `reduce`, which leaves it empty.
-pub type Guess { known: List<Row>, unknown: List<List<Row>>, sum: Sum }
+// Both are indexed by the leading column. `numbers` has the number that each of the matrix's
+// columns has here. `sum` is room for `reduce`, which leaves it empty.
+type Guess { known: List<Row>, unknown: List<List<Row>>, numbers: List<Size>, sum: Sum }
 
-// Returns none if the kept cells seem to reveal a protected group.
-pub fn Guess.of(matrix: Matrix, secrets: [Size], kept: [Size]) -> Guess? {
-  size = matrix.column_count
-  var guess = Guess {
+// The later a cell is released, the higher its column goes, so that a total waits for its last part
+// before it's subtracted from anything. Those that are never released go lowest.
+fn column_numbers(matrix: Matrix, order: [Size]) -> List<Size> {
+  var turns = List.filled(matrix.column_count, -1)
+  if matrix.is_by_cell {
+    for turn, cell in reverse order {
+      if matrix.cells[cell] is [only] { turns[only.index] = turn }
+    }
+  }
+
+  var columns = List.filled_by(matrix.column_count, at => Size(at)), numbers = copy columns
+  columns.sort_by_int(column => turns[column])
+  for number, column in columns { numbers[column] = number }
+  numbers
+}
+
+fn Guess.new(take numbers: List<Size>) -> Guess {
+  size = numbers.size
+  Guess {
     known: List.filled(size, List<Entry>()),
     unknown: List.filled(size, List<Row>()),
+    numbers,
     sum: Sum { amounts: List.filled(size, none), columns: Heap.of([], is_higher) },
   }
+}
 
-  for secret in secrets { guess.track(row_of(matrix.secrets[secret])) }
-  for cell in kept {
-    if not guess.release(matrix.cells[cell]) { return none }
-  }
-
-  guess
+fn Guess.entries_of(self, vector: Vector) -> List<Entry> {
+  vector.map(entry => Entry { index: @numbers[entry.index], amount: residues.of(entry.amount) })
 }
 
 fn Guess.track(edit self, take rest: Row) { @unknown[rest[0].index].push(rest) }
 
-// Returns what the known rows leave of this one, scaled to lead with 1.
-fn Guess.reduce(edit self, row: Row) -> Row {
-  @sum.add(row, 1)
+// Returns what the known rows leave of these entries, scaled to lead with 1.
+fn Guess.reduce(edit self, entries: [Entry]) -> Row {
+  @sum.add(entries, 1)
   while @sum.pop() is some(lead) {
     if @known[lead.index].is_empty() {
       scale = inverse(lead.amount)
@@ -83,7 +93,7 @@ fn Guess.reduce(edit self, row: Row) -> Row {
 
 // Returns false, and changes nothing, if the cell seems to reveal a protected group.
 fn Guess.release(edit self, cell: Vector) -> Bool {
-  row = @reduce(row_of(cell))
+  row = @reduce(@entries_of(cell))
   lead = row.first()?.index else return true
   @known[lead] = row
 
@@ -103,11 +113,23 @@ fn Guess.release(edit self, cell: Vector) -> Bool {
   true
 }
 
-pub fn Guess.refused(self, matrix: Matrix, order: [Size]) -> List<Size> {
-  var guess = copy self, refused = List<Size>()
-  for cell in order {
-    if not guess.release(matrix.cells[cell]) { refused.push(cell) }
+// Releases the kept cells, and then the others in order. Returns none if the kept cells seem to
+// reveal a protected group.
+pub fn refused(matrix: Matrix, secrets: [Size], kept: [Size], others: [Size]) -> List<Size>? {
+  var guess = Guess(column_numbers(matrix, kept + others)), cells = List<Size>()
+  for secret in secrets {
+    rest = guess.reduce(guess.entries_of(matrix.secrets[secret]))
+    if rest.is_empty() { return none }
+    guess.track(rest)
   }
 
-  refused
+  for cell in kept {
+    if not guess.release(matrix.cells[cell]) { return none }
+  }
+
+  for cell in others {
+    if not guess.release(matrix.cells[cell]) { cells.push(cell) }
+  }
+
+  cells
 }

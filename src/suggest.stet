@@ -4,32 +4,34 @@
 // releases each one unless it would reveal a protected group along with the ones already released.
 // So none of the others could be published too. Kept cells come before all the rest. Finding the
 // very fewest cells is NP-hard, and isn't tried.
+//
+// That's slow in exact arithmetic, so it's done only if guess.stet's answer fails an exact check.
+import random
 import ./audit { Audit, are_right_verdicts, hides_everything }
+import ./basis { Basis }
+import ./elimination { Elimination }
+import ./fractions { Fraction }
 import ./groups { Group }
-import ./guess { Guess }
+import ./guess
 import ./identities { Identity }
 import ./matrix { Corners, Matrix }
 import ./plan { Cell, Plan }
 import ./shifts { is_hidden }
 import ./span { Span }
 import ./values
-import ./vectors { Vector }
+import ./vectors { Sum, Vector, dot }
 
 // The cells that have been released so far, and what they leave unknown of each protected count.
 // `unknown` is indexed by the leading column, since only a new row with that lead can reduce it.
-type Release { known: Span, unknown: List<List<Vector>> }
+type Release { matrix: Matrix, known: Span, unknown: List<List<Vector>> }
 
 // Returns none if the cells reveal a protected group.
-fn Release.of(matrix: Matrix, secrets: [Size], cells: [Size]) -> Release? {
-  var known = Span(matrix.column_count)
-  for cell in cells {
-    remainder = known.reduce(matrix.cells[cell])
-    if not remainder.rest.is_empty() { known.add(cell, remainder) }
-  }
-
-  var release = Release { known, unknown: List.filled(matrix.column_count, List<Vector>()) }
+fn Release.of(given: Matrix, secrets: [Size], cells: [Size]) -> Release? {
+  Elimination { matrix, known, .. } = Elimination(given, cells)
+  unknown = List.filled(matrix.column_count, List<Vector>())
+  var release = Release { matrix, known, unknown }
   for secret in secrets {
-    rest = release.known.reduce(matrix.secrets[secret]).rest
+    rest = release.known.reduce(release.matrix.secrets[secret]).rest
     if rest.is_empty() { return none }
     release.track(rest)
   }
@@ -40,8 +42,8 @@ fn Release.of(matrix: Matrix, secrets: [Size], cells: [Size]) -> Release? {
 fn Release.track(edit self, take rest: Vector) { @unknown[rest[0].index].push(rest) }
 
 // Returns false, and changes nothing, if the cell would reveal a protected group.
-fn Release.add(edit self, cell: Size, vector: Vector) -> Bool {
-  remainder = @known.reduce(vector)
+fn Release.add(edit self, cell: Size) -> Bool {
+  remainder = @known.reduce(@matrix.cells[cell])
   lead = remainder.rest.first()?.index else return true
   @known.add(cell, remainder)
 
@@ -61,15 +63,15 @@ fn Release.add(edit self, cell: Size, vector: Vector) -> Bool {
   true
 }
 
-fn refused_in_order(matrix: Matrix, take start: Release, order: [Size]) -> List<Size> {
+fn refused_in_order(take start: Release, order: [Size]) -> List<Size> {
   claim every cell in result { order.has(cell) }
 
   var release = start, refused = List<Size>()
   for cell in order {
-    if not release.add(cell, matrix.cells[cell]) { refused.push(cell) }
+    if not release.add(cell) { refused.push(cell) }
   }
 
-  refused.sorted()
+  refused
 }
 
 // Returns the smallest group that contains all of these protected groups.
@@ -133,18 +135,45 @@ fn least_refused(
   plan: Plan,
   take first_order: List<Size>,
   tables: Set<Size>,
-  refused_in: fn([Size]) -> List<Size>,
-) -> List<Size> {
+  refused_in: fn([Size]) -> List<Size>?,
+) -> List<Size>? {
   var order = first_order
-  var best = refused_in(order)
+  var best = try refused_in(order)
   for table_index in tables {
     other_order = with_table_last(plan, order, table_index)
     if other_order == order { continue }
-    refused = refused_in(other_order)
+    refused = try refused_in(other_order)
     if loss(plan, refused) < loss(plan, best) { (order, best) = (other_order, refused) }
   }
 
   best
+}
+
+// Checks exactly that the released cells reveal no protected group, and that any one of the refused
+// cells would. It may say no wrongly, if the random changes are unlucky.
+fn is_just_enough(given: Matrix, secrets: [Size], released: [Size], refused: [Size]) -> Bool {
+  elimination = Elimination(given, released)
+  Elimination { matrix, known, .. } = elimination
+  var rng = random.new(0)
+  (first, second) = (elimination.unseen_change(edit rng), elimination.unseen_change(edit rng))
+
+  // A cell that would reveal a count always changes in proportion to it.
+  var by_ratio = Map<Fraction, Size>()
+  for secret in secrets {
+    change = dot(matrix.secrets[secret], first)
+    if change.is_zero() { return false }
+    by_ratio[dot(matrix.secrets[secret], second).over(change)] = secret
+  }
+
+  refused.all(cell => {
+    vector = matrix.cells[cell]
+    change = dot(vector, first)
+    if change.is_zero() { return false }
+    secret = by_ratio.get(dot(vector, second).over(change)) else return false
+    var difference = Sum(matrix.secrets[secret])
+    difference.add(vector, dot(matrix.secrets[secret], first).over(change).negated())
+    known.reduce(difference.drain()).rest.is_empty()
+  })
 }
 
 // Works out exactly which of the `others` to refuse, or returns none if the kept cells reveal a
@@ -155,21 +184,30 @@ fn refused_around(
   secrets: [Size],
   kept: [Size],
   others: [Size],
-  guessed: Set<Size>,
+  guessed: Set<Size>?,
 ) -> List<Size>? {
   claim if result is some(cells) {
     every cell in cells { others.has(cell) }
   }
 
-  // Elimination is quickest in the tables' own order, with totals after their parts.
-  released = (kept + others.filter(cell => not guessed.has(cell))).sorted_by(
-    cell => (plan.cells[cell].total_rank, cell)
-  )
-  if Release.of(matrix, secrets, released) is some(release) {
-    return refused_in_order(matrix, release, others.filter(cell => guessed.has(cell)))
+  if guessed is some(cells) {
+    refused = others.filter(cell => cells.has(cell))
+
+    // Elimination is quickest in the tables' own order, with totals after their parts.
+    released = (kept + others.filter(cell => not cells.has(cell))).sorted_by(
+      cell => (plan.cells[cell].total_rank, cell)
+    )
+    if is_just_enough(matrix, secrets, released, refused) { return refused }
   }
 
-  refused_in_order(matrix, try Release.of(matrix, secrets, kept), others)
+  refused_in_order(try Release.of(matrix, secrets, kept), others)
+}
+
+// The search withholds and releases single cells, so its matrix is in terms of those if it can be.
+fn matrix_of(plan: Plan) -> Matrix {
+  Corners { matrix, .. } = Corners(plan, plan.facts)
+  (_, by_cell) = Basis.of(plan, matrix) else return matrix
+  by_cell
 }
 
 // Returns none if the kept cells alone reveal a protected group.
@@ -183,20 +221,20 @@ fn search(plan: Plan, findings: Audit) -> List<Size>? {
     for term in identity.terms { tables_used.add(plan.cells[term.cell].table_index) }
   }
 
-  matrix = Corners(plan, plan.facts).matrix
-  others = by_importance(plan, revealed)
+  matrix = matrix_of(plan)
   kept = List.filled_by(plan.cells.size, at => Size(at)).filter(at => plan.cells[at].is_kept)
-  if kept.is_empty() {
-    start = try Release.of(matrix, revealed, [])
-    return least_refused(plan, others, tables_used, order => refused_in_order(matrix, start, order))
-  }
 
-  var guessed = Set<Size>()
-  if Guess.of(matrix, revealed, kept) is some(guess) {
-    guessed.extend(least_refused(plan, others, tables_used, order => guess.refused(matrix, order)))
-  }
+  // A cell that's itself a protected count is refused in any order.
+  counts = Set.of(revealed.map(secret => matrix.secrets[secret]))
+  candidates = by_importance(plan, revealed)
+  protected = candidates.filter(cell => counts.has(matrix.cells[cell]))
+  others = candidates.filter(cell => not counts.has(matrix.cells[cell]))
 
-  refused_around(plan, matrix, revealed, kept, others, guessed)
+  guessed =
+    least_refused(plan, others, tables_used, order => guess.refused(matrix, revealed, kept, order))
+  refused =
+    try refused_around(plan, matrix, revealed, kept, others, guessed.map(cells => Set.of(cells)))
+  (protected + refused).sorted()
 }
 
 // Either cells to withhold, or the reason that none would do. That has an item for each protected
