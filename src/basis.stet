@@ -16,6 +16,12 @@ pub type Basis { span: Span }
 // `0-2` and so on has two corners, however many cells it covers.
 const max_growth = 8
 
+// Zones that are scattered over the areas make large fractions, and then it's quicker to leave the
+// withheld cells out of the elimination. So each fraction counts as many entries.
+fn cost_of(vector: Vector) -> Int {
+  vector.sum(entry => if entry.amount is :whole(_) { 1 } else { 100 })
+}
+
 // Returns the positions of all the cells, with totals after their parts, however they were written.
 pub fn parts_first(plan: Plan) -> List<Size> {
   ranks = plan.cells.map(cell => (-cell.detail(), cell.total_rank))
@@ -24,7 +30,7 @@ pub fn parts_first(plan: Plan) -> List<Size> {
 
 fn unit(index: Size) -> Vector { [Entry { index, amount: fractions.one }] }
 
-// Rewrites the plan's matrix of running totals, or returns none if that would make it much longer.
+// Rewrites the plan's matrix of running totals, or returns none if that would cost too much.
 // The new one has a column for each cell, though only those of the basis are used, and a last
 // column that's shared by the protected groups that no cells give.
 pub fn Basis.of(plan: Plan, corners: Matrix) -> (Basis, Matrix)? {
@@ -34,19 +40,20 @@ pub fn Basis.of(plan: Plan, corners: Matrix) -> (Basis, Matrix)? {
     remainder = span.reduce(corners.cells[cell])
     if remainder.rest.is_empty() {
       cells[cell] = span.sources_of(remainder)
+      room -= cost_of(cells[cell])
     } else {
-      span.add(cell, remainder)
       cells[cell] = unit(cell)
+      room -= cost_of(remainder.rest)
+      span.add(cell, remainder)
     }
 
-    room -= cells[cell].size
     if room < 0 { return none }
   }
 
   var secrets = List<Vector>()
   for secret in corners.secrets {
     vector = span.solve(secret) else unit(cells.size)
-    room -= vector.size
+    room -= cost_of(vector)
     if room < 0 { return none }
     secrets.push(vector)
   }

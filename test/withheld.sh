@@ -29,3 +29,22 @@ expect_warning totals.plan 2,000
   seq 8 9 35999 | sed 's/^/0-/' | paste -s -d , -
 } > sums.plan
 expect_warning sums.plan 4,000
+
+# Four geographies scatter their zones over 900 areas, and half the zones are withheld. Eliminating
+# those too would take minutes.
+awk 'BEGIN {
+  print "protect p where area: a0"
+  for (a = 0; a < 900; a++) print "areas a" (order[a] = a)
+  for (g = state = 1; g <= 4; g++) {
+    for (a = 899; a > 0; a--) {
+      state = state * 16807 % 2147483647
+      other = order[state % (a + 1)]; order[state % (a + 1)] = order[a]; order[a] = other
+    }
+    for (z = 0; z < 300; z++) {
+      print "table t" g "." z " where area: a" order[z] " or a" order[z + 300] " or a" order[z + 600]
+      if (z % 2) print "withhold t" g "." z
+    }
+  }
+}' > zones.plan
+timeout 30 "$PROGRAM" zones.plan > report
+grep -qx 'Safe: 0 of 1 protected group revealed.' report
