@@ -50,7 +50,12 @@ fn Corner.extended(self, edge: Edge) -> Corner {
     result.weight(person) == @weight(person) * edge.weight(value_of(person, @point.size))
   }
 
-  Corner { point: @point + [edge.at], is_added: @is_added == edge.is_start }
+  // This allocates once, where `@point + [edge.at]` would copy the point and then grow it.
+  var point = List<Size>()
+  point.reserve(@point.size + 1)
+  point.extend(@point)
+  point.push(edge.at)
+  Corner { point, is_added: @is_added == edge.is_start }
 }
 
 // Adds a dimension to corners that have `dimension` of them so far.
@@ -68,6 +73,7 @@ fn extend_all(corners: [Corner], dimension: Size, side: Values) -> List<Corner> 
 
   edges = side.edges()
   var extended = List<Corner>()
+  extended.reserve(corners.size * edges.size)
   for done, corner in corners {
     // The claim holds for the corners that have been extended so far.
     invariant every person: Point {
