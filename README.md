@@ -182,6 +182,10 @@ These are **proved**, for every run that ends without a crash:
   have the same name, or if an area has the name of a `define area` or a `list area`. What counts as
   empty, and which capitals and spellings count as the same name, is only tested: on random blank
   files, and on every letter that has a case.
+- A plan is refused if an area or a category's value is named `total` or `all`. Which capitals count
+  as those is only tested, on every mix of them.
+- A plan is refused if the highest of the ages that were found in it is 100 or more, and no open band
+  that was found starts there. Finding them is only tested, in every kind of statement.
 - Every `table` and `protect` that was read has a cell for each combination of its rows, and there
   are no other cells. Each counts just the people who meet every `where` and are in its row of
   every `by`. A protected group is then left out only if no possible person is in it.
@@ -207,6 +211,8 @@ before the report's text. So these are **only tested**:
   and that one with none is accepted. Plans with a wrong character or word have to be refused, or else
   read as a second, plain reader reads them (src/reader.tests). The place is tested on a list of
   mistakes, each put into random plans.
+- That a `#` is refused or begins a comment as the rule says. Every short line of letters, commas,
+  blanks and `#`s is compared with the plain reader.
 - Printing the report. Its arithmetic, warning and suggestions are read back and checked in the model.
 - That each cell in the warning really can be worked out, and that no protected group has just its
   possible people. Random plans get the same list as in the model, in the same order.
@@ -243,7 +249,7 @@ before the report's text. So these are **only tested**:
   can make 6,000 cells too large. The size leaves out the time and memory for finding which statements
   a disclosure needs. That takes about 15 seconds for one that needs 2,000.
 - A typical cell has about 5 corners. 40,000 such cells take a second or two, and 400,000 about
-  20 seconds and 1 GB. Allow 700 bytes for each corner with a dozen categories.
+  25 seconds and 1.3 GB. Allow 700 bytes for each corner with a dozen categories.
 - The size leaves out how many categories are declared, though each further one adds up to 50 bytes
   to every corner, even if nothing uses it. With 100 categories, 110,000 cells take about 20 seconds
   and 1 GB.
@@ -255,10 +261,13 @@ before the report's text. So these are **only tested**:
 - A plan within those limits can still run out of memory, or be slow. Several geographies whose
   zones are scattered at random over hundreds of areas can take minutes, because the exact multiples
   grow very large. The search for a suggestion is repeated for each table that helps to reveal
-  something, so 4,000 tables of 3 cells take about 10 seconds.
-- 40,000 cells with a tenth of them withheld usually take a second or two. The slow case is one table
-  with three long `by`s that all have totals, and withheld cells scattered at random. At 34 by 34 by
-  35 rows, that takes under 10 seconds with each `total` last, but 4 minutes with each `total` first.
+  something, so 4,000 tables of 3 cells take about 7 seconds, and 3,000 of 38 cells about 90.
+- 40,000 cells with a tenth of them withheld usually take a second or two. One table with three long
+  `by`s that all have totals, and withheld cells scattered at random, takes about 3 seconds, wherever
+  its totals are written (src/basis.stet says how).
+- 10,000 cells in such a table, with three or four `by`s and 1,000 inner cells protected at random, take
+  about a second. 40,000 cells with 4,000 protected take under 10 seconds. The slow case is four or more
+  `by`s with far more protected: 2,000 of the 6,561 inner cells of one table take about a minute.
 - 10,000 cells with a `keep` line for each of 5,000 usually take a second or two. The slow case is one
   table with many `by`s that all have totals, and kept cells scattered at random. With four such `by`s,
   the suggestion takes up to 8 seconds. With five or more it can take over 5 minutes, though the report

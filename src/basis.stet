@@ -23,7 +23,7 @@ fn cost_of(vector: Vector) -> Int {
 }
 
 // Returns the positions of all the cells, with totals after their parts, however they were written.
-pub fn parts_first(plan: Plan) -> List<Size> {
+fn parts_first(plan: Plan) -> List<Size> {
   ranks = plan.cells.map(cell => (-cell.detail(), cell.total_rank))
   List.filled_by(plan.cells.size, at => Size(at)).sorted_by(at => ranks[at])
 }
