@@ -268,6 +268,8 @@ before the report's text. So these are **only tested**:
 - 10,000 cells in such a table, with three or four `by`s and 1,000 inner cells protected at random, take
   about a second. 40,000 cells with 4,000 protected take under 10 seconds. The slow case is four or more
   `by`s with far more protected: 2,000 of the 6,561 inner cells of one table take about a minute.
+  All of these can take minutes if the plan also has very many long bands, such as `0-1`, `0-2` and so
+  on, or geographies whose zones are scattered.
 - 10,000 cells with a `keep` line for each of 5,000 usually take a second or two. The slow case is one
   table with many `by`s that all have totals, and kept cells scattered at random. With four such `by`s,
   the suggestion takes up to 8 seconds. With five or more it can take over 5 minutes, though the report
