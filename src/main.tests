@@ -24,6 +24,18 @@ fn with_tool(scene: fn()) {
   )
 }
 
+// Runs the command on a file a.plan with this text, and then on b.plan if there's a second text.
+fn run_plan(text: Str, second_text: Str? = none) -> CommandResult {
+  var run = CommandResult {}
+  with_tool(() => {
+    write_file("a.plan", text)
+    if second_text is some(second) { write_file("b.plan", second) }
+    run = run_command(if second_text is none { "a.plan" } else { "a.plan b.plan" })
+  })
+
+  run
+}
+
 fn refusal(message: Str) -> CommandResult { CommandResult { exit_code: 2, stderr: "{message}\n" } }
 
 test "each analyst's table is safe alone" with scenarios {
@@ -73,15 +85,11 @@ test "the suggestion can be saved as a file of the plan" with scenarios {
 }
 
 test "multiples are printed on both sides" with scenarios {
-  with_tool(() => {
-    write_file(
-      "pairs",
-      "areas a, b, c, d table t by area: a or b, a or c, a or d, b or c or d protect p where area: b",
-    )
-    expect run_command("pairs").stdout.contains(
-      "  3 * p =\n    + 2 * t[a or b]\n    + t[b or c or d]\n    - t[a or c]\n    - t[a or d]\n"
-    )
-  })
+  plan =
+    "areas a, b, c, d table t by area: a or b, a or c, a or d, b or c or d protect p where area: b"
+  expect run_plan(plan).stdout.contains(
+    "  3 * p =\n    + 2 * t[a or b]\n    + t[b or c or d]\n    - t[a or c]\n    - t[a or d]\n"
+  )
 }
 
 const two_areas = "areas Mill, Quay\ncategory sex: female, male\n"
@@ -104,10 +112,7 @@ test "withheld cells that a total gives are each listed once, in the table's ord
     Safe: 0 of 1 protected group revealed.
 
     """
-  with_tool(() => {
-    write_file("a.plan", two_areas + plan)
-    expect run_command("a.plan") == CommandResult { stdout }
-  })
+  expect run_plan(two_areas + plan) == CommandResult { stdout }
 }
 
 test "a withheld cell that another file's table gives is listed" with scenarios {
@@ -121,12 +126,9 @@ test "a withheld cell that another file's table gives is listed" with scenarios 
     Safe: 0 of 1 protected group revealed.
 
     """
-  with_tool(() => {
-    plan = "table people by area withhold people[*] protect oldest where age: 90+"
-    write_file("a.plan", two_areas + plan)
-    write_file("b.plan", "table quay where area: Quay by sex")
-    expect run_command("a.plan b.plan") == CommandResult { stdout }
-  })
+  plan = "table people by area withhold people[*] protect oldest where age: 90+"
+  expect run_plan(two_areas + plan, "table quay where area: Quay by sex")
+    == CommandResult { stdout }
 }
 
 test "the warning follows the disclosures, and leaves out their cells" with scenarios {
@@ -154,10 +156,7 @@ test "the warning follows the disclosures, and leaves out their cells" with scen
     # Checked again, all tables together: no protected group is then revealed.
 
     """
-  with_tool(() => {
-    write_file("a.plan", two_areas + plan)
-    expect run_command("a.plan") == CommandResult { exit_code: 1, stdout }
-  })
+  expect run_plan(two_areas + plan) == CommandResult { exit_code: 1, stdout }
 }
 
 test "withheld cells that cover each other get no warning" with scenarios {
@@ -175,11 +174,7 @@ test "withheld cells that cover each other get no warning" with scenarios {
     Safe: 0 of 1 protected group revealed.
 
     """
-  with_tool(() => {
-    write_file("a.plan", plan)
-    write_file("b.plan", "# Nothing more is withheld yet.\n")
-    expect run_command("a.plan b.plan") == CommandResult { stdout }
-  })
+  expect run_plan(plan, "# Nothing more is withheld yet.\n") == CommandResult { stdout }
 }
 
 const no_married_children = """
@@ -211,10 +206,7 @@ test "a statement can reveal a group, and is named" with scenarios {
     # Checked again, all tables together: no protected group is then revealed.
 
     """
-  with_tool(() => {
-    write_file("a.plan", no_married_children + plan)
-    expect run_command("a.plan") == CommandResult { exit_code: 1, stdout }
-  })
+  expect run_plan(no_married_children + plan) == CommandResult { exit_code: 1, stdout }
 }
 
 test "a statement that leaves one age open reveals nothing" with scenarios {
@@ -232,10 +224,7 @@ test "a statement that leaves one age open reveals nothing" with scenarios {
     Safe: 0 of 1 protected group revealed.
 
     """
-  with_tool(() => {
-    write_file("a.plan", plan)
-    expect run_command("a.plan") == CommandResult { stdout }
-  })
+  expect run_plan(plan) == CommandResult { stdout }
 }
 
 test "statements combine through a category that no table uses" with scenarios {
@@ -268,11 +257,7 @@ test "statements combine through a category that no table uses" with scenarios {
     # Checked again, all tables together: no protected group is then revealed.
 
     """
-  with_tool(() => {
-    write_file("a.plan", plan)
-    write_file("b.plan", statements)
-    expect run_command("a.plan b.plan") == CommandResult { exit_code: 1, stdout }
-  })
+  expect run_plan(plan, statements) == CommandResult { exit_code: 1, stdout }
 }
 
 test "a group that's revealed anyway gets an identity with no statement" with scenarios {
@@ -298,10 +283,7 @@ test "a group that's revealed anyway gets an identity with no statement" with sc
     # Checked again, all tables together: no protected group is then revealed.
 
     """
-  with_tool(() => {
-    write_file("a.plan", no_married_children + plan)
-    expect run_command("a.plan") == CommandResult { exit_code: 1, stdout }
-  })
+  expect run_plan(no_married_children + plan) == CommandResult { exit_code: 1, stdout }
 }
 
 test "a withheld cell that's always 0 is listed, and hides nothing" with scenarios {
@@ -331,10 +313,7 @@ test "a withheld cell that's always 0 is listed, and hides nothing" with scenari
     # Checked again, all tables together: no protected group is then revealed.
 
     """
-  with_tool(() => {
-    write_file("a.plan", no_married_children + plan)
-    expect run_command("a.plan") == CommandResult { exit_code: 1, stdout }
-  })
+  expect run_plan(no_married_children + plan) == CommandResult { exit_code: 1, stdout }
 }
 
 test "a withheld cell with a protected group's possible people isn't listed" with scenarios {
@@ -361,10 +340,7 @@ test "a withheld cell with a protected group's possible people isn't listed" wit
     # Checked again, all tables together: no protected group is then revealed.
 
     """
-  with_tool(() => {
-    write_file("a.plan", no_married_children + plan)
-    expect run_command("a.plan") == CommandResult { exit_code: 1, stdout }
-  })
+  expect run_plan(no_married_children + plan) == CommandResult { exit_code: 1, stdout }
 }
 
 test "a plan that can't be read in full gets no verdict" with scenarios {
@@ -395,12 +371,10 @@ test "a blank letter can't turn a `by` into part of a table's name" with scenari
 }
 
 test "an area can't be declared again with its accent typed another way" with scenarios {
-  with_tool(() => {
-    write_file("one", "areas Orl\u{E9}ans protect p where area: Orl\u{E9}ans")
-    write_file("two", "areas Orle\u{301}ans table t where area: Orle\u{301}ans")
-    expect run_command("one two")
-      == refusal("two:1:7: `Orle\u{301}ans` is already declared, at one:1")
-  })
+  expect run_plan(
+    "areas Orl\u{E9}ans protect p where area: Orl\u{E9}ans",
+    "areas Orle\u{301}ans table t where area: Orle\u{301}ans",
+  ) == refusal("b.plan:1:7: `Orle\u{301}ans` is already declared, at a.plan:1")
 }
 
 const mill_plan = """
@@ -427,11 +401,7 @@ test "an area or a category can't be declared again in other capitals" with scen
       "1:10: `age` is built in, so it can't be a category",
     ),
   )
-  with_tool(() => {
-    write_file("a.plan", mill_plan)
-    write_file("b.plan", text)
-    expect run_command("a.plan b.plan") == refusal("b.plan:{message}")
-  })
+  expect run_plan(mill_plan, text) == refusal("b.plan:{message}")
 }
 
 test "an area can't be a defined name in other capitals, in either order of files" with scenarios {
@@ -455,24 +425,14 @@ const empty_file_message =
   "the file is empty. If it's meant to be, a # comment will get it accepted"
 
 test "the rest of a plan isn't called safe when a file has been emptied" with scenarios {
-  with_tool(() => {
-    write_file("a.plan", mill_plan)
-    write_file("b.plan", "\n \t\n")
-    expect run_command("a.plan b.plan") == refusal("b.plan:1:1: {empty_file_message}")
-  })
+  expect run_plan(mill_plan, "\n \t\n") == refusal("b.plan:1:1: {empty_file_message}")
 }
 
 test "a total of overlapping bands isn't taken to be everyone" with scenarios {
-  with_tool(() => {
-    // If the total is that of the rows, it gives the withheld cell.
-    write_file(
-      "bands",
-      "table t by age: 0-16, 16+, total withhold t[0-16] protect p where age: 0-16",
-    )
-    run = run_command("bands")
-    expect (run.exit_code, run.stdout) == (2, "")
-    expect run.stderr.starts_with("bands:1:28: the other rows overlap")
-  })
+  // If the total is that of the rows, it gives the withheld cell.
+  run = run_plan("table t by age: 0-16, 16+, total withhold t[0-16] protect p where age: 0-16")
+  expect (run.exit_code, run.stdout) == (2, "")
+  expect run.stderr.starts_with("a.plan:1:28: the other rows overlap")
 }
 
 test "a plan with nothing to check isn't called safe" with scenarios {
@@ -501,13 +461,10 @@ test "a `protect` that two statements rule out is refused at its name" with scen
     table t by marital
     protect early where age: 10-15 where marital: married or widowed
     """
-  with_tool(() => {
-    write_file("a.plan", plan)
-    expect run_command("a.plan") == refusal(
-      "a.plan:5:9: `early` has nobody to protect, as it's ruled out by married_children "
-        + "(a.plan:2), widowed_minors (a.plan:3)"
-    )
-  })
+  expect run_plan(plan) == refusal(
+    "a.plan:5:9: `early` has nobody to protect, as it's ruled out by married_children "
+      + "(a.plan:2), widowed_minors (a.plan:3)"
+  )
 }
 
 test "another cell is suggested in place of a kept one" with scenarios {
@@ -533,10 +490,7 @@ test "another cell is suggested in place of a kept one" with scenarios {
     # Checked again, all tables together: no protected group is then revealed.
 
     """
-  with_tool(() => {
-    write_file("a.plan", plan)
-    expect run_command("a.plan") == CommandResult { exit_code: 1, stdout }
-  })
+  expect run_plan(plan) == CommandResult { exit_code: 1, stdout }
 }
 
 test "cells can be kept by a star, twice, and in an earlier file" with scenarios {
@@ -607,10 +561,7 @@ test "a total is suggested if its parts are kept" with scenarios {
     # Checked again, all tables together: no protected group is then revealed.
 
     """
-  with_tool(() => {
-    write_file("a.plan", plan)
-    expect run_command("a.plan") == CommandResult { exit_code: 1, stdout }
-  })
+  expect run_plan(plan) == CommandResult { exit_code: 1, stdout }
 }
 
 test "two cells are suggested in place of one that's kept" with scenarios {
@@ -638,10 +589,7 @@ test "two cells are suggested in place of one that's kept" with scenarios {
     # Checked again, all tables together: no protected group is then revealed.
 
     """
-  with_tool(() => {
-    write_file("a.plan", plan)
-    expect run_command("a.plan") == CommandResult { exit_code: 1, stdout }
-  })
+  expect run_plan(plan) == CommandResult { exit_code: 1, stdout }
 }
 
 test "a kept cell isn't suggested when a statement helps to reveal the group" with scenarios {
@@ -670,10 +618,7 @@ test "a kept cell isn't suggested when a statement helps to reveal the group" wi
     # Checked again, all tables together: no protected group is then revealed.
 
     """
-  with_tool(() => {
-    write_file("a.plan", plan)
-    expect run_command("a.plan") == CommandResult { exit_code: 1, stdout }
-  })
+  expect run_plan(plan) == CommandResult { exit_code: 1, stdout }
 }
 
 test "a safe plan with kept cells is warned of a cell that's also a left-out group" with scenarios {
@@ -696,10 +641,7 @@ test "a safe plan with kept cells is warned of a cell that's also a left-out gro
     Safe: 0 of 1 protected group revealed.
 
     """
-  with_tool(() => {
-    write_file("a.plan", plan)
-    expect run_command("a.plan") == CommandResult { stdout }
-  })
+  expect run_plan(plan) == CommandResult { stdout }
 }
 
 test "if the kept cells alone reveal a group, their arithmetic replaces the suggestion"
@@ -732,10 +674,7 @@ test "if the kept cells alone reveal a group, their arithmetic replaces the sugg
     #     - voters
 
     """
-  with_tool(() => {
-    write_file("a.plan", plan)
-    expect run_command("a.plan") == CommandResult { exit_code: 1, stdout }
-  })
+  expect run_plan(plan) == CommandResult { exit_code: 1, stdout }
 }
 
 test "a cell that's kept and then withheld is refused at the `keep`" with scenarios {
@@ -745,11 +684,7 @@ test "a cell that's kept and then withheld is refused at the `keep`" with scenar
     keep t[*]
     withhold t[16-17]
     """
-  with_tool(() => {
-    write_file("a.plan", plan)
-    expect run_command("a.plan")
-      == refusal("a.plan:3:1: `t[16-17]` is kept here, but withheld at a.plan:4")
-  })
+  expect run_plan(plan) == refusal("a.plan:3:1: `t[16-17]` is kept here, but withheld at a.plan:4")
 }
 
 test "a kept cell's first `withhold` is named, in either order of files" with scenarios {
@@ -765,13 +700,8 @@ test "a kept cell's first `withhold` is named, in either order of files" with sc
 }
 
 test "a `keep` of a row that doesn't exist is refused" with scenarios {
-  with_tool(() => {
-    write_file(
-      "a.plan",
-      "table t by age: 0-17, 18+\nprotect teens where age: 16-17\n\nkeep t[16+]\n",
-    )
-    expect run_command("a.plan") == refusal("a.plan:4:8: `t` has no age row `16+`")
-  })
+  expect run_plan("table t by age: 0-17, 18+\nprotect teens where age: 16-17\n\nkeep t[16+]\n")
+    == refusal("a.plan:4:8: `t` has no age row `16+`")
 }
 
 const stray_hash_message = "a `#` can't be part of a name. To begin a comment after other text, put a space on each side of it"
@@ -783,10 +713,7 @@ test "a `#` in a name is refused, and doesn't drop the rest of its line" with sc
     table a where area: Ward#1 where age: 16+
     table b where area: Ward#1 where age: 18+
     """
-  with_tool(() => {
-    write_file("a.plan", plan)
-    expect run_command("a.plan") == refusal("a.plan:1:17: {stray_hash_message}")
-  })
+  expect run_plan(plan) == refusal("a.plan:1:17: {stray_hash_message}")
 }
 
 test "a `#` needs a space after it too, except in a comment" with scenarios {
@@ -795,11 +722,8 @@ test "a `#` needs a space after it too, except in a comment" with scenarios {
     protect p where age: 16-17 where area: Ward
     table a where area: Ward where age: 16+
     """
-  with_tool(() => {
-    write_file("a.plan", plan)
-    write_file("b.plan", "# Voters in ward #1\ntable b where area: Ward #1 where age: 18+\n")
-    expect run_command("a.plan b.plan") == refusal("b.plan:2:26: {stray_hash_message}")
-  })
+  expect run_plan(plan, "# Voters in ward #1\ntable b where area: Ward #1 where age: 18+\n")
+    == refusal("b.plan:2:26: {stray_hash_message}")
 }
 
 test "any `#` can begin a line of comment, or be inside a comment" with scenarios {
@@ -812,10 +736,7 @@ test "any `#` can begin a line of comment, or be inside a comment" with scenario
     Safe: 0 of 1 protected group revealed.
 
     """
-  with_tool(() => {
-    write_file("a.plan", plan)
-    expect run_command("a.plan") == CommandResult { stdout }
-  })
+  expect run_plan(plan) == CommandResult { stdout }
 }
 
 const ages_to_120 = """
@@ -826,17 +747,13 @@ const ages_to_120 = """
   """
 
 test "a plan whose ages end at 120 is refused, with both cures" with scenarios {
-  with_tool(() => {
-    write_file("a.plan", ages_to_120)
-    expect run_command("a.plan") == refusal(
-      "a.plan:1:20: the plan's ages end at 120, so unseen older people could hide a disclosure. "
-        + "Write an open band such as `0+` in place of `0-120`, or add a line such as "
-        + "`impossible too_old where age: 121+`"
-    )
+  expect run_plan(ages_to_120) == refusal(
+    "a.plan:1:20: the plan's ages end at 120, so unseen older people could hide a disclosure. "
+      + "Write an open band such as `0+` in place of `0-120`, or add a line such as "
+      + "`impossible too_old where age: 121+`"
+  )
 
-    write_file("a.plan", ages_to_120.replace("0-120", "0+"))
-    expect run_command("a.plan").exit_code == 1
-  })
+  expect run_plan(ages_to_120.replace("0-120", "0+")).exit_code == 1
 }
 
 test "once nobody can be over 120, the disclosure is found" with scenarios {
@@ -857,11 +774,8 @@ test "once nobody can be over 120, the disclosure is found" with scenarios {
     # Checked again, all tables together: no protected group is then revealed.
 
     """
-  with_tool(() => {
-    write_file("a.plan", ages_to_120 + "keep a\n")
-    write_file("b.plan", "impossible too_old where age: 121+\n")
-    expect run_command("a.plan b.plan") == CommandResult { exit_code: 1, stdout }
-  })
+  expect run_plan(ages_to_120 + "keep a\n", "impossible too_old where age: 121+\n")
+    == CommandResult { exit_code: 1, stdout }
 }
 
 const declared_total_advice =
@@ -874,21 +788,13 @@ test "a total can't be declared as a category's value" with scenarios {
     withhold t[female]
     protect p where sex: female
     """
-  with_tool(() => {
-    write_file("a.plan", plan)
-    expect run_command("a.plan")
-      == refusal("a.plan:1:29: a value named `Total` {declared_total_advice}")
-  })
+  expect run_plan(plan) == refusal("a.plan:1:29: a value named `Total` {declared_total_advice}")
 }
 
 test "a total can't be declared as an area" with scenarios {
   plan = "areas Mill, Quay\ntable t by area\nwithhold t[Mill]\nprotect p where area: Mill\n"
-  with_tool(() => {
-    write_file("a.plan", plan)
-    write_file("b.plan", "areas Allerton, ALL\n")
-    expect run_command("a.plan b.plan")
-      == refusal("b.plan:1:17: a value named `ALL` {declared_total_advice}")
-  })
+  expect run_plan(plan, "areas Allerton, ALL\n")
+    == refusal("b.plan:1:17: a value named `ALL` {declared_total_advice}")
 }
 
 test "a `define` can be called Total, and a category's value isn't an age" with scenarios {
@@ -905,10 +811,7 @@ test "a `define` can be called Total, and a category's value isn't an age" with 
     Safe: 0 of 1 protected group revealed.
 
     """
-  with_tool(() => {
-    write_file("a.plan", plan)
-    expect run_command("a.plan") == CommandResult { stdout }
-  })
+  expect run_plan(plan) == CommandResult { stdout }
 }
 
 // Saves each text as a file, and returns their names.
