@@ -11,7 +11,7 @@ const shared_plan = """
   protect teens where area: Mill where age: 16-17
   """
 
-fn with_tool(scene: fn()) {
+pub fn with_tool(scene: fn()) {
   scenarios.run(
     main,
     autostart: false,
@@ -25,7 +25,7 @@ fn with_tool(scene: fn()) {
 }
 
 // Runs the command on a file a.plan with this text, and then on b.plan if there's a second text.
-fn run_plan(text: Str, second_text: Str? = none) -> CommandResult {
+pub fn run_plan(text: Str, second_text: Str? = none) -> CommandResult {
   var run = CommandResult {}
   with_tool(() => {
     write_file("a.plan", text)
@@ -36,311 +36,8 @@ fn run_plan(text: Str, second_text: Str? = none) -> CommandResult {
   run
 }
 
-fn refusal(message: Str) -> CommandResult { CommandResult { exit_code: 2, stderr: "{message}\n" } }
-
-test "each analyst's table is safe alone" with scenarios {
-  stdout = """
-    Checked 1 table, with 4 cells published and 0 withheld.
-    The population splits into 6 elementary groups: 2 by area, 3 by age.
-
-    Safe: 0 of 1 protected group revealed.
-
-    """
-  with_tool(() => {
-    expect run_command("shared ann") == CommandResult { stdout }
-    expect run_command("bob shared").exit_code == 0
-  })
-}
-
-test "together they reveal a group" with scenarios {
-  stdout = """
-    Checked 2 tables, with 8 cells published and 0 withheld.
-    The population splits into 12 elementary groups: 2 by area, 3 by age, 2 by sex.
-
-    teens (shared:3) is revealed by minors (ann:1), children (bob:2):
-      teens =
-        + minors[Mill, 0-17]
-        - children[Mill, female]
-        - children[Mill, male]
-
-    Not safe: 1 of 1 protected group revealed.
-
-    # Withhold 1 more cell:
-    withhold children[Mill, male]
-    # Checked again, all tables together: no protected group is then revealed.
-
-    """
-  with_tool(() => {
-    expect run_command("ann bob shared") == CommandResult { exit_code: 1, stdout }
-  })
-}
-
-test "the suggestion can be saved as a file of the plan" with scenarios {
-  with_tool(() => {
-    (_, some(suggestion)) =
-      run_command("ann bob shared").stdout.cut_text("revealed.\n") else panic("there's no verdict")
-    write_file("more", suggestion)
-    expect run_command("ann bob shared more").exit_code == 0
-  })
-}
-
-test "multiples are printed on both sides" with scenarios {
-  plan =
-    "areas a, b, c, d table t by area: a or b, a or c, a or d, b or c or d protect p where area: b"
-  expect run_plan(plan).stdout.contains(
-    "  3 * p =\n    + 2 * t[a or b]\n    + t[b or c or d]\n    - t[a or c]\n    - t[a or d]\n"
-  )
-}
-
-const two_areas = "areas Mill, Quay\ncategory sex: female, male\n"
-
-test "withheld cells that a total gives are each listed once, in the table's order" with scenarios {
-  plan = """
-    table people by area: each, total by sex
-    withhold people[Quay, male]
-    withhold people[Quay, *]
-    protect oldest where age: 90+
-    """
-  stdout = """
-    Checked 1 table, with 4 cells published and 2 withheld.
-    The population splits into 8 elementary groups: 2 by area, 2 by age, 2 by sex.
-
-    Warning: 2 unprotected withheld cells can be worked out:
-      people[Quay, female]
-      people[Quay, male]
-
-    Safe: 0 of 1 protected group revealed.
-
-    """
-  expect run_plan(two_areas + plan) == CommandResult { stdout }
-}
-
-test "a withheld cell that another file's table gives is listed" with scenarios {
-  stdout = """
-    Checked 2 tables, with 2 cells published and 2 withheld.
-    The population splits into 8 elementary groups: 2 by area, 2 by age, 2 by sex.
-
-    Warning: 1 unprotected withheld cell can be worked out:
-      people[Quay]
-
-    Safe: 0 of 1 protected group revealed.
-
-    """
-  plan = "table people by area withhold people[*] protect oldest where age: 90+"
-  expect run_plan(two_areas + plan, "table quay where area: Quay by sex")
-    == CommandResult { stdout }
-}
-
-test "the warning follows the disclosures, and leaves out their cells" with scenarios {
-  plan = """
-    table people by area: each, total by sex
-    withhold people[Quay, *]
-    protect women where area: Quay where sex: female
-    """
-  stdout = """
-    Checked 1 table, with 4 cells published and 2 withheld.
-    The population splits into 4 elementary groups: 2 by area, 2 by sex.
-
-    women (a.plan:5) is revealed by people (a.plan:3):
-      women =
-        + people[total, female]
-        - people[Mill, female]
-
-    Warning: 1 unprotected withheld cell can be worked out:
-      people[Quay, male]
-
-    Not safe: 1 of 1 protected group revealed.
-
-    # Withhold 1 more cell:
-    withhold people[Mill, female]
-    # Checked again, all tables together: no protected group is then revealed.
-
-    """
-  expect run_plan(two_areas + plan) == CommandResult { exit_code: 1, stdout }
-}
-
-test "withheld cells that cover each other get no warning" with scenarios {
-  plan = """
-    areas Mill, Quay
-    category grade: a, A
-    table t by area: each, total by grade: each, total
-    withhold t[Mill, a] withhold t[Mill, A] withhold t[Quay, a] withhold t[Quay, A]
-    protect p where area: Mill where grade: A
-    """
-  stdout = """
-    Checked 1 table, with 5 cells published and 4 withheld.
-    The population splits into 4 elementary groups: 2 by area, 2 by grade.
-
-    Safe: 0 of 1 protected group revealed.
-
-    """
-  expect run_plan(plan, "# Nothing more is withheld yet.\n") == CommandResult { stdout }
-}
-
-const no_married_children = """
-  category marital: single, married
-  impossible married_children where age: 0-15 where marital: married
-
-  """
-
-test "a statement can reveal a group, and is named" with scenarios {
-  plan = """
-    table spouses where marital: married
-    table adults where marital: married where age: 18+
-    protect teens where marital: married where age: 16-17
-    """
-  stdout = """
-    Checked 2 tables, with 2 cells published and 0 withheld.
-    The population splits into 6 elementary groups: 3 by age, 2 by marital.
-
-    teens (a.plan:5) is revealed by spouses (a.plan:3), adults (a.plan:4):
-      teens =
-        + spouses
-        - adults
-      assuming nobody is in married_children (a.plan:2)
-
-    Not safe: 1 of 1 protected group revealed.
-
-    # Withhold 1 more cell:
-    withhold adults
-    # Checked again, all tables together: no protected group is then revealed.
-
-    """
-  expect run_plan(no_married_children + plan) == CommandResult { exit_code: 1, stdout }
-}
-
-test "a statement that leaves one age open reveals nothing" with scenarios {
-  plan = """
-    category marital: single, married
-    impossible married_children where age: 0-14 where marital: married
-    table spouses where marital: married
-    table adults where marital: married where age: 18+
-    protect teens where marital: married where age: 16-17
-    """
-  stdout = """
-    Checked 2 tables, with 2 cells published and 0 withheld.
-    The population splits into 8 elementary groups: 4 by age, 2 by marital.
-
-    Safe: 0 of 1 protected group revealed.
-
-    """
-  expect run_plan(plan) == CommandResult { stdout }
-}
-
-test "statements combine through a category that no table uses" with scenarios {
-  plan = """
-    areas Mill, Quay
-    category work: employed, jobless
-    category travel: commutes, stays
-    table young where age: 10-17 where travel: commutes by area
-    protect teens where area: Mill where age: 16-17 where travel: commutes
-    """
-  statements = """
-    impossible jobless_commuters where work: jobless where travel: commutes
-    impossible quay_children where area: Quay where age: 0-9
-    impossible child_workers where age: 0-15 where work: employed
-    """
-  stdout = """
-    Checked 1 table, with 2 cells published and 0 withheld.
-    The population splits into 32 elementary groups: 2 by area, 4 by age, 2 by work, 2 by travel.
-
-    teens (a.plan:5) is revealed by young (a.plan:4):
-      teens =
-        + young[Mill]
-      assuming nobody is in jobless_commuters (b.plan:1)
-      assuming nobody is in child_workers (b.plan:3)
-
-    Not safe: 1 of 1 protected group revealed.
-
-    # Withhold 1 more cell:
-    withhold young[Mill]
-    # Checked again, all tables together: no protected group is then revealed.
-
-    """
-  expect run_plan(plan, statements) == CommandResult { exit_code: 1, stdout }
-}
-
-test "a group that's revealed anyway gets an identity with no statement" with scenarios {
-  plan = """
-    table t where marital: married by age: 18+, 16-17, 0-15, total
-    withhold t[16-17]
-    protect teens where marital: married where age: 16-17
-    """
-  stdout = """
-    Checked 1 table, with 3 cells published and 1 withheld.
-    The population splits into 6 elementary groups: 3 by age, 2 by marital.
-
-    teens (a.plan:5) is revealed by t (a.plan:3):
-      teens =
-        + t[total]
-        - t[18+]
-        - t[0-15]
-
-    Not safe: 1 of 1 protected group revealed.
-
-    # Withhold 1 more cell:
-    withhold t[18+]
-    # Checked again, all tables together: no protected group is then revealed.
-
-    """
-  expect run_plan(no_married_children + plan) == CommandResult { exit_code: 1, stdout }
-}
-
-test "a withheld cell that's always 0 is listed, and hides nothing" with scenarios {
-  plan = """
-    table t where marital: married by age: 0-15, 16-17, 18+, total
-    withhold t[0-15]
-    withhold t[16-17]
-    protect teens where marital: married where age: 16-17
-    """
-  stdout = """
-    Checked 1 table, with 2 cells published and 2 withheld.
-    The population splits into 6 elementary groups: 3 by age, 2 by marital.
-
-    teens (a.plan:6) is revealed by t (a.plan:3):
-      teens =
-        + t[total]
-        - t[18+]
-      assuming nobody is in married_children (a.plan:2)
-
-    Warning: 1 unprotected withheld cell can be worked out:
-      t[0-15]
-
-    Not safe: 1 of 1 protected group revealed.
-
-    # Withhold 1 more cell:
-    withhold t[18+]
-    # Checked again, all tables together: no protected group is then revealed.
-
-    """
-  expect run_plan(no_married_children + plan) == CommandResult { exit_code: 1, stdout }
-}
-
-test "a withheld cell with a protected group's possible people isn't listed" with scenarios {
-  plan = """
-    table t where marital: married by age: 0-17, 18+, total
-    withhold t[0-17]
-    protect young by age: 0-15, 16-17 by marital
-    """
-  stdout = """
-    Checked 1 table, with 2 cells published and 1 withheld.
-    The population splits into 6 elementary groups: 3 by age, 2 by marital.
-    Left out 1 impossible group of young (a.plan:5).
-
-    young[16-17, married] (a.plan:5) is revealed by t (a.plan:3):
-      young[16-17, married] =
-        + t[total]
-        - t[18+]
-      assuming nobody is in married_children (a.plan:2)
-
-    Not safe: 1 of 3 protected groups revealed.
-
-    # Withhold 1 more cell:
-    withhold t[18+]
-    # Checked again, all tables together: no protected group is then revealed.
-
-    """
-  expect run_plan(no_married_children + plan) == CommandResult { exit_code: 1, stdout }
+pub fn refusal(message: Str) -> CommandResult {
+  CommandResult { exit_code: 2, stderr: "{message}\n" }
 }
 
 test "a plan that can't be read in full gets no verdict" with scenarios {
@@ -451,257 +148,6 @@ test "a plan that's too large is refused, unless a larger size is allowed" with 
     )
     expect run_command("shared ann --max-size 13").exit_code == 0
   })
-}
-
-test "a `protect` that two statements rule out is refused at its name" with scenarios {
-  plan = """
-    category marital: single, married, widowed
-    impossible married_children where age: 0-15 where marital: married
-    impossible widowed_minors where age: 0-17 where marital: widowed
-    table t by marital
-    protect early where age: 10-15 where marital: married or widowed
-    """
-  expect run_plan(plan) == refusal(
-    "a.plan:5:9: `early` has nobody to protect, as it's ruled out by married_children "
-      + "(a.plan:2), widowed_minors (a.plan:3)"
-  )
-}
-
-test "another cell is suggested in place of a kept one" with scenarios {
-  plan = """
-    table voters where age: 18+
-    table workers where age: 16+
-    protect teens where age: 16-17
-    keep workers
-    """
-  stdout = """
-    Checked 2 tables, with 2 cells published and 0 withheld.
-    The population splits into 3 elementary groups: 3 by age.
-
-    teens (a.plan:3) is revealed by voters (a.plan:1), workers (a.plan:2):
-      teens =
-        + workers
-        - voters
-
-    Not safe: 1 of 1 protected group revealed.
-
-    # Withhold 1 more cell:
-    withhold voters
-    # Checked again, all tables together: no protected group is then revealed.
-
-    """
-  expect run_plan(plan) == CommandResult { exit_code: 1, stdout }
-}
-
-test "cells can be kept by a star, twice, and in an earlier file" with scenarios {
-  law = """
-    # Required by law
-    keep workers[*, female]
-    keep voters[*, male]
-    keep workers[Mill, female]
-    """
-  plan = """
-    areas Mill, Quay
-    category sex: female, male
-    table voters where age: 18+ by area by sex
-    table workers where age: 16+ by area by sex
-    protect teens where age: 16-17 where area: Quay by sex
-    """
-  stdout = """
-    Checked 2 tables, with 8 cells published and 0 withheld.
-    The population splits into 12 elementary groups: 2 by area, 3 by age, 2 by sex.
-
-    teens[female] (a.plan:5) is revealed by voters (a.plan:3), workers (a.plan:4):
-      teens[female] =
-        + workers[Quay, female]
-        - voters[Quay, female]
-
-    teens[male] (a.plan:5) is revealed by voters (a.plan:3), workers (a.plan:4):
-      teens[male] =
-        + workers[Quay, male]
-        - voters[Quay, male]
-
-    Not safe: 2 of 2 protected groups revealed.
-
-    # Withhold 2 more cells:
-    withhold voters[Quay, female]
-    withhold workers[Quay, male]
-    # Checked again, all tables together: no protected group is then revealed.
-
-    """
-  with_tool(() => {
-    write_file("law.plan", law)
-    write_file("a.plan", plan)
-    expect run_command("law.plan a.plan") == CommandResult { exit_code: 1, stdout }
-  })
-}
-
-test "a total is suggested if its parts are kept" with scenarios {
-  plan = """
-    table t by age: 0-15, 16-17, 18+, total
-    protect teens where age: 16-17
-    withhold t[16-17]
-    keep t[0-15]
-    keep t[18+]
-    """
-  stdout = """
-    Checked 1 table, with 3 cells published and 1 withheld.
-    The population splits into 3 elementary groups: 3 by age.
-
-    teens (a.plan:2) is revealed by t (a.plan:1):
-      teens =
-        + t[total]
-        - t[0-15]
-        - t[18+]
-
-    Not safe: 1 of 1 protected group revealed.
-
-    # Withhold 1 more cell:
-    withhold t[total]
-    # Checked again, all tables together: no protected group is then revealed.
-
-    """
-  expect run_plan(plan) == CommandResult { exit_code: 1, stdout }
-}
-
-test "two cells are suggested in place of one that's kept" with scenarios {
-  plan = """
-    table voters where age: 18+
-    table jurors where age: 18+
-    table workers where age: 16+
-    protect teens where age: 16-17
-    keep workers
-    """
-  stdout = """
-    Checked 3 tables, with 3 cells published and 0 withheld.
-    The population splits into 3 elementary groups: 3 by age.
-
-    teens (a.plan:4) is revealed by voters (a.plan:1), workers (a.plan:3):
-      teens =
-        + workers
-        - voters
-
-    Not safe: 1 of 1 protected group revealed.
-
-    # Withhold 2 more cells:
-    withhold voters
-    withhold jurors
-    # Checked again, all tables together: no protected group is then revealed.
-
-    """
-  expect run_plan(plan) == CommandResult { exit_code: 1, stdout }
-}
-
-test "a kept cell isn't suggested when a statement helps to reveal the group" with scenarios {
-  plan = """
-    category marital: single, married
-    impossible married_children where age: 0-15 where marital: married
-    table spouses where marital: married
-    table adults where marital: married where age: 18+
-    protect teens where marital: married where age: 16-17
-    keep adults
-    """
-  stdout = """
-    Checked 2 tables, with 2 cells published and 0 withheld.
-    The population splits into 6 elementary groups: 3 by age, 2 by marital.
-
-    teens (a.plan:5) is revealed by spouses (a.plan:3), adults (a.plan:4):
-      teens =
-        + spouses
-        - adults
-      assuming nobody is in married_children (a.plan:2)
-
-    Not safe: 1 of 1 protected group revealed.
-
-    # Withhold 1 more cell:
-    withhold spouses
-    # Checked again, all tables together: no protected group is then revealed.
-
-    """
-  expect run_plan(plan) == CommandResult { exit_code: 1, stdout }
-}
-
-test "a safe plan with kept cells is warned of a cell that's also a left-out group" with scenarios {
-  plan = """
-    category marital: single, married
-    impossible married_children where age: 0-15 where marital: married
-    table t by age: 0-15, 16+ by marital
-    withhold t[0-15, *]
-    protect young where age: 0-15 by marital
-    keep t[16+, *]
-    """
-  stdout = """
-    Checked 1 table, with 2 cells published and 2 withheld.
-    The population splits into 4 elementary groups: 2 by age, 2 by marital.
-    Left out 1 impossible group of young (a.plan:5).
-
-    Warning: 1 unprotected withheld cell can be worked out:
-      t[0-15, married]
-
-    Safe: 0 of 1 protected group revealed.
-
-    """
-  expect run_plan(plan) == CommandResult { stdout }
-}
-
-test "if the kept cells alone reveal a group, their arithmetic replaces the suggestion"
-    with scenarios {
-  plan = """
-    table t by age: 16-17, 90+
-    table voters where age: 18+
-    table workers where age: 16+
-    protect teens where age: 16-17
-    protect oldest where age: 90+
-    keep voters keep workers
-    """
-  stdout = """
-    Checked 3 tables, with 4 cells published and 0 withheld.
-    The population splits into 4 elementary groups: 4 by age.
-
-    teens (a.plan:4) is revealed by t (a.plan:1):
-      teens =
-        + t[16-17]
-
-    oldest (a.plan:5) is revealed by t (a.plan:1):
-      oldest =
-        + t[90+]
-
-    Not safe: 2 of 2 protected groups revealed.
-
-    # No withholding can make this plan safe, as the kept cells alone reveal 1 protected group:
-    #   teens =
-    #     + workers
-    #     - voters
-
-    """
-  expect run_plan(plan) == CommandResult { exit_code: 1, stdout }
-}
-
-test "a cell that's kept and then withheld is refused at the `keep`" with scenarios {
-  plan = """
-    table t by age: 0-15, 16-17, 18+
-    protect teens where age: 16-17
-    keep t[*]
-    withhold t[16-17]
-    """
-  expect run_plan(plan) == refusal("a.plan:3:1: `t[16-17]` is kept here, but withheld at a.plan:4")
-}
-
-test "a kept cell's first `withhold` is named, in either order of files" with scenarios {
-  with_tool(() => {
-    write_file("law", "keep minors[Mill, 18+]\nkeep\n  minors[Quay, *]")
-    write_file(
-      "cuts",
-      "withhold minors[Mill, 0-17]\nwithhold\n  minors[*, 0-17] withhold minors[Quay, *]",
-    )
-    expect run_command("shared ann {each("law cuts", "cuts law")}")
-      == refusal("law:2:1: `minors[Quay, 0-17]` is kept here, but withheld at cuts:2")
-  })
-}
-
-test "a `keep` of a row that doesn't exist is refused" with scenarios {
-  expect run_plan("table t by age: 0-17, 18+\nprotect teens where age: 16-17\n\nkeep t[16+]\n")
-    == refusal("a.plan:4:8: `t` has no age row `16+`")
 }
 
 const stray_hash_message = "a `#` can't be part of a name. To begin a comment after other text, put a space on each side of it"
@@ -815,67 +261,10 @@ test "a `define` can be called Total, and a category's value isn't an age" with 
 }
 
 // Saves each text as a file, and returns their names.
-fn write_files(texts: [Text]) -> List<Text> {
+pub fn write_files(texts: [Text]) -> List<Text> {
   names = List.filled_by(texts.size, index => "file{index}")
   for index, text in texts { write_file(names[index], text) }
   names
-}
-
-fn revealed_in(output: Str) -> List<Text> {
-  headings = output.lines().filter(line => line.contains(" is revealed by "))
-  headings.map(line => copy line.cut_text(" (").0).sorted()
-}
-
-fn warned_in(output: Str) -> List<Text> {
-  warning = output.cut_text("\nWarning: ").1 else return []
-  warning.cut_text("\n\n").0.lines()[1..].map(line => copy line.trim())
-}
-
-test "the files of a random plan get the model's verdict, in any order" (seed: u64) with scenarios {
-  world = model.random_world(seed, has_impossibles: each(false, true))
-  exposed = world.exposed()
-  var revealed = List<Text>()
-  for index, is_revealed in world.revealed([]) {
-    if is_revealed { revealed.push(world.secrets[index].name) }
-  }
-
-  with_tool(() => {
-    names = write_files(world.files)
-    for order in [names, names.reversed()] {
-      run = run_command(order.join(" "))
-      expect run == run_command(order.join(" "))
-      expect run.exit_code == if revealed.is_empty() { 0 } else { 1 }
-      expect run.stdout.contains("\nSafe: ") == revealed.is_empty()
-      expect revealed_in(run.stdout) == revealed.sorted()
-      expect warned_in(run.stdout).sorted() == exposed.sorted()
-      if order == names { expect warned_in(run.stdout) == exposed }
-
-      // The printed suggestion is enough in the model, and the command accepts it.
-      lines = run.stdout.lines().filter(line => line.starts_with("withhold "))
-      expect not world.revealed(lines.map(line => copy line.trim_prefix("withhold "))).has(true)
-      write_file("more", "# There may be none.\n" + lines.join("\n"))
-      expect run_command("more {order.join(" ")}").exit_code == 0
-    }
-  })
-}
-
-test "keeps in a random plan change nothing above the suggestion" (seed: u64) with scenarios {
-  plain = model.random_world(seed, has_impossibles: each(false, true))
-  world = plain.with_keeps(seed)
-  is_blocked = world.revealed(world.unkept()).has(true)
-  with_tool(() => {
-    before = run_command(write_files(plain.files).join(" "))
-    names = write_files(world.files).join(" ")
-    run = run_command(names)
-    (findings, suggestion) = run.stdout.cut_text("\n#")
-    expect (run.exit_code, findings) == (before.exit_code, before.stdout.cut_text("\n#").0)
-    expect run.stdout.contains("\n# No withholding can") == is_blocked
-    expect run.stdout.contains("\nwithhold ") == (run.exit_code == 1 and not is_blocked)
-
-    // This would be refused if it withheld a kept cell.
-    write_file("more", "#{suggestion else ""}")
-    expect run_command("{names} more").exit_code == if is_blocked { 1 } else { 0 }
-  })
 }
 
 table Blank | text: Str {
