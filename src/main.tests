@@ -88,6 +88,9 @@ test "a plan with nothing to check isn't called safe" with scenarios {
     expect run_command("shared") == refusal("tablecheck: {Incomplete.no_tables.message}")
     expect run_command("open") == refusal("tablecheck: {Incomplete.no_protections.message}")
   })
+
+  expect run_plan("table t by age: 0-17, 18+\n")
+    == refusal("tablecheck: there is no `protect` in these files, so there's nothing to check")
 }
 
 const readme: [u8] = embed "../README.md"

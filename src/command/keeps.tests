@@ -128,6 +128,34 @@ test "two cells are suggested in place of one that's kept" with scenarios {
   expect run_plan(plan) == CommandResult { exit_code: 1, stdout }
 }
 
+test "the one cell of three that isn't kept is suggested" with scenarios {
+  plan = """
+    areas Mill, Quay, Heath
+    table t by area: Mill or Quay, Quay or Heath, Mill or Heath
+    protect p where area: Mill
+    keep t[Mill or Quay]
+    keep t[Mill or Heath]
+    """
+  stdout = """
+    Checked 1 table, with 3 cells published and 0 withheld.
+    The population splits into 3 elementary groups: 3 by area.
+
+    p (a.plan:3) is revealed by t (a.plan:2):
+      2 * p =
+        + t[Mill or Quay]
+        + t[Mill or Heath]
+        - t[Quay or Heath]
+
+    Not safe: 1 of 1 protected group revealed.
+
+    # Withhold 1 more cell:
+    withhold t[Quay or Heath]
+    # Checked again, all tables together: no protected group is then revealed.
+
+    """
+  expect run_plan(plan) == CommandResult { exit_code: 1, stdout }
+}
+
 test "a kept cell isn't suggested when a statement helps to reveal the group" with scenarios {
   plan = """
     category marital: single, married
@@ -208,6 +236,35 @@ test "if the kept cells alone reveal a group, their arithmetic replaces the sugg
     #   teens =
     #     + workers
     #     - voters
+
+    """
+  expect run_plan(plan) == CommandResult { exit_code: 1, stdout }
+}
+
+test "one group that can't be saved stops the suggestion for the others" with scenarios {
+  plan = """
+    areas Mill, Quay
+    table t by area
+    protect p by area
+    keep t[Mill]
+    """
+  stdout = """
+    Checked 1 table, with 2 cells published and 0 withheld.
+    The population splits into 2 elementary groups: 2 by area.
+
+    p[Mill] (a.plan:3) is revealed by t (a.plan:2):
+      p[Mill] =
+        + t[Mill]
+
+    p[Quay] (a.plan:3) is revealed by t (a.plan:2):
+      p[Quay] =
+        + t[Quay]
+
+    Not safe: 2 of 2 protected groups revealed.
+
+    # No withholding can make this plan safe, as the kept cells alone reveal 1 protected group:
+    #   p[Mill] =
+    #     + t[Mill]
 
     """
   expect run_plan(plan) == CommandResult { exit_code: 1, stdout }

@@ -28,6 +28,16 @@ test "an area or a category can't be declared again in other capitals" with scen
   expect run_plan(mill_plan, text) == refusal("b.plan:{message}")
 }
 
+test "an area that's written after a defined name in other capitals is refused" with scenarios {
+  plan = """
+    define area Town = Mill or Quay
+    areas Mill, Quay, TOWN
+    table t by area
+    protect p where area: Town
+    """
+  expect run_plan(plan) == refusal("a.plan:2:19: `TOWN` is already declared as `Town`, at a.plan:1")
+}
+
 test "an area can't be a defined name in other capitals, in either order of files" with scenarios {
   plan = """
     areas Mill, Quay

@@ -69,6 +69,38 @@ test "the warning follows the disclosures, and leaves out their cells" with scen
   expect run_plan(two_areas + plan) == CommandResult { exit_code: 1, stdout }
 }
 
+test "one of hundreds of withheld cells is listed" with scenarios {
+  plan = """
+    areas Mill, Quay
+    table years by area: total, each by age: 0-99 step 1, 100+
+    table quay where area: Quay where age: 100+
+    protect oldest where area: Mill where age: 100+
+    withhold years[Mill, *]
+    withhold years[Quay, *]
+    keep years[total, *]
+    """
+  stdout = """
+    Checked 2 tables, with 102 cells published and 202 withheld.
+    The population splits into 202 elementary groups: 2 by area, 101 by age.
+
+    oldest (a.plan:4) is revealed by years (a.plan:2), quay (a.plan:3):
+      oldest =
+        + years[total, 100+]
+        - quay
+
+    Warning: 1 unprotected withheld cell can be worked out:
+      years[Quay, 100+]
+
+    Not safe: 1 of 1 protected group revealed.
+
+    # Withhold 1 more cell:
+    withhold quay
+    # Checked again, all tables together: no protected group is then revealed.
+
+    """
+  expect run_plan(plan) == CommandResult { exit_code: 1, stdout }
+}
+
 test "withheld cells that cover each other get no warning" with scenarios {
   plan = """
     areas Mill, Quay
