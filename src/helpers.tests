@@ -6,6 +6,7 @@ import ./reader { Count, Meaning }
 import ./resolve
 import ./syntax { Statements }
 import ./values
+import ./vectors { Entry, Vector }
 import ./vocabulary { Vocabulary }
 
 pub fn parse_files(texts: [Text]) -> Statements {
@@ -17,6 +18,10 @@ pub fn parse_files(texts: [Text]) -> Statements {
 pub fn parse(text: Str) -> Statements { parse_files([copy text]) }
 
 pub fn read_plan(text: Str) -> Plan { resolve.plan_of(parse(text)) }
+
+pub fn sparse(amounts: [Int]) -> Vector {
+  vectors.of(List.filled_by(amounts.size, index => Entry { index, amount: :whole(amounts[index]) }))
+}
 
 pub fn ages(first: Size, end: Size?) -> Group { Group { sides: [values.range(first, end)] } }
 

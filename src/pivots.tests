@@ -1,11 +1,7 @@
+import ./helpers { sparse }
 import ./span { Span }
-import ./vectors { Entry }
 
 type Small = Int where -2 <= it <= 2
-
-fn sparse(amounts: [Int]) -> Vector {
-  vectors.of(List.filled_by(amounts.size, index => Entry { index, amount: :whole(amounts[index]) }))
-}
 
 // Returns the size of what's left of each vector, when they're added in the chosen order.
 fn sizes_left(rows: [List<Int>], column_count: Size) -> List<Int> {

@@ -1,4 +1,4 @@
-import ./syntax { Statements }
+import ./helpers { parse }
 import ./vocabulary { Vocabulary }
 
 const definitions = """
@@ -10,8 +10,7 @@ const definitions = """
 
 // Lists the labels of a table's one breakdown, with a star after each total.
 fn rows_in(lines: Str) -> Text {
-  var statements = Statements {}
-  statements.add_file("plan", "{definitions}\ntable t {lines}")
+  statements = parse("{definitions}\ntable t {lines}")
   words = Vocabulary(statements)
   layout = statements.tables[0]
   dimension = words.dimensions[words.index_of(layout.breakdowns[0].dimension)]

@@ -1,9 +1,7 @@
+import ./helpers { sparse }
+
 type Small = Int where -3 <= it <= 3
 type Dense = [Small; 5]
-
-fn sparse(amounts: [Int]) -> Vector {
-  vectors.of(List.filled_by(amounts.size, index => Entry { index, amount: :whole(amounts[index]) }))
-}
 
 fn span_of(known: [Vector], column_count: Size) -> Span {
   var span = Span(column_count)

@@ -1,10 +1,5 @@
+import ./helpers { parse }
 import ./reader
-
-fn parse(text: Str) -> Statements {
-  var statements = Statements {}
-  statements.add_file("plan", text)
-  statements
-}
 
 fn mistake_in(text: Str) -> Text {
   _ = parse(text) catch e { return "{e.place.line}:{e.place.column}: {e.message}" }

@@ -1,18 +1,14 @@
-fn vocabulary_of(text: Str) -> Vocabulary {
-  var statements = Statements {}
-  statements.add_file("plan", text)
-  Vocabulary(statements)
-}
+import ./helpers { parse }
 
 fn meaning(text: Str, dimension: Str, name: Str) -> Values {
-  vocabulary = vocabulary_of(text)
+  vocabulary = Vocabulary(parse(text))
   place = Place { file: "", line: 1, column: 1 }
   index = vocabulary.index_of(Word { text: dimension, place })
   vocabulary.dimensions[index].meaning_of(Word { text: name, place })
 }
 
 fn mistake_in(text: Str) -> Text {
-  _ = vocabulary_of(text) catch e { return "{e.place.line}:{e.place.column}: {e.message}" }
+  _ = Vocabulary(parse(text)) catch e { return "{e.place.line}:{e.place.column}: {e.message}" }
   "no mistake"
 }
 
