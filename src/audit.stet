@@ -1,13 +1,13 @@
 // Finds the protected groups and the withheld cells whose counts the published cells give away.
 import big { Integer }
 import random
-import ./basis { Basis }
-import ./elimination { Elimination, random_amounts }
+import ./counts { Counts }
+import ./elimination { Elimination }
 import ./facts { Facts, Impossible }
 import ./fractions
 import ./groups { Group, Point }
 import ./identities { Identity, Term, have_same_people }
-import ./matrix { Corners, Matrix }
+import ./matrix { Matrix }
 import ./plan { Cell, Plan }
 import ./shifts { Shift, is_hidden }
 import ./shorten { Relations }
@@ -25,39 +25,22 @@ fn whole_identity(multiples: Vector) -> Identity {
   Identity { scale, terms: terms.reversed() }
 }
 
-// With fewer withheld cells than this, running totals are quicker than a basis of cells.
-const default_many_withheld = 100
-
-// What the published cells give if some facts hold. The elimination is in terms of the basis if
-// there is one, and otherwise of the running totals at the points.
-type Published { points: List<Point>, basis: Basis?, elimination: Elimination }
-
-fn Published.new(plan: Plan, facts: Facts, many_withheld: Size) -> Published {
-  Corners { matrix, points } = Corners(plan, facts)
-  cells =
-    List.filled_by(plan.cells.size, at => Size(at)).filter(at => not plan.cells[at].is_withheld)
-
-  if plan.cells.size - cells.size >= many_withheld
-      and Basis.of(plan, matrix) is some((basis, by_cell)) {
-    return Published { points, basis, elimination: Elimination(by_cell, cells) }
-  }
-
-  Published { points, basis: none, elimination: Elimination(matrix, cells) }
+fn published_cells(plan: Plan) -> List<Size> {
+  List.filled_by(plan.cells.size, at => Size(at)).filter(at => not plan.cells[at].is_withheld)
 }
 
 // These don't yet name the statements that they rely on.
-fn identities_in(elimination: Elimination) -> List<Identity?> {
-  Elimination { matrix, known, redundant } = elimination
+fn identities_in(matrix: Matrix, published: Elimination) -> List<Identity?> {
   var rng = random.new(0)
-  change = elimination.unseen_change(edit rng)
+  change = published.unseen_change(edit rng)
   sums = matrix.secrets.map(secret => {
-    if vectors.dot(secret, change).is_zero() { known.solve(secret) } else { none }
+    if vectors.dot(secret, change).is_zero() { published.solve(secret) } else { none }
   })
 
   var relations = Relations(matrix.cells.size)
   if sums.any(found => found is some(sum) and sum.size > 1) {
-    for cell in redundant {
-      others = known.solve(matrix.cells[cell]) else panic("the cell was found to be redundant")
+    for cell in published.redundant {
+      others = published.solve(matrix.cells[cell]) else panic("the cell was found to be redundant")
       relations.add(vectors.of(others + [Entry { index: cell, amount: :whole(-1) }]))
     }
   }
@@ -75,13 +58,13 @@ fn with_assumptions(identity: Identity, secret: Group, plan: Plan) -> Identity {
   Identity { ..identity, assumed }
 }
 
-// `elimination` is the one with all of the plan's facts.
-fn find_identities(plan: Plan, elimination: Elimination, many_withheld: Size) -> List<Identity?> {
-  found = identities_in(elimination)
+fn find_identities(plan: Plan, counts: Counts, published: Elimination) -> List<Identity?> {
+  found = identities_in(counts.matrix(), published)
   if plan.facts.statements.is_empty() or found.all(identity => identity is none) { return found }
 
   // A group that's revealed without any statement gets an identity that needs none.
-  plain = identities_in(Published(plan, plan.facts.only([]), many_withheld).elimination)
+  plain_counts = counts.without_facts(plan)
+  plain = identities_in(plain_counts.matrix(), plain_counts.eliminate(published_cells(plan)))
   List.filled_by(found.size, at => {
     plain[at]
       else found[at].map(identity => with_assumptions(identity, plan.secrets[at].group, plan))
@@ -90,19 +73,13 @@ fn find_identities(plan: Plan, elimination: Elimination, many_withheld: Size) ->
 
 // Picks at random among the shifts that no known cell shows. It leaves the count of a given safe
 // group unchanged at most once in 2^40 tries.
-fn random_shift(plan: Plan, published: Published, seed: u64) -> Shift {
+fn random_shift(plan: Plan, counts: Counts, published: Elimination, seed: u64) -> Shift {
   var rng = random.new(seed)
-  var changes = published.elimination.unseen_change(edit rng)
-  if published.basis is some(basis) {
-    changes = basis.running_totals(
-      cell => vectors.dot(published.elimination.matrix.cells[cell], changes),
-      random_amounts(edit rng, published.points.size),
-    )
-  }
-
+  unseen = published.unseen_change(edit rng)
+  changes = counts.as_running_totals(unseen, edit rng)
   scale = fractions.common_denominator(changes)
   var amounts = Map<Point, Integer>()
-  for column, point in published.points { amounts[point] = changes[column].scaled_up(scale) }
+  for column, point in counts.points() { amounts[point] = changes[column].scaled_up(scale) }
   Shift { dimension_count: plan.dimensions.size, amounts }
 }
 
@@ -230,24 +207,25 @@ fn unshifted_cells(plan: Plan, shift: Shift, also_protected: Set<Size>) -> List<
   cells
 }
 
-pub fn run(plan: Plan, many_withheld: Size = default_many_withheld) -> Audit {
+// `counts` only guide the search. Its answer is checked against the plan itself.
+pub fn run(plan: Plan, counts: Counts) -> Audit {
   claim are_right_verdicts(result.identities, plan)
   claim result.is_safe() == hides_everything(plan)
   claim has_every_exposed(result.exposed, plan)
 
-  published = Published(plan, plan.facts, many_withheld)
-  identities = find_identities(plan, published.elimination, many_withheld)
-  Elimination { matrix, known, .. } = published.elimination
+  matrix = counts.matrix()
+  published = counts.eliminate(published_cells(plan))
+  identities = find_identities(plan, counts, published)
   also_protected = protected_by_facts(plan, matrix)
 
   // A shift can be unlucky, but only a bug would make three fail.
   for seed in 0..3 {
-    shift = random_shift(plan, published, u64(seed))
+    shift = random_shift(plan, counts, published, u64(seed))
     audit = Audit { identities, exposed: unshifted_cells(plan, shift, also_protected), shift }
 
     // Elimination is slow for a hidden cell, so it only confirms the ones that the shift leaves.
     // They get no identities, since thousands of cells could each need thousands of terms.
-    is_confirmed = audit.exposed.all(cell => known.reduce(matrix.cells[cell]).rest.is_empty())
+    is_confirmed = audit.exposed.all(cell => published.gives(matrix.cells[cell]))
     if is_confirmed and audit.is_right_about(plan) { return audit }
   }
 
@@ -255,7 +233,13 @@ pub fn run(plan: Plan, many_withheld: Size = default_many_withheld) -> Audit {
 }
 
 // Two plans that differ only in which cells are kept have the same groups reported as revealed.
-pub proof fn keeping_changes_no_verdict(plan: Plan, other: Plan, secret: Size) {
+pub proof fn keeping_changes_no_verdict(
+  plan: Plan,
+  other: Plan,
+  counts: Counts,
+  other_counts: Counts,
+  secret: Size,
+) {
   require other.secrets == plan.secrets,
     other.facts.statements == plan.facts.statements,
     other.cells.size == plan.cells.size,
@@ -264,7 +248,7 @@ pub proof fn keeping_changes_no_verdict(plan: Plan, other: Plan, secret: Size) {
     other.cells[at] == Cell { ..cell, is_kept: other.cells[at].is_kept }
   }
 
-  claim if run(plan) returns audit and run(other) returns other_audit {
+  claim if run(plan, counts) returns audit and run(other, other_counts) returns other_audit {
     (audit.identities[secret] is none) == (other_audit.identities[secret] is none)
   }
 

@@ -1,14 +1,11 @@
 import random
-import ./helpers { read_plan }
+import ./helpers { audit_of, counts_each_way, read_plan }
 import ./model
-
-// Small plans are tried both ways: with a basis of cells, and with running totals.
-fn run_each_way(plan: Plan) -> Audit { run(plan, many_withheld: each(0, plan.cells.size + 1)) }
 
 // Writes the identity of each protected group on one line.
 fn findings(text: Str) -> List<Text> {
   plan = read_plan(text)
-  run_each_way(plan).identities.map(found => {
+  run(plan, counts_each_way(plan)).identities.map(found => {
     identity = found else return "safe"
     terms = identity.terms.map(term => "{term.times} {plan.cells[term.cell].name}")
     "{identity.scale} = {terms.join(", ")}"
@@ -70,7 +67,7 @@ test "multiples that don't fit in an Int are still exact" {
   plan = read_plan(
     "areas {areas.join(", ")} table t by area: {zones.join(", ")} protect p where area: a0"
   )
-  expect run(plan).identities is [some(identity)] and identity.scale.to_int() is none
+  expect audit_of(plan).identities is [some(identity)] and identity.scale.to_int() is none
 }
 
 test "withheld cells are followed through bands that are too long to write as cells" {
@@ -105,7 +102,7 @@ test "a total is accepted just if it adds nothing to its rows" (
 
 test "a wrong verdict fails the check" {
   plan = read_plan("areas a, b, c table t by area: a protect p by area: a, b")
-  audit = run(plan)
+  audit = audit_of(plan)
   expect audit.is_right_about(plan)
   expect not Audit { ..audit, identities: [none, none] }.is_right_about(plan)
   expect not Audit { ..audit, identities: audit.identities.reversed() }.is_right_about(plan)
@@ -114,7 +111,8 @@ test "a wrong verdict fails the check" {
 
 test "the same groups are revealed as in the model" (seed: u64) {
   world = model.random_world(seed, has_impossibles: each(false, true))
-  expect run_each_way(read_plan(world.text)).identities.map(found => found is not none)
+  plan = read_plan(world.text)
+  expect run(plan, counts_each_way(plan)).identities.map(found => found is not none)
     == world.revealed([])
 }
 
@@ -134,7 +132,7 @@ test "the model's statements often reveal a group, and often leave one out" {
 
 fn exposed_in(text: Str) -> List<Text> {
   plan = read_plan(text)
-  run_each_way(plan).exposed.map(cell => plan.cells[cell].name)
+  run(plan, counts_each_way(plan)).exposed.map(cell => plan.cells[cell].name)
 }
 
 test "a withheld cell is exposed by its total, until another is withheld" {

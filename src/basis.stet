@@ -9,8 +9,10 @@ import ./plan { Plan }
 import ./span { Span }
 import ./vectors { Entry, Vector }
 
-// The cells that the more detailed ones don't give.
-pub type Basis { span: Span }
+// The cells that the more detailed ones don't give. `span` has them in terms of running totals, and
+// `matrix` has every count in terms of them. It has a column for each cell, though only those of
+// the basis are used, and a last column for the protected groups that no cells give.
+pub type Basis { span: Span, pub readonly matrix: Matrix }
 
 // Totals rarely make a matrix longer than it was with running totals. But each of the bands `0-1`,
 // `0-2` and so on has two corners, however many cells it covers.
@@ -31,13 +33,11 @@ fn parts_first(plan: Plan) -> List<Size> {
 fn unit(index: Size) -> Vector { [Entry { index, amount: fractions.one }] }
 
 // Rewrites the plan's matrix of running totals, or returns none if that would cost too much.
-// The new one has a column for each cell, though only those of the basis are used, and a last
-// column that's shared by the protected groups that no cells give.
-pub fn Basis.of(plan: Plan, corners: Matrix) -> (Basis, Matrix)? {
-  var room = max_growth * (corners.cells.sum(cell => cell.size) + corners.secrets.sum(s => s.size))
-  var span = Span(corners.column_count), cells = List.filled(plan.cells.size, List<Entry>())
+pub fn Basis.of(plan: Plan, totals: Matrix) -> Basis? {
+  var room = max_growth * (totals.cells.sum(cell => cell.size) + totals.secrets.sum(s => s.size))
+  var span = Span(totals.column_count), cells = List.filled(plan.cells.size, List<Entry>())
   for cell in parts_first(plan) {
-    remainder = span.reduce(corners.cells[cell])
+    remainder = span.reduce(totals.cells[cell])
     if remainder.rest.is_empty() {
       cells[cell] = span.sources_of(remainder)
       room -= cost_of(cells[cell])
@@ -51,22 +51,25 @@ pub fn Basis.of(plan: Plan, corners: Matrix) -> (Basis, Matrix)? {
   }
 
   var secrets = List<Vector>()
-  for secret in corners.secrets {
+  for secret in totals.secrets {
+    // A group that all the cells together don't give is hidden whichever are published, and any
+    // column that no cell has says so. Groups are only ever compared with cells, and never added to
+    // each other, so all of those can share one.
     vector = span.solve(secret) else unit(cells.size)
     room -= cost_of(vector)
     if room < 0 { return none }
     secrets.push(vector)
   }
 
-  (Basis { span }, Matrix { column_count: cells.size + 1, cells, secrets, is_by_cell: true })
+  Basis { span, matrix: Matrix { column_count: cells.size + 1, cells, secrets } }
 }
 
-// Returns a change to each running total, such that each cell of the basis changes as given. `free`
-// has the amounts to use for the running totals that this leaves open.
+// Returns a change to each running total, such that each cell of the basis changes as its column
+// does. `free` has the amounts to use for the running totals that this leaves open.
 pub fn Basis.running_totals(
   self,
-  change_of: fn(Size) -> Fraction,
+  changes: [Fraction],
   take free: List<Fraction>,
 ) -> List<Fraction> {
-  @span.with_products(change_of, free)
+  @span.with_products(cell => changes[cell], free)
 }

@@ -1,10 +1,10 @@
 import ./helpers { read_plan }
-import ./matrix { Corners }
+import ./matrix { RunningTotals }
 import ./model
 import ./vectors { Sum }
 
 fn by_cell(plan: Plan) -> Matrix? {
-  Basis.of(plan, Corners(plan, plan.facts).matrix).map(found => found.1)
+  Basis.of(plan, RunningTotals(plan, plan.facts).matrix).map(basis => basis.matrix)
 }
 
 test "a table's basis is its inner cells, wherever its totals are written" {
@@ -22,13 +22,13 @@ test "a table's basis is its inner cells, wherever its totals are written" {
 
 test "in the model, each count is rewritten as cells that add up to it" (seed: u64) {
   plan = read_plan(model.random_world(seed, has_impossibles: each(false, true)).text)
-  corners = Corners(plan, plan.facts).matrix
+  totals = RunningTotals(plan, plan.facts).matrix
   matrix = by_cell(plan) else return
   for at, vector in matrix.cells + matrix.secrets {
     if vector == unit(plan.cells.size) { continue }
     var sum = Sum([])
-    for entry in vector { sum.add(corners.cells[entry.index], entry.amount) }
-    expect sum.drain() == (corners.cells + corners.secrets)[at]
+    for entry in vector { sum.add(totals.cells[entry.index], entry.amount) }
+    expect sum.drain() == (totals.cells + totals.secrets)[at]
   }
 }
 

@@ -1,32 +1,33 @@
 // Works out what some of a plan's cells give.
 import random
 import ./fractions { Fraction }
-import ./matrix { Matrix }
-import ./pivots
+import ./matrix { Matrix, renumbered }
 import ./span { Span }
+import ./vectors { Vector }
 
-// `known` goes by the columns of `matrix`, which may have been put in a new order. `redundant` has
-// the cells that the known ones already give.
-pub data Elimination { matrix: Matrix, known: Span, redundant: List<Size> }
+// `numbers` has the number that each of the matrix's columns has in `known`, and the methods go by
+// the matrix's own. `redundant` has the cells that the known ones already give.
+pub data Elimination { numbers: List<Size>, known: Span, redundant: List<Size> }
 
-// Of cells that would do equally well, it uses the earlier ones.
-pub fn Elimination.new(take given: Matrix, cells: [Size]) -> Elimination {
-  var matrix = given, order = copy cells
-
-  // The columns of running totals are already in an order that suits them.
-  if matrix.is_by_cell {
-    chosen = pivots.choose(cells.map(cell => matrix.cells[cell]), matrix.column_count)
-    matrix.reorder(chosen.columns)
-    order = chosen.vectors.map(at => cells[at])
-  }
-
+// Takes the cells in the order given.
+pub fn Elimination.new(matrix: Matrix, cells: [Size], take numbers: List<Size>) -> Elimination {
   var known = Span(matrix.column_count), redundant = List<Size>()
-  for cell in order {
-    remainder = known.reduce(matrix.cells[cell])
+  for cell in cells {
+    remainder = known.reduce(renumbered(matrix.cells[cell], numbers))
     if remainder.rest.is_empty() { redundant.push(cell) } else { known.add(cell, remainder) }
   }
 
-  Elimination { matrix, known, redundant: redundant.sorted() }
+  Elimination { numbers, known, redundant: redundant.sorted() }
+}
+
+// Says whether the known cells give this count.
+pub fn Elimination.gives(self, count: Vector) -> Bool {
+  @known.reduce(renumbered(count, @numbers)).rest.is_empty()
+}
+
+// Returns the multiples of known cells that add up to this count.
+pub fn Elimination.solve(self, count: Vector) -> Vector? {
+  @known.solve(renumbered(count, @numbers))
 }
 
 pub fn random_amounts(edit rng: random.Rng, count: Size) -> List<Fraction> {
@@ -37,5 +38,6 @@ pub fn random_amounts(edit rng: random.Rng, count: Size) -> List<Fraction> {
 // count that it changes is hidden, and that's far quicker to find than by reducing the count. It
 // leaves a given hidden count unchanged at most once in 2^40 tries.
 pub fn Elimination.unseen_change(self, edit rng: random.Rng) -> List<Fraction> {
-  @known.orthogonal(random_amounts(edit rng, @matrix.column_count))
+  changes = @known.orthogonal(random_amounts(edit rng, @numbers.size))
+  @numbers.map(number => changes[number])
 }

@@ -3,7 +3,7 @@
 // The search has to release cells in order of importance. If protected, withheld or kept cells are
 // scattered over a table with many totals, that order makes exact elimination long, and its
 // fractions large. This does the same work modulo a prime, and it isn't trusted.
-import ./matrix { Matrix }
+import ./counts { Counts }
 import ./residues { Residue, inverse, prime }
 import ./vectors { Vector }
 
@@ -38,22 +38,6 @@ fn Sum.pop(edit self) -> Entry? {
 // Both are indexed by the leading column. `numbers` has the number that each of the matrix's
 // columns has here. `sum` is room for `reduce`, which leaves it empty.
 type Guess { known: List<Row>, unknown: List<List<Row>>, numbers: List<Size>, sum: Sum }
-
-// The later a cell is released, the higher its column goes, so that a total waits for its last part
-// before it's subtracted from anything. Those that are never released go lowest.
-fn column_numbers(matrix: Matrix, order: [Size]) -> List<Size> {
-  var turns = List.filled(matrix.column_count, -1)
-  if matrix.is_by_cell {
-    for turn, cell in reverse order {
-      if matrix.cells[cell] is [only] { turns[only.index] = turn }
-    }
-  }
-
-  var columns = List.filled_by(matrix.column_count, at => Size(at)), numbers = copy columns
-  columns.sort_by_int(column => turns[column])
-  for number, column in columns { numbers[column] = number }
-  numbers
-}
 
 fn Guess.new(take numbers: List<Size>) -> Guess {
   size = numbers.size
@@ -115,8 +99,9 @@ fn Guess.release(edit self, cell: Vector) -> Bool {
 
 // Releases the kept cells, and then the others in order. Returns none if the kept cells seem to
 // reveal a protected group.
-pub fn refused(matrix: Matrix, secrets: [Size], kept: [Size], others: [Size]) -> List<Size>? {
-  var guess = Guess(column_numbers(matrix, kept + others)), cells = List<Size>()
+pub fn refused(counts: Counts, secrets: [Size], kept: [Size], others: [Size]) -> List<Size>? {
+  matrix = counts.matrix()
+  var guess = Guess(counts.numbers_for_release(kept + others)), cells = List<Size>()
   for secret in secrets {
     rest = guess.reduce(guess.entries_of(matrix.secrets[secret]))
     if rest.is_empty() { return none }

@@ -1,9 +1,12 @@
 import random
+import ./audit { Audit }
+import ./counts { Counts }
 import ./facts { Facts, Impossible }
 import ./groups { Group, Point }
 import ./plan { Cell, Place, Plan }
 import ./reader { Count, Meaning }
 import ./resolve
+import ./suggest { Suggestion }
 import ./syntax { Statements }
 import ./values
 import ./vectors { Entry, Vector }
@@ -18,6 +21,18 @@ pub fn parse_files(texts: [Text]) -> Statements {
 pub fn parse(text: Str) -> Statements { parse_files([copy text]) }
 
 pub fn read_plan(text: Str) -> Plan { resolve.plan_of(parse(text)) }
+
+// Tries the counts both in terms of cells and of running totals.
+pub fn counts_each_way(plan: Plan) -> Counts {
+  if each(true, false) { Counts(plan).by_cell(plan) } else { Counts(plan) }
+}
+
+pub fn audit_of(plan: Plan) -> Audit { audit.run(plan, Counts(plan).for_audit(plan)) }
+
+pub fn suggestion_for(plan: Plan) -> Suggestion {
+  counts = Counts(plan).for_audit(plan)
+  suggest.for_plan(plan, counts, audit.run(plan, counts))
+}
 
 pub fn sparse(amounts: [Int]) -> Vector {
   vectors.of(List.filled_by(amounts.size, index => Entry { index, amount: :whole(amounts[index]) }))

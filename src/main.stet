@@ -4,6 +4,7 @@ import io
 import printf
 import system
 import ./audit { hides_everything }
+import ./counts { Counts }
 import ./plan { Plan }
 import ./report
 import ./resolve
@@ -70,11 +71,12 @@ fn check(plan: Plan) -> u8 {
 
   claim if succeeds { io.write_stdout never failed }
 
-  findings = audit.run(plan)
+  counts = Counts(plan).for_audit(plan)
+  findings = audit.run(plan, counts)
   io.write_stdout(report.overview(plan) + report.verdict(plan, findings))
   if findings.is_safe() { return exit_safe }
 
-  io.write_stdout(report.suggestion(plan, suggest.for_plan(plan, findings)))
+  io.write_stdout(report.suggestion(plan, suggest.for_plan(plan, counts, findings)))
   exit_revealed
 }
 

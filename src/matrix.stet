@@ -5,12 +5,11 @@ import ./plan { Plan }
 import ./span { Span }
 import ./vectors { Entry, Vector }
 
-// `cells` and `secrets` are in the plan's order. If `is_by_cell`, the columns stand for cells (see
-// basis.stet), and otherwise for running totals.
-pub data Matrix { column_count: Size, cells: List<Vector>, secrets: List<Vector>, is_by_cell: Bool }
+// `cells` and `secrets` are in the plan's order. counts.stet chooses what the columns stand for.
+pub data Matrix { column_count: Size, cells: List<Vector>, secrets: List<Vector> }
 
 // A matrix with a column for each running total that any count needs, and the point of each.
-pub data Corners { matrix: Matrix, points: List<Point> }
+pub data RunningTotals { matrix: Matrix, points: List<Point> }
 
 // Gives each point that hasn't been seen yet the next free column.
 fn entries_of(corners: [Corner], edit columns: Map<Point, Size>) -> List<Entry> {
@@ -27,7 +26,7 @@ fn entries_of(corners: [Corner], edit columns: Map<Point, Size>) -> List<Entry> 
 }
 
 // Two sums of counts get the same vector just if they're the same whenever these facts hold.
-pub fn Corners.new(plan: Plan, facts: Facts) -> Corners {
+pub fn RunningTotals.new(plan: Plan, facts: Facts) -> RunningTotals {
   var columns = Map<Point, Size>()
   cells = plan.cells.map(cell => entries_of(facts.corners(cell.group), edit columns))
   secrets = plan.secrets.map(secret => entries_of(facts.corners(secret.group), edit columns))
@@ -38,7 +37,7 @@ fn arranged(
   columns: Map<Point, Size>,
   take cells: List<List<Entry>>,
   take secrets: List<List<Entry>>,
-) -> Corners {
+) -> RunningTotals {
   // A cell leads with the corner that the fewest cells share, or the lowest of those. So a table's
   // cells mostly lead with different columns, and need little elimination.
   var sharers = List.filled(columns.size, 0)
@@ -49,21 +48,27 @@ fn arranged(
   var points = columns.keys().sorted()
   points.sort_by_int(point => sharers[columns[point]])
 
-  var matrix = Matrix { column_count: points.size, cells, secrets, is_by_cell: false }
-  matrix.reorder(points.map(point => columns[point]))
-  Corners { matrix, points: points.reversed() }
+  numbers = numbering(points.map(point => columns[point]))
+  var matrix = Matrix { column_count: points.size, cells, secrets }
+  for edit cell in matrix.cells { cell = vectors.of(renumbered(cell, numbers)) }
+  for edit secret in matrix.secrets { secret = vectors.of(renumbered(secret, numbers)) }
+  RunningTotals { matrix, points: points.reversed() }
 }
 
-// Renumbers the columns. `columns` has them all, from the one that should be highest.
-pub fn Matrix.reorder(edit self, columns: [Size]) {
-  var numbers = List.filled(@column_count, Size(0))
-  for at, column in columns { numbers[column] = @column_count - 1 - at }
-  for edit cell in @cells { cell = renumbered(cell, numbers) }
-  for edit secret in @secrets { secret = renumbered(secret, numbers) }
+// Returns a new number for each column. `columns` has them all, from the one that should be
+// highest.
+pub fn numbering(columns: [Size]) -> List<Size> {
+  var numbers = List.filled(columns.size, Size(0))
+  for at, column in columns { numbers[column] = columns.size - 1 - at }
+  numbers
 }
 
-fn renumbered(entries: [Entry], columns: [Size]) -> Vector {
-  vectors.of(entries.map(entry => Entry { index: columns[entry.index], amount: entry.amount }))
+// The numbering that leaves each column where it is.
+pub fn Matrix.own_numbers(self) -> List<Size> { List.filled_by(@column_count, at => Size(at)) }
+
+// This doesn't sort the entries by their new numbers.
+pub fn renumbered(entries: [Entry], numbers: [Size]) -> List<Entry> {
+  entries.map(entry => Entry { index: numbers[entry.index], amount: entry.amount })
 }
 
 // Says whether some multiples of the parts' counts always add up to the whole's.

@@ -13,6 +13,6 @@ test "the cells of a table with no totals need no elimination" (value_counts: Va
   }
 
   plan = read_plan(layout + categories)
-  cells = Corners(plan, plan.facts).matrix.cells
+  cells = RunningTotals(plan, plan.facts).matrix.cells
   expect Set.of(cells.map(cell => cell[0].index)).size == cells.size
 }

@@ -1,4 +1,4 @@
-import ./helpers { read_plan }
+import ./helpers { audit_of, read_plan, suggestion_for }
 import ./model { Count }
 
 // Reads `name` or `3 * name`, and adds that multiple of the count to each kind of person's balance.
@@ -23,7 +23,7 @@ test "the printed arithmetic is true, with no withheld cell or needless statemen
   plan = read_plan(world.text)
   revealed_anyway = model.World { ..world, impossibles: [] }.revealed([])
   var printed = List<Text>()
-  for paragraph in verdict(plan, audit.run(plan)).trim().split_text("\n\n") {
+  for paragraph in verdict(plan, audit_of(plan)).trim().split_text("\n\n") {
     lines = paragraph.lines()
     if lines.size == 1 or paragraph.starts_with("Warning: ") { continue }
 
@@ -66,7 +66,7 @@ test "elementary groups are counted, even when an Int can't hold their number" {
 
   plan = read_plan(text)
   expect overview(plan).contains("splits into 100,000,000,000,000,000,000 elementary groups")
-  expect not audit.run(plan).is_safe()
+  expect not audit_of(plan).is_safe()
   expect overview(read_plan("table t protect p"))
     .ends_with("The population is 1 elementary group.\n")
 }
@@ -102,7 +102,7 @@ test "the kept cells' arithmetic is all in comments, with its multiples and stat
     protect p where area: a where age: 16+
     protect q where area: b or c
     """)
-  expect suggestion(plan, suggest.for_plan(plan, audit.run(plan))).lines()[1..] == [
+  expect suggestion(plan, suggestion_for(plan)).lines()[1..] == [
     "# No withholding can make this plan safe, as the kept cells alone reveal 2 protected groups:",
     "#   2 * p =",
     "#     + t[a or b]",

@@ -15,7 +15,8 @@ pub fn Span.new(column_count: Size) -> Span {
   Span { rows: [], row_by_lead: List.filled(column_count, none) }
 }
 
-pub fn Span.reduce(self, vector: Vector) -> Remainder {
+// The vector's entries may be in any order, here and in `solve`.
+pub fn Span.reduce(self, take vector: List<Entry>) -> Remainder {
   var sum = Sum(vector), subtracted = List<Entry>()
   while sum.pop() is some(lead) {
     row = @row_by_lead[lead.index] else return Remainder { rest: [lead] + sum.drain(), subtracted }
@@ -43,7 +44,7 @@ pub fn Span.remove_last(edit self) {
 }
 
 // Returns the multiples of known vectors, indexed by source, that add up to this one.
-pub fn Span.solve(self, vector: Vector) -> Vector? {
+pub fn Span.solve(self, take vector: List<Entry>) -> Vector? {
   remainder = @reduce(vector)
   if remainder.rest.is_empty() { @sources_of(remainder) } else { none }
 }

@@ -8,13 +8,13 @@
 // That's slow in exact arithmetic, so it's done only if guess.stet's answer fails an exact check.
 import random
 import ./audit { Audit, are_right_verdicts, hides_everything }
-import ./basis { Basis }
+import ./counts { Counts }
 import ./elimination { Elimination }
 import ./fractions { Fraction }
 import ./groups { Group }
 import ./guess
 import ./identities { Identity }
-import ./matrix { Corners, Matrix }
+import ./matrix { renumbered }
 import ./plan { Cell, Plan }
 import ./shifts { is_hidden }
 import ./span { Span }
@@ -23,15 +23,15 @@ import ./vectors { Sum, Vector, dot }
 
 // The cells that have been released so far, and what they leave unknown of each protected count.
 // `unknown` is indexed by the leading column, since only a new row with that lead can reduce it.
-type Release { matrix: Matrix, known: Span, unknown: List<List<Vector>> }
+// `numbers` has the number that each of the matrix's columns has here.
+type Release { known: Span, unknown: List<List<Vector>>, numbers: List<Size> }
 
 // Returns none if the cells reveal a protected group.
-fn Release.of(given: Matrix, secrets: [Size], cells: [Size]) -> Release? {
-  Elimination { matrix, known, .. } = Elimination(given, cells)
-  unknown = List.filled(matrix.column_count, List<Vector>())
-  var release = Release { matrix, known, unknown }
+fn Release.of(counts: Counts, secrets: [Size], cells: [Size]) -> Release? {
+  Elimination { numbers, known, .. } = counts.eliminate(cells)
+  var release = Release { known, unknown: List.filled(numbers.size, List<Vector>()), numbers }
   for secret in secrets {
-    rest = release.known.reduce(release.matrix.secrets[secret]).rest
+    rest = release.known.reduce(renumbered(counts.matrix().secrets[secret], release.numbers)).rest
     if rest.is_empty() { return none }
     release.track(rest)
   }
@@ -42,8 +42,8 @@ fn Release.of(given: Matrix, secrets: [Size], cells: [Size]) -> Release? {
 fn Release.track(edit self, take rest: Vector) { @unknown[rest[0].index].push(rest) }
 
 // Returns false, and changes nothing, if the cell would reveal a protected group.
-fn Release.add(edit self, cell: Size) -> Bool {
-  remainder = @known.reduce(@matrix.cells[cell])
+fn Release.add(edit self, cell: Size, vector: Vector) -> Bool {
+  remainder = @known.reduce(renumbered(vector, @numbers))
   lead = remainder.rest.first()?.index else return true
   @known.add(cell, remainder)
 
@@ -63,12 +63,12 @@ fn Release.add(edit self, cell: Size) -> Bool {
   true
 }
 
-fn refused_in_order(take start: Release, order: [Size]) -> List<Size> {
+fn refused_in_order(counts: Counts, take start: Release, order: [Size]) -> List<Size> {
   claim every cell in result { order.has(cell) }
 
   var release = start, refused = List<Size>()
   for cell in order {
-    if not release.add(cell) { refused.push(cell) }
+    if not release.add(cell, counts.matrix().cells[cell]) { refused.push(cell) }
   }
 
   refused
@@ -151,9 +151,9 @@ fn least_refused(
 
 // Checks exactly that the released cells reveal no protected group, and that any one of the refused
 // cells would. It may say no wrongly, if the random changes are unlucky.
-fn is_just_enough(given: Matrix, secrets: [Size], released: [Size], refused: [Size]) -> Bool {
-  elimination = Elimination(given, released)
-  Elimination { matrix, known, .. } = elimination
+fn is_just_enough(counts: Counts, secrets: [Size], released: [Size], refused: [Size]) -> Bool {
+  matrix = counts.matrix()
+  elimination = counts.eliminate(released)
   var rng = random.new(0)
   (first, second) = (elimination.unseen_change(edit rng), elimination.unseen_change(edit rng))
 
@@ -172,7 +172,7 @@ fn is_just_enough(given: Matrix, secrets: [Size], released: [Size], refused: [Si
     secret = by_ratio.get(dot(vector, second).over(change)) else return false
     var difference = Sum(matrix.secrets[secret])
     difference.add(vector, dot(matrix.secrets[secret], first).over(change).negated())
-    known.reduce(difference.drain()).rest.is_empty()
+    elimination.gives(difference.drain())
   })
 }
 
@@ -180,7 +180,7 @@ fn is_just_enough(given: Matrix, secrets: [Size], released: [Size], refused: [Si
 // protected group. A wrong guess only costs time.
 fn refused_around(
   plan: Plan,
-  matrix: Matrix,
+  counts: Counts,
   secrets: [Size],
   kept: [Size],
   others: [Size],
@@ -197,21 +197,14 @@ fn refused_around(
     released = (kept + others.filter(cell => not cells.has(cell))).sorted_by(
       cell => (plan.cells[cell].total_rank, cell)
     )
-    if is_just_enough(matrix, secrets, released, refused) { return refused }
+    if is_just_enough(counts, secrets, released, refused) { return refused }
   }
 
-  refused_in_order(try Release.of(matrix, secrets, kept), others)
-}
-
-// The search withholds and releases single cells, so its matrix is in terms of those if it can be.
-fn matrix_of(plan: Plan) -> Matrix {
-  Corners { matrix, .. } = Corners(plan, plan.facts)
-  (_, by_cell) = Basis.of(plan, matrix) else return matrix
-  by_cell
+  refused_in_order(counts, try Release.of(counts, secrets, kept), others)
 }
 
 // Returns none if the kept cells alone reveal a protected group.
-fn search(plan: Plan, findings: Audit) -> List<Size>? {
+fn search(plan: Plan, counts: Counts, findings: Audit) -> List<Size>? {
   claim if result is some(cells) { may_withhold(plan, cells) }
 
   var revealed = List<Size>(), tables_used = Set<Size>()
@@ -221,19 +214,19 @@ fn search(plan: Plan, findings: Audit) -> List<Size>? {
     for term in identity.terms { tables_used.add(plan.cells[term.cell].table_index) }
   }
 
-  matrix = matrix_of(plan)
+  matrix = counts.matrix()
   kept = List.filled_by(plan.cells.size, at => Size(at)).filter(at => plan.cells[at].is_kept)
 
   // A cell that's itself a protected count is refused in any order.
-  counts = Set.of(revealed.map(secret => matrix.secrets[secret]))
+  revealed_counts = Set.of(revealed.map(secret => matrix.secrets[secret]))
   candidates = by_importance(plan, revealed)
-  protected = candidates.filter(cell => counts.has(matrix.cells[cell]))
-  others = candidates.filter(cell => not counts.has(matrix.cells[cell]))
+  protected = candidates.filter(cell => revealed_counts.has(matrix.cells[cell]))
+  others = candidates.filter(cell => not revealed_counts.has(matrix.cells[cell]))
 
   guessed =
-    least_refused(plan, others, tables_used, order => guess.refused(matrix, revealed, kept, order))
+    least_refused(plan, others, tables_used, order => guess.refused(counts, revealed, kept, order))
   refused =
-    try refused_around(plan, matrix, revealed, kept, others, guessed.map(cells => Set.of(cells)))
+    try refused_around(plan, counts, revealed, kept, others, guessed.map(cells => Set.of(cells)))
   (protected + refused).sorted()
 }
 
@@ -251,17 +244,21 @@ pub spec fn Suggestion.is_right_for(self, plan: Plan) -> Bool {
   }
 }
 
-// `findings` is the plan's audit.
-pub fn for_plan(plan: Plan, findings: Audit) -> Suggestion {
+// `findings` is the plan's audit, and `audited` has the counts that it used.
+pub fn for_plan(plan: Plan, take audited: Counts, findings: Audit) -> Suggestion {
   claim result.is_right_for(plan)
 
-  cells = search(plan, findings) else {
-    of_kept = audit.run(plan.only_kept())
+  // The search withholds and releases single cells, so it works in terms of those if it can.
+  counts = audited.by_cell(plan)
+  cells = search(plan, counts, findings) else {
+    only_kept = plan.only_kept()
+    of_kept = audit.run(only_kept, counts.for_audit(only_kept))
     if of_kept.is_safe() { panic("the reason for suggesting nothing failed its check") }
     return :blocked(of_kept.identities)
   }
 
-  if not audit.run(plan.withholding(cells)).is_safe() {
+  safer = plan.withholding(cells)
+  if not audit.run(safer, counts.for_audit(safer)).is_safe() {
     panic("the suggested withholdings failed their check")
   }
 

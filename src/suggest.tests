@@ -1,11 +1,11 @@
 import random
-import ./helpers { read_plan }
+import ./helpers { counts_each_way, read_plan, suggestion_for }
 import ./model
 import ./plan { Cell }
 
 fn suggested(text: Str) -> List<Text> {
   plan = read_plan(text)
-  :withhold(cells) = for_plan(plan, audit.run(plan)) else panic("nothing was suggested")
+  :withhold(cells) = suggestion_for(plan) else panic("nothing was suggested")
   cells.map(cell => plan.cells[cell].name)
 }
 
@@ -80,7 +80,7 @@ test "in the model, only unkept and needed cells are suggested, unless none woul
   unkept = world.unkept()
   if world.revealed(unkept).has(true) {
     plan = read_plan(world.text)
-    expect for_plan(plan, audit.run(plan)) is :blocked(identities)
+    expect suggestion_for(plan) is :blocked(identities)
       and identities.map(found => found is not none) == world.revealed(unkept)
     return
   }
@@ -113,21 +113,19 @@ fn cells_where(plan: Plan, is_wanted: fn(Cell) -> Bool) -> List<Size> {
   List.filled_by(plan.cells.size, at => Size(at)).filter(at => is_wanted(plan.cells[at]))
 }
 
-// Tries the matrix both in terms of cells and of running totals.
-fn each_matrix(plan: Plan) -> Matrix { each(matrix_of(plan), Corners(plan, plan.facts).matrix) }
-
 test "the guess refuses the same cells as exact arithmetic, and passes its check" (seed: u64) {
   world = model.random_world(seed, has_impossibles: each(false, true)).with_keeps(seed)
   plan = read_plan(world.text)
-  matrix = each_matrix(plan)
+  counts = counts_each_way(plan)
   secrets = List.filled_by(plan.secrets.size, at => Size(at))
   (kept, others) = (cells_where(plan, cell => cell.is_kept), by_importance(plan, secrets))
-  guessed = guess.refused(matrix, secrets, kept, others)
-  expect guessed == Release.of(matrix, secrets, kept).map(start => refused_in_order(start, others))
+  guessed = guess.refused(counts, secrets, kept, others)
+  expect guessed
+    == Release.of(counts, secrets, kept).map(start => refused_in_order(counts, start, others))
 
   refused = guessed else return
   expect is_just_enough(
-    matrix,
+    counts,
     secrets,
     kept + others.filter(cell => not refused.has(cell)),
     refused,
@@ -137,11 +135,11 @@ test "the guess refuses the same cells as exact arithmetic, and passes its check
 test "whatever is guessed, the refused cells are enough, and each is needed" (seed: u64) {
   world = model.random_world(seed).with_keeps(seed)
   plan = read_plan(world.text)
-  matrix = each_matrix(plan)
+  counts = counts_each_way(plan)
   secrets = List.filled_by(plan.secrets.size, at => Size(at))
   (kept, others) = (cells_where(plan, cell => cell.is_kept), by_importance(plan, secrets))
   var rng = random.new(seed)
-  right = guess.refused(matrix, secrets, kept, others) else []
+  right = guess.refused(counts, secrets, kept, others) else []
   guessed = match each(0..6) {
     0 => none
     1 => Set<Size>()
@@ -151,7 +149,7 @@ test "whatever is guessed, the refused cells are enough, and each is needed" (se
     else => Set.of(right + others.filter(cell => not right.has(cell)).last_items(1))
   }
 
-  found = refused_around(plan, matrix, secrets, kept, others, guessed)
+  found = refused_around(plan, counts, secrets, kept, others, guessed)
   expect (found is none) == world.revealed(world.unkept()).has(true)
 
   cells = found else return
@@ -177,7 +175,6 @@ test "a plan that misleads the guess still gets no needless cell" {
   parts = List.filled_by(31, n => "a{n}").join(" or ")
   plan = read_plan(text + "table sum where area: {parts} or b or s keep sum")
   (kept, others) = (cells_where(plan, cell => cell.is_kept), by_importance(plan, [0]))
-  expect guess.refused(Corners(plan, plan.facts).matrix, [0], kept, others) == others
-  expect refused_around(plan, Corners(plan, plan.facts).matrix, [0], kept, others, Set.of(others))
-    == []
+  expect guess.refused(Counts(plan), [0], kept, others) == others
+  expect refused_around(plan, Counts(plan), [0], kept, others, Set.of(others)) == []
 }

@@ -13,7 +13,7 @@ pub type Sum { parts: Heap<Entry> }
 fn is_higher(a: Entry, b: Entry) -> Bool { a.index > b.index }
 
 // The entries may be in any order, and may repeat an index.
-pub fn Sum.new(entries: [Entry]) -> Sum { Sum { parts: Heap.of(copy entries, is_higher) } }
+pub fn Sum.new(take entries: List<Entry>) -> Sum { Sum { parts: Heap.of(entries, is_higher) } }
 
 pub fn Sum.add(edit self, entries: [Entry], factor: Fraction) {
   for entry in entries {
@@ -42,7 +42,7 @@ pub fn Sum.drain(edit self) -> Vector {
 }
 
 // Adds up entries that may be in any order.
-pub fn of(entries: [Entry]) -> Vector {
+pub fn of(take entries: List<Entry>) -> Vector {
   var sum = Sum(entries)
   sum.drain()
 }
