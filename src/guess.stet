@@ -1,4 +1,4 @@
-// A quick guess at the cells that suggest.stet's search would refuse.
+// A quick guess at the cells that exact_search.stet would refuse.
 //
 // The search has to release cells in order of importance. If protected, withheld or kept cells are
 // scattered over a table with many totals, that order makes exact elimination long, and its
@@ -7,18 +7,19 @@ import ./counts { Counts }
 import ./residues { Residue, inverse, prime }
 import ./vectors { Vector }
 
-data Entry { index: Size, amount: Residue }
+// This and the next two types are like those of vectors.stet, with residues in place of fractions.
+data ResidueEntry { index: Size, amount: Residue }
 
 // The entries that aren't zero, from the highest index down.
-type Row = List<Entry>
+type ResidueVector = List<ResidueEntry>
 
-// A row that's being added up. `columns` has those with an amount.
-type Sum { amounts: List<Residue?>, columns: Heap<Size> }
+// A vector that's being added up. `columns` has those with an amount.
+type ResidueSum { amounts: List<Residue?>, columns: Heap<Size> }
 
 fn is_higher(a: Size, b: Size) -> Bool { a > b }
 
-fn Sum.add(edit self, row: [Entry], factor: Residue) {
-  for entry in row {
+fn ResidueSum.add(edit self, entries: [ResidueEntry], factor: Residue) {
+  for entry in entries {
     before = @amounts[entry.index]
     if before is none { @columns.push(entry.index, is_higher) }
     @amounts[entry.index] = ((before else 0) + entry.amount * factor) % prime
@@ -26,44 +27,52 @@ fn Sum.add(edit self, row: [Entry], factor: Residue) {
 }
 
 // Removes and returns the highest entry that isn't zero.
-fn Sum.pop(edit self) -> Entry? {
+fn ResidueSum.pop(edit self) -> ResidueEntry? {
   loop {
     index = try @columns.pop(is_higher)
     amount = @amounts[index].take() else panic("the column has an amount")
-    if amount != 0 { return Entry { index, amount } }
+    if amount != 0 { return ResidueEntry { index, amount } }
   }
 }
 
 // The cells that have been released so far, and what they leave unknown of each protected count.
 // Both are indexed by the leading column. `numbers` has the number that each of the matrix's
 // columns has here. `sum` is room for `reduce`, which leaves it empty.
-type Guess { known: List<Row>, unknown: List<List<Row>>, numbers: List<Size>, sum: Sum }
+type Guess {
+  known: List<ResidueVector>,
+  unknown: List<List<ResidueVector>>,
+  numbers: List<Size>,
+  sum: ResidueSum,
+}
 
 fn Guess.new(take numbers: List<Size>) -> Guess {
   size = numbers.size
   Guess {
-    known: List.filled(size, List<Entry>()),
-    unknown: List.filled(size, List<Row>()),
+    known: List.filled(size, List<ResidueEntry>()),
+    unknown: List.filled(size, List<ResidueVector>()),
     numbers,
-    sum: Sum { amounts: List.filled(size, none), columns: Heap.of([], is_higher) },
+    sum: ResidueSum { amounts: List.filled(size, none), columns: Heap.of([], is_higher) },
   }
 }
 
-fn Guess.entries_of(self, vector: Vector) -> List<Entry> {
-  vector.map(entry => Entry { index: @numbers[entry.index], amount: residues.of(entry.amount) })
+fn Guess.entries_of(self, vector: Vector) -> List<ResidueEntry> {
+  vector.map(entry => ResidueEntry {
+    index: @numbers[entry.index],
+    amount: residues.of(entry.amount),
+  })
 }
 
-fn Guess.track(edit self, take rest: Row) { @unknown[rest[0].index].push(rest) }
+fn Guess.track(edit self, take rest: ResidueVector) { @unknown[rest[0].index].push(rest) }
 
 // Returns what the known rows leave of these entries, scaled to lead with 1.
-fn Guess.reduce(edit self, entries: [Entry]) -> Row {
+fn Guess.reduce(edit self, entries: [ResidueEntry]) -> ResidueVector {
   @sum.add(entries, 1)
   while @sum.pop() is some(lead) {
     if @known[lead.index].is_empty() {
       scale = inverse(lead.amount)
-      var rest: Row = [Entry { ..lead, amount: 1 }]
+      var rest: ResidueVector = [ResidueEntry { ..lead, amount: 1 }]
       while @sum.pop() is some(entry) {
-        rest.push(Entry { ..entry, amount: entry.amount * scale % prime })
+        rest.push(ResidueEntry { ..entry, amount: entry.amount * scale % prime })
       }
 
       return rest
@@ -81,7 +90,7 @@ fn Guess.release(edit self, cell: Vector) -> Bool {
   lead = row.first()?.index else return true
   @known[lead] = row
 
-  var rests = List<Row>()
+  var rests = List<ResidueVector>()
   for unknown in copy @unknown[lead] {
     rest = @reduce(unknown)
     if rest.is_empty() {

@@ -9,15 +9,16 @@ import ./vectors { Vector }
 // all the columns, from the one that should be highest.
 pub data Pivots { vectors: List<Size>, columns: List<Size> }
 
-type Row = Map<Size, Residue>
+// A row of the rehearsal. Its columns have no order yet, and an amount of zero is left out.
+type AmountsByColumn = Map<Size, Residue>
 
 // The rows that haven't been taken, and which of them have each column. The queue has each row's
 // size and position, along with sizes that it no longer has.
-type Rehearsal { rows: List<Row>, users: List<Set<Size>>, queue: Heap<(Size, Size)> }
+type Rehearsal { rows: List<AmountsByColumn>, users: List<Set<Size>>, queue: Heap<(Size, Size)> }
 
 fn is_before(a: (Size, Size), b: (Size, Size)) -> Bool { a < b }
 
-fn Rehearsal.new(take rows: List<Row>, column_count: Size) -> Rehearsal {
+fn Rehearsal.new(take rows: List<AmountsByColumn>, column_count: Size) -> Rehearsal {
   var users = List.filled(column_count, Set<Size>()), queue = Heap<(Size, Size)>()
   for at, row in rows {
     for column, _ in row { users[column].add(at) }
@@ -27,7 +28,7 @@ fn Rehearsal.new(take rows: List<Row>, column_count: Size) -> Rehearsal {
   Rehearsal { rows, users, queue }
 }
 
-fn Rehearsal.take_shortest(edit self) -> (Size, Row)? {
+fn Rehearsal.take_shortest(edit self) -> (Size, AmountsByColumn)? {
   loop {
     (size, at) = try @queue.pop(is_before)
     if size != @rows[at].size { continue }
@@ -37,7 +38,7 @@ fn Rehearsal.take_shortest(edit self) -> (Size, Row)? {
 }
 
 // Subtracts multiples of a row that has been taken, until no other has the pivot's column.
-fn Rehearsal.clear_column(edit self, taken: Row, pivot: Size) {
+fn Rehearsal.clear_column(edit self, taken: AmountsByColumn, pivot: Size) {
   scale = residues.inverse(taken[pivot])
   for at in @users[pivot].keys() {
     edit row = @rows[at]
@@ -58,7 +59,7 @@ fn Rehearsal.clear_column(edit self, taken: Row, pivot: Size) {
   }
 }
 
-fn row_of(vector: Vector, without: Set<Size>) -> Row {
+fn row_of(vector: Vector, without: Set<Size>) -> AmountsByColumn {
   var row = Map<Size, Residue>()
   for entry in vector {
     amount = residues.of(entry.amount)
