@@ -8,6 +8,7 @@ import ./counts { Counts }
 import ./plan { Plan }
 import ./report
 import ./resolve
+import ./size_limit
 import ./suggest
 import ./syntax { Mistake, Statements }
 
@@ -15,7 +16,8 @@ import ./syntax { Mistake, Statements }
 // are checked together. Exits with 0 if they're safe, 1 if they aren't, and 2 for a mistake.
 data Options {
   files: Files,
-  max_size: Size = resolve.default_max_size,  // refuse a larger plan, which could run out of memory
+  // refuse a larger plan, which could run out of memory
+  max_size: Size = size_limit.default_max_size,
 }
 
 type Files = List<cli.File> where it.size > 0

@@ -1,70 +1,13 @@
 // Turns statements into a plan.
-import big { Integer }
 import ./ages
 import ./facts { Facts, Impossible, is_ruled_out }
 import ./grids { Grid, Labels, is_named_by }
 import ./groups { Group }
 import ./plan { Cell, LeftOut, Plan, Secret, Table, named_at }
 import ./rows
-import ./syntax { Layout, Mistake, Statements, Selection }
+import ./size_limit { default_max_size, facts_within, grids_within }
+import ./syntax { Mistake, Statements, Selection }
 import ./vocabulary { Declared, Vocabulary }
-
-// A plan of this size can take 7 GB, and more if it has over a dozen categories.
-pub const default_max_size = 10_000_000
-
-// Past this many rows, a plan that's too large is refused without finding its exact size.
-const many_rows = 1_000_000
-
-fn is_over(size: Integer, max_size: Size) -> Bool { size.compare(Integer.from_int(max_size)) > 0 }
-
-fn too_large(grid: Grid, reason: Str, max_size: Size) -> Mistake {
-  grid.name.mistake("{reason}. To allow more than {max_size.with_commas()}, use --max-size")
-}
-
-// `sizes` has each grid's part of the plan's size.
-fn check_total(grids: [Grid], sizes: [Integer], is_complete: Bool, max_size: Size) {
-  var size = Integer.from_int(0), largest_at = 0
-  for at, part in sizes {
-    size = size.add(part)
-    if part.compare(sizes[largest_at]) > 0 { largest_at = at }
-  }
-
-  if not is_over(size, max_size) { return }
-  largest = grids[largest_at]
-  amount = "{if is_complete { "" } else { "at least " }}{size.decimal().with_commas()}"
-  fail too_large(
-    largest,
-    "the plan's size is {amount}, and `{largest.name.text}` is its largest part",
-    max_size,
-  )
-}
-
-// What `impossible` statements add to the size is only counted until the size passes this.
-fn counting_limit(max_size: Size) -> Size { max(max_size, many_rows) }
-
-// A few lines can describe more than any machine holds, so this comes before any cell is made. The
-// grids end with those of the `impossible` statements.
-fn check_size(grids: [Grid], facts: Facts, max_size: Size) {
-  var sizes = grids.map(grid => grid.size())
-  if facts.statements.is_empty() {
-    return check_total(grids, sizes, is_complete: true, max_size)
-  }
-
-  // Each case may be compared with every other.
-  first_statement = grids.size - facts.statements.size
-  sizes[first_statement] = sizes[first_statement].add(Integer.from_int(facts.case_count.pow(2)))
-
-  var room = Integer.from_int(counting_limit(max_size))
-  for size in sizes { room = room.sub(size) }
-  for at, grid in grids[..first_statement] {
-    if room.negative { break }
-    added = grid.added_corners(facts, limit: room)
-    sizes[at] = sizes[at].add(added)
-    room = room.sub(added)
-  }
-
-  check_total(grids, sizes, is_complete: not room.negative, max_size)
-}
 
 // Finds the mistakes in lists that no table uses.
 fn check_lists(statements: Statements, words: Vocabulary) {
@@ -126,27 +69,6 @@ pub spec fn are_secrets_of(
         any labels: Labels { grid.is_cell(labels, secret.group) }
       }
     }
-}
-
-fn grids_of(layouts: [Layout], words: Vocabulary, max_size: Size) -> List<Grid> {
-  claim if succeeds {
-    result.size == layouts.size
-      and every at, layout in layouts { identical(result[at], Grid(layout, words)) }
-  }
-
-  var grids = List<Grid>(), size = Integer.from_int(0), row_count = 0
-  for layout in layouts {
-    grid = Grid(layout, words)
-    size = size.add(grid.size())
-    row_count += grid.axes.sum(axis => axis.rows.size)
-    if row_count > many_rows and is_over(size, max_size) {
-      fail too_large(grid, "the plan's size is at least {size.decimal().with_commas()}", max_size)
-    }
-
-    grids.push(grid)
-  }
-
-  grids
 }
 
 // Returns the selections for each of the tables, in their order.
@@ -248,34 +170,24 @@ pub spec fn are_statements_of(statements: [Impossible], impossibles: [Grid]) -> 
   }
 }
 
-fn facts_of(impossibles: [Grid], is_used: [Bool], max_size: Size) -> Facts {
-  claim if succeeds { are_statements_of(result.statements, impossibles) }
+fn statements_of(impossibles: [Grid]) -> List<Impossible> {
+  claim are_statements_of(result, impossibles)
 
-  statements = impossibles.map(grid => {
+  impossibles.map(grid => {
     Impossible { name: grid.name.text, place: grid.name.place, group: grid.population }
   })
-
-  max_cases = counting_limit(max_size).isqrt()
-  Facts(statements, is_used, max_cases) catch _ {
-    size = (max_cases + 1).pow(2).with_commas()
-    fail too_large(
-      impossibles[0],
-      "the plan's size is at least {size}, as its `impossible` statements make so many cases",
-      max_size,
-    )
-  }
 }
 
 pub fn plan_of(statements: Statements, max_size: Size = default_max_size) -> Plan {
   claim if succeeds {
     are_cells_of(
       result.cells,
-      grids_of(statements.tables, Vocabulary(statements), max_size),
+      grids_within(statements.tables, Vocabulary(statements), max_size),
       statements,
     )
       and are_secrets_of(
         result.secrets,
-        grids_of(statements.protections, Vocabulary(statements), max_size),
+        grids_within(statements.protections, Vocabulary(statements), max_size),
         result.facts.statements,
       )
   }
@@ -283,7 +195,7 @@ pub fn plan_of(statements: Statements, max_size: Size = default_max_size) -> Pla
   claim if succeeds {
     are_statements_of(
       result.facts.statements,
-      grids_of(statements.impossibles, Vocabulary(statements), max_size),
+      grids_within(statements.impossibles, Vocabulary(statements), max_size),
     )
   }
 
@@ -300,16 +212,16 @@ pub fn plan_of(statements: Statements, max_size: Size = default_max_size) -> Pla
     declared.add(layout.name)
   }
 
-  table_grids = grids_of(statements.tables, words, max_size)
-  protected_grids = grids_of(statements.protections, words, max_size)
-  impossible_grids = grids_of(statements.impossibles, words, max_size)
+  table_grids = grids_within(statements.tables, words, max_size)
+  protected_grids = grids_within(statements.protections, words, max_size)
+  impossible_grids = grids_within(statements.impossibles, words, max_size)
   is_used = List.filled_by(words.dimensions.size, at => {
     table_grids.any(grid => grid.has_dimension(at))
       or protected_grids.any(grid => grid.has_dimension(at))
   })
 
-  known = facts_of(impossible_grids, is_used, max_size)
-  check_size(table_grids + protected_grids + impossible_grids, known, max_size)
+  known = facts_within(statements_of(impossible_grids), is_used, max_size)
+  size_limit.check(table_grids + protected_grids, impossible_grids, known, max_size)
 
   (secrets, left_out) = secrets_of(protected_grids, known)
   cells = cells_of(table_grids, statements, words)

@@ -2,7 +2,7 @@ import unicode
 import ./groups { Group }
 import ./helpers { parse, read_plan }
 import ./model { Count }
-import ./syntax
+import ./syntax { Layout }
 import ./values
 
 const two_tables = """
@@ -186,35 +186,6 @@ test "the model's worlds use the whole language" {
   }
 
   expect texts.count(text => parse(text).tables.any(narrows_a_breakdown)) >= 10
-}
-
-test "a plan is refused just when its cells and groups have too many corners" (seed: u64) {
-  statements = parse(model.random_world(seed).text)
-  plan = plan_of(statements)
-  size = plan.cells.sum(cell => cell.group.corners().size)
-    + plan.secrets.sum(secret => secret.group.corners().size)
-  expect plan_of(statements, max_size: size) == plan
-  expect plan_of(statements, max_size: size - 1) fails syntax.Mistake { .. }
-}
-
-test "a statement adds its own corners, the square of its cases, and the corners that it cuts" {
-  statements = parse("""
-    category marital: single, married
-    impossible x where age: 0-15 where marital: married
-    table t by marital
-    protect p where age: 90+
-    """)
-
-  // The table has 3 corners, the group 1 and the statement 2, and there are 2 cases. `single` goes
-  // from 2 corners to 4, as it's cut into the children and the single adults.
-  expect plan_of(statements, max_size: 3 + 1 + 2 + 2 * 2 + 2) succeeds
-  max_size = each(0..12)
-  _ = plan_of(statements, max_size) catch e {
-    expect e.message.starts_with("the plan's size is 12, and `x` is its largest part.")
-    return
-  }
-
-  panic("the plan was accepted")
 }
 
 test "the open band that's offered for a `step` replaces its last band" {
