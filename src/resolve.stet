@@ -3,11 +3,12 @@ import ./ages
 import ./facts { Facts, Impossible, is_ruled_out }
 import ./grids { Grid, Labels, is_named_by }
 import ./groups { Group }
+import ./names { Declared }
 import ./plan { Cell, LeftOut, Plan, Secret, Table, named_at }
 import ./rows
 import ./size_limit { default_max_size, facts_within, grids_within }
 import ./syntax { Mistake, Statements, Selection }
-import ./vocabulary { Declared, Vocabulary }
+import ./vocabulary { Vocabulary }
 
 // Finds the mistakes in lists that no table uses.
 fn check_lists(statements: Statements, words: Vocabulary) {

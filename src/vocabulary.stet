@@ -1,7 +1,6 @@
 // The dimensions that a plan declares, and what each name for their values means.
-import unicode
 import ./caseless
-import ./plan { Place }
+import ./names { Declared, check_no_total, has_no_total }
 import ./syntax { Choice, Definition, Item, Mistake, Statements, Word }
 import ./values { Values }
 
@@ -13,78 +12,6 @@ pub type Dimension {
 }
 
 pub type Vocabulary { pub readonly dimensions: List<Dimension> }
-
-// The names of one kind that have been declared.
-pub type Declared { names: Map<Text, Word> = Map() }
-
-pub fn Declared.new() -> Declared { Declared {} }
-
-pub fn Declared.add(edit self, name: Word) {
-  // Two names that only differ in how they're encoded would pass for one.
-  key = unicode.nfkc(name.text)
-  if @names.get(key) is some(earlier) { fail declared_again(name, earlier) }
-  @names[key] = name
-}
-
-fn declared_again(name: Word, earlier: Word) -> Mistake {
-  is_same_case = unicode.nfkc(name.text) == unicode.nfkc(earlier.text)
-  spelling = if is_same_case { "" } else { " as `{earlier.text}`" }
-  place = earlier.place
-  name.mistake("`{name.text}` is already declared{spelling}, at {place.file}:{place.line}")
-}
-
-// A table about an area or a category in other capitals would seem to be about other people.
-fn check_distinct_in_any_case(names: [Word]) {
-  claim succeeds
-    == every i in 0..names.size, j in 0..i { not caseless.is_same(names[j].text, names[i].text) }
-
-  var by_key = Map<Text, List<Size>>()
-  for index, name in names {
-    invariant every i in 0..index, j in 0..i { not caseless.is_same(names[j].text, names[i].text) }
-    invariant every _, found in by_key {
-      every at in found { at < index }
-    }
-
-    invariant every at in 0..index {
-      by_key.get(caseless.key(names[at].text)) is some(found) and found.has(at)
-    }
-
-    edit similar = by_key.get_or_insert(caseless.key(name.text), [])
-    for at in similar {
-      if caseless.is_same(names[at].text, name.text) { fail declared_again(name, names[at]) }
-    }
-
-    similar.push(index)
-  }
-}
-
-// An area `town` would seem to have nothing to do with a defined `Town`. Two defined names may
-// still differ only in case, since each says whom it means.
-fn check_distinct_from_defined(areas: [Word], definitions: [Definition]) {
-  claim succeeds == every definition in definitions, area in areas {
-    definition.dimension.text != "area" or not caseless.is_same(area.text, definition.name.text)
-  }
-
-  var by_key = Map<Text, List<Size>>()
-  for index, area in areas {
-    invariant every at in 0..index {
-      by_key.get(caseless.key(areas[at].text)) is some(found) and found.has(at)
-    }
-
-    by_key.get_or_insert(caseless.key(area.text), []).push(index)
-  }
-
-  for definition in definitions {
-    if definition.dimension.text != "area" { continue }
-    name = definition.name
-    similar = by_key.get(caseless.key(name.text)) else continue
-    for at in similar {
-      if not caseless.is_same(areas[at].text, name.text) { continue }
-      if at < definition.areas_before { fail declared_again(name, areas[at]) }
-      fail declared_again(areas[at], name)
-    }
-  }
-}
 
 pub fn Dimension.is_age(self) -> Bool { @name == "age" }
 
@@ -180,26 +107,6 @@ fn Dimension.new(name: Str, members: [Word], definitions: [Definition]) -> Dimen
   dimension
 }
 
-spec fn has_no_total(members: [Word]) -> Bool {
-  every member in members {
-    not caseless.is_same(member.text, "total") and not caseless.is_same(member.text, "all")
-  }
-}
-
-// Such a name was probably copied from a table's headings, where it's the sum of the others.
-fn check_no_total(members: [Word]) {
-  claim if succeeds { has_no_total(members) }
-
-  totals = [caseless.key("total"), caseless.key("all")]
-  for member in members {
-    if not totals.has(caseless.key(member.text)) { continue }
-    fail member.mistake(
-      "a value named `{member.text}` would count other people than the rest. For a total, write "
-        + "`total` or `all` in a table's `by`"
-    )
-  }
-}
-
 pub fn Vocabulary.new(statements: Statements) -> Vocabulary {
   claim if succeeds {
     has_no_total(statements.areas)
@@ -238,8 +145,8 @@ pub fn Vocabulary.new(statements: Statements) -> Vocabulary {
   }
 
   check_no_total(statements.areas)
-  check_distinct_in_any_case(statements.categories.map(category => category.name))
-  check_distinct_in_any_case(statements.areas)
+  _ = names.index_of_distinct(statements.categories.map(category => category.name))
+  area_index = names.index_of_distinct(statements.areas)
 
   var dimensions = List<Dimension>()
   for name, words in members {
@@ -249,7 +156,7 @@ pub fn Vocabulary.new(statements: Statements) -> Vocabulary {
 
   vocabulary = Vocabulary { dimensions }
   for definition in statements.definitions { _ = vocabulary.index_of(definition.dimension) }
-  check_distinct_from_defined(statements.areas, statements.definitions)
+  names.check_distinct_from_defined(statements.areas, area_index, statements.definitions)
   vocabulary
 }
 
