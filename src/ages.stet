@@ -82,18 +82,14 @@ fn Band.mistake(self) -> Mistake {
   )
 }
 
-// `files` has the names of the files, in the order that they were read.
-pub fn check_ending(bands: [Band], files: [Text]) {
+pub fn check_ending(bands: [Band]) {
   claim succeeds == end_openly(bands)
 
   oldest = bands.max_by(band => band.highest) else return
   if oldest.highest < lowest_suspect_age { return }
   if bands.any(band => band.is_open and band.highest == oldest.highest) { return }
 
-  first = bands.filter(band => band.highest == oldest.highest).min_by(band => {
-    place = band.word.place
-    (files.find(place.file) else panic("the file was read"), place.line, place.column)
-  })
-
+  first =
+    bands.filter(band => band.highest == oldest.highest).min_by(band => band.word.place.order())
   fail (first else panic("some band is the oldest")).mistake()
 }

@@ -308,7 +308,7 @@ pub fn Grid.cells(
     (other, _) = @first_naming(Set.of([both]), withholdings, words)
     fail Mistake {
       place,
-      message: "`{@name_of(both)}` is kept here, but withheld at {other.file}:{other.line}",
+      message: "`{@name_of(both)}` is kept here, but withheld at {other.file_and_line()}",
     }
   }
 

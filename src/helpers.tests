@@ -3,7 +3,7 @@ import ./audit { Audit }
 import ./counts { Counts }
 import ./facts { Facts, Impossible }
 import ./groups { Group, Point }
-import ./plan { Cell, Place, Plan }
+import ./plan { Cell, File, Place, Plan }
 import ./reader { Count, Meaning }
 import ./resolve
 import ./suggest { Suggestion }
@@ -19,6 +19,11 @@ pub fn parse_files(texts: [Text]) -> Statements {
 }
 
 pub fn parse(text: Str) -> Statements { parse_files([copy text]) }
+
+// A place in the file that `parse` reads.
+pub fn place_at(line: Int, column: Int) -> Place {
+  Place { file: Frozen.of(File { name: "plan", number: 0 }), line, column }
+}
 
 pub fn read_plan(text: Str) -> Plan { resolve.plan_of(parse(text)) }
 
@@ -60,7 +65,7 @@ pub fn is_member(person: Point, group: Group) -> Bool {
 }
 
 pub fn impossible(group: Group) -> Impossible {
-  Impossible { name: "", place: Place { file: "", line: 1, column: 1 }, group }
+  Impossible { name: "", place: place_at(1, 1), group }
 }
 
 // Returns facts about a world whose one dimension is age.

@@ -110,7 +110,7 @@ fn main() -> u8 {
     return report_error(exit_refused, match e {
       Mistake(mistake) => {
         place = mistake.place
-        "{place.file}:{place.line}:{place.column}: {mistake.message}"
+        "{place.file_and_line()}:{place.column}: {mistake.message}"
       }
       Incomplete(incomplete) => "tablecheck: {incomplete.message}"
       io.Error(failure) => "tablecheck: {failure}"

@@ -18,8 +18,7 @@ pub fn Declared.add(edit self, name: Word) {
 fn declared_again(name: Word, earlier: Word) -> Mistake {
   is_same_case = unicode.nfkc(name.text) == unicode.nfkc(earlier.text)
   spelling = if is_same_case { "" } else { " as `{earlier.text}`" }
-  place = earlier.place
-  name.mistake("`{name.text}` is already declared{spelling}, at {place.file}:{place.line}")
+  name.mistake("`{name.text}` is already declared{spelling}, at {earlier.place.file_and_line()}")
 }
 
 // The positions of some names under their caseless keys, so that a name is compared with few
@@ -75,7 +74,7 @@ pub fn check_distinct_from_defined(areas: [Word], by_key: Index, definitions: [D
     similar = by_key.get(caseless.key(name.text)) else continue
     for at in similar {
       if not caseless.is_same(areas[at].text, name.text) { continue }
-      if at < definition.areas_before { fail declared_again(name, areas[at]) }
+      if areas[at].place.order() < name.place.order() { fail declared_again(name, areas[at]) }
       fail declared_again(areas[at], name)
     }
   }

@@ -1,5 +1,6 @@
+import ./helpers { parse_files }
 import ./values
-import ./vocabulary { meaning, mistake_in }
+import ./vocabulary { Vocabulary, meaning, mistake_in }
 
 test "a name is declared once" {
   expect mistake_in("areas a\nareas a") == "2:7: `a` is already declared, at plan:1"
@@ -107,4 +108,18 @@ test "an area and a defined name clash just if those two are the same name" {
   expect mistake_in("areas Kır define area Kir = Kır list area KİR = Kır") == "no mistake"
   expect mistake_in("areas Kır define area KİR = Kır areas Kir")
     == "1:39: `Kir` is already declared as `KİR`, at plan:1"
+}
+
+// Two files are shown with the same name if their names differ only in unprintable characters.
+test "the later of two names is refused, even in files that are shown with the same name" {
+  (area, defined) = ("areas a, town", "define area Town = a")
+  expect Vocabulary(parse_files(["\n{area}", defined])) fails Mistake {
+    message: "`Town` is already declared as `town`, at plan:2",
+    ..,
+  }
+
+  expect Vocabulary(parse_files(["\n{defined}", area])) fails Mistake {
+    message: "`town` is already declared as `Town`, at plan:2",
+    ..,
+  }
 }

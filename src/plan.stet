@@ -3,10 +3,18 @@
 import ./facts { Facts }
 import ./groups { Group }
 
-// Where something was written.
-pub data Place { file: Text, line: Int, column: Int }
+// `number` counts the files that were read before this one.
+pub data File { name: Text, number: Size }
 
-pub fn named_at(name: Str, place: Place) -> Text { "{name} ({place.file}:{place.line})" }
+// Where something was written.
+pub data Place { file: Frozen<File>, line: Int, column: Int }
+
+// Of two places, the one that was read first has the lower.
+pub fn Place.order(self) -> (Size, Int, Int) { (@file.number, @line, @column) }
+
+pub fn Place.file_and_line(self) -> Text { "{@file.name}:{@line}" }
+
+pub fn named_at(name: Str, place: Place) -> Text { "{name} ({place.file_and_line()})" }
 
 pub data Table { name: Text, place: Place }
 

@@ -226,7 +226,7 @@ pub fn plan_of(statements: Statements, max_size: Size = default_max_size) -> Pla
 
   (secrets, left_out) = secrets_of(protected_grids, known)
   cells = cells_of(table_grids, statements, words)
-  ages.check_ending(ages.bands_in(statements, words.ages()), statements.files)
+  ages.check_ending(ages.bands_in(statements, words.ages()))
   Plan {
     dimensions: words.dimensions.map(dimension => dimension.name),
     tables: table_grids.map(grid => Table { name: grid.name.text, place: grid.name.place }),

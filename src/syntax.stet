@@ -1,7 +1,7 @@
 // Reads the text of a plan into statements. README.md describes the language.
 import scan
 import unicode
-import ./plan { Place }
+import ./plan { File, Place }
 
 pub data Mistake { place: Place, message: Text }
 
@@ -22,8 +22,7 @@ pub data Layout { name: Word, conditions: List<Condition>, breakdowns: List<Brea
 pub data Category { name: Word, values: List<Word> }
 
 // A name for some values, which are either joined into one set or listed as separate rows.
-// `areas_before` is how many areas had been read by then.
-pub data Definition { dimension: Word, name: Word, meaning: Meaning, areas_before: Size }
+pub data Definition { dimension: Word, name: Word, meaning: Meaning }
 pub type Meaning = joined(Choice) | listed(List<Item>)
 
 // The cells that a `withhold` or a `keep` names. `place` is that word's, and a label of none is
@@ -32,7 +31,7 @@ pub data Selection { place: Place, table_name: Word, labels: List<Choice?> }
 
 // The statements of all the files. They may refer to each other in any order.
 pub data Statements {
-  files: List<Text> = [],
+  file_count: Size = 0,
   areas: List<Word> = [],
   categories: List<Category> = [],
   definitions: List<Definition> = [],
@@ -72,7 +71,7 @@ pub fn is_blank(contents: [u8]) -> Bool {
   bytes.all(byte => byte is ' ' | '\t' | '\r' | '\n')
 }
 
-fn decode(file: Str, contents: [u8]) -> Str {
+fn decode(file: Frozen<File>, contents: [u8]) -> Str {
   from contents
 
   bytes = contents.strip_prefix(byte_order_mark) else contents
@@ -105,7 +104,7 @@ fn without_comment(line: Str, start: Place) -> Str {
 }
 
 // A token is a word or one character of punctuation, and the last is empty.
-fn tokens_of(file: Str, text: Str) -> List<Word> {
+fn tokens_of(file: Frozen<File>, text: Str) -> List<Word> {
   var tokens = List<Word>(), end = Place { file, line: 1, column: 1 }
   for index, line in text.lines() {
     chars = line.char_list()
@@ -260,21 +259,19 @@ fn Parser.selection(edit self, place: Place) -> Selection {
   Selection { place, table_name, labels }
 }
 
-fn Parser.definition(edit self, is_list: Bool, areas_before: Size) -> Definition {
+fn Parser.definition(edit self, is_list: Bool) -> Definition {
   dimension = @dimension()
   name = @word("a name")
   @skip("=")
-  Definition {
-    dimension,
-    name,
-    meaning: if is_list { :listed(@items()) } else { :joined(@choice()) },
-    areas_before,
-  }
+  meaning: Meaning = if is_list { :listed(@items()) } else { :joined(@choice()) }
+  Definition { dimension, name, meaning }
 }
 
 // Adds the statements of one file.
-pub fn Statements.add_file(edit self, file: Str, contents: [u8]) {
+pub fn Statements.add_file(edit self, file_name: Str, contents: [u8]) {
   claim if is_blank(contents) { fails }
+
+  file = Frozen.of(File { name: file_name, number: @file_count })
 
   // If the file was emptied by accident, the others would be checked without its tables.
   if is_blank(contents) {
@@ -284,7 +281,7 @@ pub fn Statements.add_file(edit self, file: Str, contents: [u8]) {
     }
   }
 
-  @files.push(file)
+  @file_count += 1
   var parser = Parser { tokens: tokens_of(file, decode(file, contents)) }
   while not parser.peek().text.is_empty() {
     place = parser.peek().place
@@ -295,9 +292,9 @@ pub fn Statements.add_file(edit self, file: Str, contents: [u8]) {
       parser.skip(":")
       @categories.push(Category { name, values: parser.words("a value") })
     } else if parser.eat("define") {
-      @definitions.push(parser.definition(is_list: false, areas_before: @areas.size))
+      @definitions.push(parser.definition(is_list: false))
     } else if parser.eat("list") {
-      @definitions.push(parser.definition(is_list: true, areas_before: @areas.size))
+      @definitions.push(parser.definition(is_list: true))
     } else if parser.eat("table") {
       @tables.push(parser.layout())
     } else if parser.eat("protect") {

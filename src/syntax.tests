@@ -1,4 +1,4 @@
-import ./helpers { parse }
+import ./helpers { parse, place_at }
 import ./reader
 
 fn mistake_in(text: Str) -> Text {
@@ -12,7 +12,7 @@ test "names may have hyphens, digits and accents, and lists may span lines" {
   statements =
     parse("\u{FEFF}areas Stoke-on-Trent, # the first\r\n  101.02,\tOrléans\nareas King's")
   expect texts(statements.areas) == ["Stoke-on-Trent", "101.02", "Orléans", "King's"]
-  expect statements.areas[2].place == Place { file: "plan", line: 2, column: 11 }
+  expect statements.areas[2].place == place_at(2, 11)
 }
 
 test "an accent may be written as a character of its own" {
@@ -25,13 +25,14 @@ test "a comment runs from the first # to the end of its line" {
 }
 
 test "no short line loses a word, except to a comment that the plain reader sees too" {
+  file = place_at(1, 1).file
   line_end = each("", "\n", "\r\nb")
   var lines: List<Text> = [""]
   for _ in 0..6 {
     lines = lines.flat_map(line => ["a", ",", " ", "\t", "#"].map(last => line + last))
     for line in lines {
       text = line + line_end
-      found = texts(tokens_of("plan", text)).join(" ") catch e { "refused at {e.place.column}" }
+      found = texts(tokens_of(file, text)).join(" ") catch e { "refused at {e.place.column}" }
       expected = (reader.words_of(text) + [""]).join(" ") catch _ {
         "refused at {line.cut('#').0.size + 1}"
       }

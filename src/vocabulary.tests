@@ -1,9 +1,8 @@
-import ./helpers { parse }
-import ./plan { Place }
+import ./helpers { parse, place_at }
 
 pub fn meaning(text: Str, dimension: Str, name: Str) -> Values {
   vocabulary = Vocabulary(parse(text))
-  place = Place { file: "", line: 1, column: 1 }
+  place = place_at(1, 1)
   index = vocabulary.index_of(Word { text: dimension, place })
   vocabulary.dimensions[index].meaning_of(Word { text: name, place })
 }
