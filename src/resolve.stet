@@ -1,8 +1,8 @@
 // Turns statements into a plan.
-import ./ages
 import ./facts { Facts, Impossible, is_ruled_out }
 import ./grids { Grid, Labels, is_named_by }
 import ./groups { Group }
+import ./highest_age { bands_in, check_ending, end_openly }
 import ./names { Declared }
 import ./plan { Cell, LeftOut, Plan, Secret, Table, named_at }
 import ./rows
@@ -201,7 +201,7 @@ pub fn plan_of(statements: Statements, max_size: Size = default_max_size) -> Pla
   }
 
   claim if succeeds {
-    ages.end_openly(ages.bands_in(statements, Vocabulary(statements).ages()))
+    end_openly(bands_in(statements, Vocabulary(statements).ages()))
   }
 
   words = Vocabulary(statements)
@@ -226,7 +226,7 @@ pub fn plan_of(statements: Statements, max_size: Size = default_max_size) -> Pla
 
   (secrets, left_out) = secrets_of(protected_grids, known)
   cells = cells_of(table_grids, statements, words)
-  ages.check_ending(ages.bands_in(statements, words.ages()))
+  check_ending(bands_in(statements, words.ages()))
   Plan {
     dimensions: words.dimensions.map(dimension => dimension.name),
     tables: table_grids.map(grid => Table { name: grid.name.text, place: grid.name.place }),

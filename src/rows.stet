@@ -1,4 +1,5 @@
 // Turns the items of a `by` into the rows that it has.
+import ./ages { parse_ages }
 import ./groups { Group }
 import ./matrix
 import ./plan { Place }
@@ -19,7 +20,7 @@ const max_bands = 1_000_000
 fn equal_bands(dimension: Dimension, range: Word, width: Word) -> List<Row> {
   // The bands are of the given width, and cover the range from end to end.
   claim if succeeds {
-    vocabulary.parse_ages(range) is (first, some(end))
+    parse_ages(range) is (first, some(end))
       and width.text.parse_digits(10) is some(years)
       and first + result.size * years == end
       and every index, band in result {
@@ -30,8 +31,8 @@ fn equal_bands(dimension: Dimension, range: Word, width: Word) -> List<Row> {
   }
 
   if not dimension.is_age() { fail range.mistake("only ages can be split with `step`") }
-  (first, some(end)) = vocabulary.parse_ages(range)
-    else fail range.mistake("`step` needs ages with an end, such as 0-84")
+  (first, some(end)) =
+    parse_ages(range) else fail range.mistake("`step` needs ages with an end, such as 0-84")
   years = width.text.parse_digits(10) else fail width.mistake("expected a number of years")
   if years == 0 or (end - first) % years != 0 {
     fail width.mistake("{range.text} doesn't divide into bands of {years} years")
