@@ -1,21 +1,8 @@
 #!/bin/sh
 # Checks large plans with `impossible` statements, which should each take a second or two.
 set -eu
-
-# Prints the line $2 for each number from 1 to $1, with the number in place of each @.
-repeat() {
-  seq "$1" | awk -v line="$2" '{ text = line; gsub("@", $1, text); print text }'
-}
-
-# Expects the exit code $1 and the text $2 for the file plan.
-expect_result() {
-  code=0
-  timeout 60 "$PROGRAM" plan > out 2>&1 || code=$?
-  if [ "$code" != "$1" ] || ! grep -qF -- "$2" out; then
-    echo "expected exit code $1 and '$2', but got $code: $(head -n 3 out)"
-    exit 1
-  fi
-}
+. "$(dirname "$0")/helpers.sh"
+time_limit=60
 
 # Eight statements and 10,016 cells, in a table for each category. Half the groups need a statement.
 {
@@ -23,10 +10,11 @@ expect_result() {
   repeat 8 'category c@: v, w, x, y impossible s@ where age: 0-1@ where c@: w or y'
   repeat 8 'table t@ by area by c@ protect p@ where age: 11+ by area by c@'
 } > plan
-expect_result 1 'Not safe: 5,008 of 10,016 protected groups revealed.'
+expect_exit 1 plan
+expect_text out 'Not safe: 5,008 of 10,016 protected groups revealed.'
 test "$(grep -c '^  assuming nobody is in ' out)" = 5008
-grep '^withhold ' out >> plan
-expect_result 0 'Safe: 0 of 10,016 protected groups revealed.'
+expect_safe_with_suggestion plan
+expect_text out 'Safe: 0 of 10,016 protected groups revealed.'
 
 # Eight statements and 10,240 cells, in one table that crosses all the categories.
 {
@@ -35,14 +23,16 @@ expect_result 0 'Safe: 0 of 10,016 protected groups revealed.'
   echo 'protect p where age: 12+ where c1: yes by area table t by area'
   repeat 8 'by c@'
 } > plan
-expect_result 1 'Not safe: 40 of 40 protected groups revealed.'
+expect_exit 1 plan
+expect_text out 'Not safe: 40 of 40 protected groups revealed.'
 
 # One identity needs a statement for each of 500 areas.
 {
   repeat 500 'areas a@ impossible s@ where area: a@ where age: 0-15'
   echo 'table t protect p where age: 16+'
 } > plan
-expect_result 1 'Not safe: 1 of 1 protected group revealed.'
+expect_exit 1 plan
+expect_text out 'Not safe: 1 of 1 protected group revealed.'
 test "$(grep -c '^  assuming nobody is in ' out)" = 500
 
 # The group has one corner, but 40 statements would each cut all of its pieces in two.
@@ -52,7 +42,8 @@ test "$(grep -c '^  assuming nobody is in ' out)" = 500
   echo 'protect p'
   repeat 40 'where c@: yes'
 } > plan
-expect_result 2 'and `p` is its largest part. To allow more than 10,000,000, use --max-size'
+expect_exit 2 plan
+expect_text err 'and `p` is its largest part. To allow more than 10,000,000, use --max-size'
 
 # Over a thousand statements tie each of 20 categories to all the others.
 awk 'BEGIN {
@@ -65,4 +56,5 @@ awk 'BEGIN {
       print "impossible r" a "." b "." c " where c" a ": y where c" b ": x where c" c ": x"
   }
 }' > plan
-expect_result 2 'as its `impossible` statements make so many cases'
+expect_exit 2 plan
+expect_text err 'as its `impossible` statements make so many cases'

@@ -1,21 +1,15 @@
 #!/bin/sh
 # Checks plans of 10,000 cells with 5,000 `keep` lines, which should each take a second or two.
 set -eu
+. "$(dirname "$0")/helpers.sh"
+time_limit=30
 
 # Expects the files plan and keeps to be unsafe, and the report to have the text $1.
 expect_unsafe() {
   test "$(grep -c '^keep ' keeps)" = 5000
-  code=0
-  timeout 30 "$PROGRAM" plan keeps > report || code=$?
-  test "$code" = 1
-  grep -qF 'with 10,000 cells published' report
-  grep -qF -- "$1" report
-}
-
-# The suggestion would be refused if it named a kept cell.
-expect_safe_with_suggestion() {
-  grep '^withhold ' report > more
-  timeout 30 "$PROGRAM" plan keeps more > report
+  expect_exit 1 plan keeps
+  expect_text out 'with 10,000 cells published'
+  expect_text out "$1"
 }
 
 # Each area has two cells that reveal a group together.
@@ -26,7 +20,7 @@ expect_safe_with_suggestion() {
 } > plan
 seq 5000 | awk '{ print "keep " ($1 % 2 ? "voters" : "workers") "[a" $1 "]" }' > keeps
 expect_unsafe '# Withhold 5,000 more cells:'
-expect_safe_with_suggestion
+expect_safe_with_suggestion plan keeps
 
 seq 2500 | awk '{ print "keep voters[a" $1 "]\nkeep workers[a" $1 "]" }' > keeps
 expect_unsafe 'the kept cells alone reveal 2,500 protected groups:'
@@ -37,14 +31,13 @@ expect_unsafe 'the kept cells alone reveal 2,500 protected groups:'
   echo 'protect p where c1: v0 where c2: v0 where c3: v0 where c4: v0 table t'
   seq 4 | sed 's/.*/by c&: each, total/'
 } > plan
-awk 'function row(n) { n = int(n) % 10; return n == 9 ? "total" : "v" n }
+awk "$random_awk"'function row(n) { n = int(n) % 10; return n == 9 ? "total" : "v" n }
 BEGIN {
-  for (n = state = 1; n < 10000; n++) {
-    state = state * 16807 % 2147483647
-    if (state % (10000 - n) >= 5000 - kept) continue
+  for (n = 1; n < 10000; n++) {
+    if (random_below(10000 - n) >= 5000 - kept) continue
     kept++
     print "keep t[" row(n / 1000) ", " row(n / 100) ", " row(n / 10) ", " row(n) "]"
   }
 }' > keeps
 expect_unsafe '# Withhold '
-expect_safe_with_suggestion
+expect_safe_with_suggestion plan keeps

@@ -2,6 +2,7 @@
 # Checks a plan the size of a county's: 20 tables over 300 areas and 12 other categories, with more
 # than 100,000 cells. Then checks it again with the suggested withholdings.
 set -eu
+. "$(dirname "$0")/helpers.sh"
 
 awk -v areas=300 'BEGIN {
   for (a = 0; a < areas; a++) print "areas a" a
@@ -30,11 +31,8 @@ awk -v areas=300 'BEGIN {
   print "protect crossed where c1: v1 where c7: v0 by area"         # 300, published only for wards
 }' > county.plan
 
-code=0
-"$PROGRAM" county.plan > report || code=$?
-test "$code" = 1
-grep -qx 'Not safe: 630 of 930 protected groups revealed.' report
+expect_exit 1 county.plan
+expect_line out 'Not safe: 630 of 930 protected groups revealed.'
 
-grep '^withhold ' report > more.plan
-"$PROGRAM" county.plan more.plan > report
-grep -qx 'Safe: 0 of 930 protected groups revealed.' report
+expect_safe_with_suggestion county.plan
+expect_line out 'Safe: 0 of 930 protected groups revealed.'

@@ -2,24 +2,23 @@
 # A few bytes can ask for 100,000 rows, so a plan has to be refused before all its rows are listed.
 # These plans have 3,000,000, so that a program which does list them won't fill the machine's memory.
 set -eu
-failed=0
+. "$(dirname "$0")/helpers.sh"
 
-# Makes a plan of $1 and then 30 lines of $2, with the line's number in place of each @.
+# Makes a plan of $1 and then 30 lines of $2, with the line's number in place of each @. Expects
+# a refusal whose message begins with $3.
 expect_refusal() {
   {
     echo 'table everyone protect oldest where age: 90+'
     echo 'list age years = 0-99999 step 1'
     seq 100000 | sed 's/^/areas a/'
     echo "$1"
-    seq 30 | awk -v line="$2" '{ text = line; gsub("@", $1, text); print text }'
+    repeat 30 "$2"
   } > plan
 
-  code=0
-  "$PROGRAM" plan --max-size 1000000 > out 2> err || code=$?
-  if [ "$code" != 2 ] || [ -s out ] || ! grep -q "^plan:[0-9]*:[0-9]*: $3" err; then
-    echo "$1 $2: expected '$3', but got exit code $code: $(cat err)"
-    failed=1
-  fi
+  echo "Trying $1 $2"
+  expect_exit 2 plan --max-size 1000000
+  expect_line err "plan:[0-9]*:[0-9]*: $3.*"
+  test ! -s out
 }
 
 too_large="the plan's size is at least"
@@ -31,5 +30,3 @@ too_long='this `by` has more than'
 expect_refusal 'table t by age: 0' ', @00000-@99999 step 1' "$too_long"
 expect_refusal 'table t by age: years' ', years' "$too_long"
 expect_refusal 'table t by area: many list area many = each' ', each' "$too_long"
-
-exit "$failed"

@@ -1,6 +1,8 @@
 #!/bin/sh
 # Checks large tables with totals and cells scattered at random, which should each take seconds.
 set -eu
+. "$(dirname "$0")/helpers.sh"
+time_limit=30
 
 # Declares a category c1, c2 and so on for each number in $1, with that many values.
 categories() {
@@ -20,13 +22,12 @@ table() {
 # Prints the labels of $2 random cells of that table, leaving out the first. If $3 is 1, they
 # include totals.
 draw() {
-  awk -v sizes="$1" -v wanted="$2" -v totals="$3" 'BEGIN {
+  awk -v sizes="$1" -v wanted="$2" -v totals="$3" "$random_awk"'BEGIN {
     count = split(sizes, size)
-    cells = state = 1
+    cells = 1
     for (c = 1; c <= count; c++) cells *= size[c] + totals
     for (n = 1; n < cells; n++) {
-      state = state * 16807 % 2147483647
-      if (state % (cells - n) >= wanted) continue
+      if (random_below(cells - n) >= wanted) continue
       wanted--
       rest = n
       for (c = 1; c <= count; c++) {
@@ -38,19 +39,6 @@ draw() {
   }'
 }
 
-# Expects the file plan to get a suggestion within $2 seconds, which makes it safe. $1 names the case.
-expect_suggestion() {
-  code=0
-  timeout "$2" "$PROGRAM" plan > report || code=$?
-  if [ "$code" != 1 ]; then
-    echo "$1: expected a suggestion within $2 seconds, but got exit code $code"
-    exit 1
-  fi
-
-  grep '^withhold ' report > more
-  timeout "$2" "$PROGRAM" plan more > rechecked
-}
-
 large='33 33 34'
 {
   categories "$large"
@@ -60,9 +48,11 @@ draw "$large" 4000 1 | sed 's/.*/withhold t[&]/' > withheld
 
 # However the same cells are written, the report comes as quickly, and warns of as many.
 expect_same_findings() {
-  expect_suggestion "$1" 30
-  grep -e '^Warning' -e '^Not safe' report >> findings
+  echo "Trying $1"
+  expect_exit 1 plan
+  grep -e '^Warning' -e '^Not safe' out >> findings
   test "$(sort -u findings | wc -l)" = 2
+  expect_safe_with_suggestion plan
 }
 
 { cat start withheld; table "$large" 'total, each'; } > plan
@@ -103,7 +93,10 @@ expect_protection() {
     }'
   } > plan
 
-  expect_suggestion "$3 protected cells of $1" "$4"
+  echo "Trying $3 protected cells of $1"
+  time_limit=$4
+  expect_exit 1 plan
+  expect_safe_with_suggestion plan
   test "$(wc -l < more)" -le "$5"
   test "$(grep -c total more)" = 0
 }

@@ -1,14 +1,17 @@
 #!/bin/sh
-# Checks plans of 40,000 cells with a tenth of them withheld, which should each take about a second.
+# Checks plans with many withheld cells, which should each take about a second. The first two have
+# 40,000 cells with a tenth withheld, and the last is small but has scattered zones.
 set -eu
+. "$(dirname "$0")/helpers.sh"
+time_limit=30
 
 # Expects a warning of $2 cells for the plan in the file $1.
 expect_warning() {
-  timeout 30 "$PROGRAM" "$1" > report
-  grep -q 'with 36,000 cells published and 4,000 withheld.$' report
-  grep -qx "Warning: $2 unprotected withheld cells can be worked out:" report
-  test "$(grep -c '^  ' report)" = "$(echo "$2" | tr -d ,)"
-  grep -qx 'Safe: 0 of 1 protected group revealed.' report
+  expect_exit 0 "$1"
+  expect_line out '.*with 36,000 cells published and 4,000 withheld.'
+  expect_line out "Warning: $2 unprotected withheld cells can be worked out:"
+  test "$(grep -c '^  ' out)" = "$(echo "$2" | tr -d ,)"
+  expect_line out 'Safe: 0 of 1 protected group revealed.'
 }
 
 # 2,000 areas withhold one cell, which their total gives, and 1,000 withhold two.
@@ -32,13 +35,13 @@ expect_warning sums.plan 4,000
 
 # Four geographies scatter their zones over 900 areas, and half the zones are withheld. Eliminating
 # those too would take minutes.
-awk 'BEGIN {
+awk "$random_awk"'BEGIN {
   print "protect p where area: a0"
   for (a = 0; a < 900; a++) print "areas a" (order[a] = a)
-  for (g = state = 1; g <= 4; g++) {
+  for (g = 1; g <= 4; g++) {
     for (a = 899; a > 0; a--) {
-      state = state * 16807 % 2147483647
-      other = order[state % (a + 1)]; order[state % (a + 1)] = order[a]; order[a] = other
+      at = random_below(a + 1)
+      other = order[at]; order[at] = order[a]; order[a] = other
     }
     for (z = 0; z < 300; z++) {
       print "table t" g "." z " where area: a" order[z] " or a" order[z + 300] " or a" order[z + 600]
@@ -46,5 +49,5 @@ awk 'BEGIN {
     }
   }
 }' > zones.plan
-timeout 30 "$PROGRAM" zones.plan > report
-grep -qx 'Safe: 0 of 1 protected group revealed.' report
+expect_exit 0 zones.plan
+expect_line out 'Safe: 0 of 1 protected group revealed.'
