@@ -5,7 +5,14 @@ added and subtracted. `tablecheck` reads the tables' definitions, with no data, 
 protected group that could be recovered that way. It prints the arithmetic, and suggests further
 cells to withhold.
 
-Build it with `stet build`, which writes tmp/main. Then give it everyone's files at once:
+[Checking a plan](#checking-a-plan) · [The language](#the-language) ·
+[What is proved](#what-is-proved-and-what-is-only-tested) · [Limits](#limits)
+
+## Checking a plan
+
+A *plan* is one or more text files that define the tables, and the groups whose counts must stay
+private. In examples/, one file has the areas and the protected groups, and three have a table each.
+Run `stet build`, which writes tmp/main, and then give the program all the files at once:
 
 ```
 $ tmp/main examples/*.plan
@@ -30,26 +37,32 @@ withhold children[Moor, female]
 # Checked again, all tables together: no protected group is then revealed.
 ```
 
-To accept a suggestion, paste its lines into any of the files.
+Here the girls aged 0 to 17, less those aged 0 to 15, are the protected girls aged 16 and 17. To
+accept the suggestion, paste its lines into any of the files.
 
-A withheld cell that the published cells give away is listed just before the verdict, unless it counts
-the same possible people as a protected group. This changes no verdict, exit code or suggestion. If
-the count should be private, add a `protect` for it.
+The second line counts the *elementary groups*. Each dimension, such as age, is cut wherever one of
+the plan's groups starts or stops, and one piece of each dimension makes an elementary group. The count
+follows those edges, so it can be more than the tables tell apart. The band `5-9` alone cuts age
+into three, though it treats the younger and the older people alike.
 
-    Warning: 2 unprotected withheld cells can be worked out:
-      people[Quay, female]
-      people[Quay, male]
+A multiple of a count gives it away too, so a disclosure may read `2 * group = a + b - c`.
+
+The report also warns of each withheld cell that can be worked out, unless it counts the same possible
+people as a protected group. A warning changes no verdict, exit code or suggestion, so add a `protect`
+if the count should be private.
 
 | Exit code | Meaning |
 |-|-|
-| 0 | The plan is safe, or `--help` was printed |
-| 1 | A group is revealed |
-| 2 | A mistake, a plan that's too large (see Limits), or a file that can't be read |
-| 3 | The report couldn't be written |
-| 101 | A bug stopped the program, such as a result that failed its check, or `--help` couldn't be written |
-| 102 | Memory ran out. The system may kill the program first, which a shell shows as 137 |
+| 0 | The plan is safe, or `--help` was printed. |
+| 1 | A group is revealed. |
+| 2 | A file can't be read, or the plan is too large or has a mistake. A mistake is printed on standard error as `FILE:LINE:COLUMN: message`. |
+| 3 | The report couldn't be written. |
+| 101 | A bug stopped the program, or `--help` couldn't be written. |
+| 102 | Memory ran out. The system may kill the program first, which a shell shows as 137. |
 
 ## The language
+
+Statements can be in any order and any file, and can run over several lines. NOTES.md has the finer rules.
 
 ```
 areas Mill, Quay, Heath, Moor              # the smallest areas. Everyone lives in exactly one
@@ -80,6 +93,8 @@ impossible married_children                # everyone knows that nobody meets al
   where marital: married or widowed
 ```
 
+### Tables and protected groups
+
 A `where` or a `by` names `area`, `age` or a category. A `by` has these kinds of row:
 
 | Item | Rows |
@@ -92,185 +107,180 @@ A `where` or a `by` names `area`, `age` or a category. A `by` has these kinds of
 | `total` | everyone that the table counts, where the other rows add up to that |
 | `all` | everyone that the table counts, whatever the other rows cover |
 
-- Statements can be in any order and any file, and can run over several lines. Names are made of
-  letters, digits and `_ - + . '`, and case matters. The language's own words can't be names.
-- A line that begins with `#`, after any spaces or tabs, is a comment. After other text, a `#` begins a
-  comment only if it has a space or tab before it, and a space, tab or the line's end after it. Any
-  other is a mistake, so `Ward#1` and `Ward #1` are refused. Inside a comment, a `#` is ordinary text.
-  `Ward # 1` isn't caught, and nor is a line that begins with a name such as `#1`: both are comments.
-- Two of the `areas`, or two categories, can't have names that differ only in upper and lower case,
-  and nor can one of the `areas` and a `define area` or `list area`. No category can be `area` or
-  `age` in any case. Other names can differ only in case, such as a category's values `a` and `A`, or
-  two defined names. Misspellings, dropped accents and look-alikes from different alphabets aren't
-  caught: once declared, they stand for other people.
-- None of the `areas`, and no category's value, can be named `total` or `all` in any case, since it
-  would count as other people. Other names, such as a `define`'s, can be `Total` or `All`. A total
-  under any other name, such as `Both`, `Totals` or `All_persons`, isn't caught.
-- Ages have no upper limit, so `0-120` isn't everyone. If the highest age that's written anywhere in
-  the plan is 100 or more, it has to be written somewhere as an open band. Otherwise the plan is
-  refused at the first band or single age that ends there. Write an open band in its place, or add a
-  line such as `impossible too_old where age: 121+`. Ages that end at 99 or less aren't caught. Nor is
-  `0-120` if `120+` or a later open band is written anywhere, even in a `define` that nothing uses.
-  People over 120 are then possible, unless an `impossible` rules them out.
-- A file with nothing but spaces, tabs, line ends or a byte order mark is a mistake, since it may have
-  been emptied by accident. A comment is enough to get it accepted.
 - The rows beside a `total` may include subtotals, but some way of combining them has to count
   everyone just once. So `0-16, 16+, total` is a mistake, and `each, Town, total` isn't.
 - A table with no `by` has one cell, which has the table's name.
-- `withhold` hides a cell of one table. It doesn't make the count private, which takes a `protect`.
 - `protect p where area: Town` protects the count for the whole of Town. To protect the count for
   each area in it, add `by area`.
 
-### Cells that have to be published
+### Withheld and kept cells
 
-A `keep` names cells just as a `withhold` does, and a cell can be kept twice. The suggestion never names
-a kept cell. It names others in their place, even if that takes more cells, or a total. A `keep` changes
-nothing down to the verdict, nor the exit code. But a cell that's both kept and withheld is a mistake,
-which is reported at the `keep`.
+A `withhold` hides a cell of one table. It doesn't make the count private, which takes a `protect`.
 
-If the kept cells alone reveal a protected group, no cell is suggested, even for the other groups. The
-report ends with the kept cells that are to blame:
+A `keep` names cells in the same way. The suggestion then names others in their place, even if that takes
+more cells or a total, and the rest of the report and the exit code stay the same. A cell can be kept
+twice, but one that's both kept and withheld is a mistake, which is reported at the word `keep`.
 
-    # No withholding can make this plan safe, as the kept cells alone reveal 1 protected group:
-    #   teens =
-    #     + workers
-    #     - voters
+If the kept cells alone reveal a protected group, the report ends with their arithmetic, and no cell is
+suggested, even for the other groups.
 
 ### People who can't exist
 
-An `impossible` has a name, one or more `where`s and no `by`. Statements may overlap, and what follows
-from several together counts, even through a category that no table uses. They don't change which
-rows or totals a table may have.
+An `impossible` has a name, one or more `where`s and no `by`. The verdict, the warning and the suggestion
+all assume that nobody is in it. Statements may overlap, and what follows from several together counts,
+even through a category that no table uses. They don't change which rows or totals a table may have.
 
-A count can be worked out if a sum of multiples of published cells gives it in every population with
-no impossible person. That goes for the verdict, the warning and the suggestion. A disclosure names
-the statements that it relies on, and relies on none if the group is revealed without them:
+- A disclosure names the statements that it relies on, and none if the group is revealed without them.
+- A protected group with no possible person is left out, and the report says so. It's a mistake if that
+  leaves a `protect` with no group.
+- A withheld cell with no possible person is known to be 0, so it's always in the warning.
 
-    teens (a.plan:5) is revealed by spouses (a.plan:3), adults (a.plan:4):
-      teens =
-        + spouses
-        - adults
-      assuming nobody is in married_children (a.plan:2)
+### Ages
 
-A withheld cell with no possible person is known to be 0, so it's in the warning. A protected group
-with none is left out, and the report says so. It's a mistake if that leaves a `protect` with no group.
+Ages have no upper limit, so `0-120` isn't everyone. If the highest age in the plan is 100 or more, it
+has to be written somewhere as an open band. Otherwise the plan is refused at the first band or single
+age that ends there. Write an open band in its place, or add `impossible too_old where age: 121+`.
 
-    Left out 1 impossible group of young (a.plan:5).
+### Names
 
-## How sure is it?
+- Names are made of letters, digits and `_ - + . '`, and case matters. The language's own words can't be names.
+- Two of the `areas`, or two categories, can't differ only in case, and nor can one of the `areas` and a
+  `define area` or `list area`. Other names can, such as a category's values `a` and `A`.
+- In any case, no category can be named `area` or `age`, and none of the `areas` or of a category's values
+  can be named `total` or `all`. Other names, such as a `define`'s, can be `Total` or `All`.
 
-These are **checked on every run**, by checks that are proved right for every plan and population.
-If a check ever failed, the program would stop with an error and not print that result.
+### Comments and empty files
 
-- Each disclosure is an exact identity, true whatever the counts are, so long as nobody is in the
-  statements that it names. It uses no withheld cell.
-- If a group is neither reported nor left out, then no sum of multiples of the published cells gives
-  its count, even with all the `impossible` statements.
-- If you withhold the suggested cells, no such sum over all the tables gives any protected count.
-- You're told that no withholding can make the plan safe only if the kept cells alone reveal a group.
-  Every group that they reveal then gets an exact identity that uses only kept cells.
-- If a withheld cell isn't in the warning, then no such sum gives its count, or else it counts the
-  same possible people as a protected group.
-- Once the command line is accepted, the exit code is 0 only if no protected count can be worked
-  out, and 1 only if one can. Groups that were left out don't count.
+- A line that begins with `#`, after any spaces or tabs, is a comment. After other text, a `#` needs a
+  space or tab before it, and one or the line's end after it. So `Ward#1` and `Ward #1` are mistakes.
+  Inside a comment, a `#` is ordinary text.
+- A file with only spaces, tabs, line ends or a byte order mark is a mistake, since it may have been
+  emptied by accident. A comment is enough to get it accepted.
 
-These are **proved**, for every run that ends without a crash:
+## What is proved, and what is only tested
 
-- No report is printed until every file on the command line has been read.
-- If a file can't be read or the plan is refused, the exit code is 2, and no report is printed.
-- A plan is refused if any of its files is empty, or if any two of its areas, or of its categories,
-  have the same name, or if an area has the name of a `define area` or a `list area`. What counts as
-  empty, and which capitals and spellings count as the same name, is only tested: on random blank
-  files, and on every letter that has a case.
-- A plan is refused if an area or a category's value is named `total` or `all`. Which capitals count
-  as those is only tested, on every mix of them.
-- A plan is refused if the highest of the ages that were found in it is 100 or more, and no open band
-  that was found starts there. Finding them is only tested, in every kind of statement.
-- Every `table` and `protect` that was read has a cell for each combination of its rows, and there
-  are no other cells. Each counts just the people who meet every `where` and are in its row of
-  every `by`. A protected group is then left out only if no possible person is in it.
-- Every `impossible` that was read is used, and rules out just the people who meet all its `where`s.
-- A cell is withheld just if a `withhold` for its table matches its labels, where `*` matches any.
-  It's kept just if a `keep` does. A plan with a cell that's both is refused.
-- No suggested cell is a kept one.
-- Which cells are kept makes no difference to which groups are found to be revealed.
-- A `where` takes from each row just the people that it rules out, and drops a row only if nobody
-  is left in it.
-- In a `where` or a row, `or` gives the values of its names together.
-- The bands of a `step` have the given width, and cover its range with no gap or overlap.
+The checks and proofs are about the plan as the program understood it. They start after the text has been
+read into statements, and end before the report's text. Below, a count *can be worked out* if a sum of
+multiples of published cells gives it in every population with no impossible person.
 
-Both lists are about the plan as the program understood it. The checks and proofs start after the text
-has been read into statements, take as given what each name means and which items a `by` has, and end
-before the report's text. So these are **only tested**:
+### Checked on every run
 
-- Reading each file's text into statements, and passing all of those on. Working out what an age
-  band, a value, a `define`, `each` or `total` stands for, gathering a `by`'s items and lists, and
-  naming rows and cells. Random plans that use the whole language, over several files, are compared
-  cell by cell with a plain model (src/model.tests).
-- That a plan with any other mistake is refused, such as a `withhold` or a `keep` that names no cell,
-  and that one with none is accepted. Plans with a wrong character or word have to be refused, or else
-  read as a second, plain reader reads them (src/reader.tests). The place is tested on a list of
-  mistakes, each put into random plans.
-- That a `#` is refused or begins a comment as the rule says. Every short line of letters, commas,
-  blanks and `#`s is compared with the plain reader.
-- Printing the report. Its arithmetic, warning and suggestions are read back and checked in the model.
-- That each cell in the warning really can be worked out, and that no protected group has just its
-  possible people. Random plans get the same list as in the model, in the same order.
-- That a disclosure names no statement that it could do without, and none if the group is revealed
-  anyway. That every group with no possible person is left out, and counted in the report.
-- That a `keep` leaves the report's text the same down to the verdict.
-- The message and the place that are given for a cell that's both kept and withheld.
-- That the search finds an answer which passes the checks.
-- That no suggested cell could be published along with the rest.
-- That a plan which is too large is refused.
+These checks are proved right for every plan and population. If one ever failed, the program would stop
+with an error and not print that result.
+
+- Each disclosure is an exact identity, so long as nobody is in the statements that it names. It uses no
+  withheld cell.
+- If a group is neither reported nor left out, its count can't be worked out.
+- If you withhold the suggested cells, no protected count can be worked out.
+- You're told that no withholding can help only if the kept cells alone reveal a group. Every group that
+  they reveal then gets an exact identity that uses only kept cells.
+- A withheld cell that isn't in the warning can't be worked out, or else counts the same possible people
+  as a protected group.
+- Once the command line is accepted, the exit code is 0 only if no protected count can be worked out, and
+  1 only if one can. Groups that were left out don't count.
+
+### Proved
+
+These hold for every run that ends without a crash.
+
+- No report is printed until every file has been read. If one can't be, or the plan is refused, the exit
+  code is 2 and there is no report.
+- A plan is refused if a file is empty, if two areas or two categories have the same name, if an area has
+  the name of a `define area` or `list area`, or if an area or a value is named `total` or `all`. What
+  counts as empty, and which spellings count as the same name, is only tested.
+- A plan is refused if the highest age that was found in it is 100 or more, and no open band starts there.
+  Finding the ages is only tested.
+- Every `table` and `protect` has a cell for each combination of its rows, and no others. Each counts just
+  the people who meet every `where` and are in its row of every `by`. A protected group is left out only
+  if no possible person is in it.
+- Every `impossible` is used, and rules out just the people who meet all its `where`s.
+- A cell is withheld just if a `withhold` for its table matches its labels, and kept just if a `keep` does.
+  A plan with a cell that's both is refused.
+- No suggested cell is a kept one, and keeping cells doesn't change which groups are revealed.
+- A `where` takes from each row just the people that it rules out, and drops a row only if nobody is left.
+- An `or` gives the values of its names together. The bands of a `step` have the given width, and cover
+  its range with no gap or overlap.
+
+### Only tested
+
+Most of these are compared on random plans with a plain model (src/model.tests) or a second, plain reader
+(src/reader.tests). The tests of the whole command are in src/command/, and test/ has the large plans.
+
+- The text is read rightly into statements, and all of them are used. That includes comments, what each
+  name, age band, `each` and `total` stands for, which items a `by` has, and the names of rows and cells.
+- A plan with any other mistake, or one that's too large, is refused, and any other plan is accepted. The
+  message and the place of a mistake are right.
+- The report prints what was found, and a `keep` leaves its text the same down to the verdict.
+- Each cell in the warning really can be worked out, and no protected group has just its possible people.
+- A disclosure names no statement that it could do without, and none if the group is revealed anyway.
+- Every group with no possible person is left out, and counted in the report.
+- The search finds an answer that passes the checks, and no suggested cell could be published with the rest.
 
 ## Limits
 
-- It finds exact recovery by linear arithmetic. It doesn't find bounds, what follows once a cell
-  turns out to be 0, or what follows from outside knowledge that no `impossible` states.
-- A suggestion favors publishing totals, and may not be the smallest possible. A printed identity may
-  not be the shortest.
-- Elementary groups are never listed one by one (src/groups.stet says how). Memory mostly follows
-  the plan's *size*, which is the number of corners of all its cells and protected groups. To count
-  a cell's corners, count the places where its values start or stop in each dimension, in the order
-  that they were declared, and multiply. `5-9` has 2, `85+` has 1, and `x or z` of `x, y, z, w`
-  has 4. So one group with such an `or` in each of 12 categories has 16,777,216 corners.
-- `impossible` statements add to the size in three ways (src/facts.stet says how they're used):
-  - Each has corners of its own, as a cell does.
-  - A cell or a protected group may be cut into pieces, as `single` is into the children and the
-    single adults. It then counts the most corners that its pieces have at any point in the cutting.
-  - Finding what follows from them sorts people into cases, usually two for each statement. n cases
-    add n × n, which is counted with the first statement.
-- 10,000 cells with eight statements, each on age and a different category, usually take a second or
-  two, and up to 13 seconds in the slow case below. Cells that depend on all eight categories, and not
-  on age, are cut the most. A table of those can be too large, if it has a `where` on each category or
-  if the statements' ages don't overlap.
-- Statements that tie many categories to each other cost far more: 40 on random pairs of 12 categories
-  can make 6,000 cells too large. The size leaves out the time and memory for finding which statements
-  a disclosure needs. That takes about 15 seconds for one that needs 2,000.
-- A typical cell has about 5 corners. 40,000 such cells take a second or two, and 400,000 about
-  25 seconds and 1.3 GB. Allow 700 bytes for each corner with a dozen categories.
-- The size leaves out how many categories are declared, though each further one adds up to 50 bytes
-  to every corner, even if nothing uses it. With 100 categories, 110,000 cells take about 20 seconds
-  and 1 GB.
-- A plan whose size is over 10,000,000 is refused, with its size and its largest part. Declaring
-  values next to those that they're joined with makes it smaller. If you have the memory, raise the
-  limit with `--max-size N`. If the plan has over 1,000,000 rows, or has statements and a size over
-  1,000,000, counting may stop early, and you're told the size so far.
-- A `by` can't have more than 1,000,000 rows, plus one for each area or value of its dimension.
-- A plan within those limits can still run out of memory, or be slow. Several geographies whose
-  zones are scattered at random over hundreds of areas can take minutes, because the exact multiples
-  grow very large. The search for a suggestion is repeated for each table that helps to reveal
-  something, so 4,000 tables of 3 cells take about 7 seconds, and 3,000 of 38 cells about 90.
-- 40,000 cells with a tenth of them withheld usually take a second or two. One table with three long
-  `by`s that all have totals, and withheld cells scattered at random, takes about 3 seconds, wherever
-  its totals are written (src/basis.stet says how).
-- 10,000 cells in such a table, with three or four `by`s and 1,000 inner cells protected at random, take
-  about a second. 40,000 cells with 4,000 protected take under 10 seconds. The slow case is four or more
-  `by`s with far more protected: 2,000 of the 6,561 inner cells of one table take about a minute.
-  All of these can take minutes if the plan also has very many long bands, such as `0-1`, `0-2` and so
-  on, or geographies whose zones are scattered.
-- 10,000 cells with a `keep` line for each of 5,000 usually take a second or two. The slow case is one
-  table with many `by`s that all have totals, and kept cells scattered at random. With four such `by`s,
-  the suggestion takes up to 8 seconds. With five or more it can take over 5 minutes, though the report
-  is printed as far as the verdict first.
+### What it doesn't find
+
+- It finds exact recovery by linear arithmetic. It doesn't find bounds, what follows once a cell turns out
+  to be 0, or what follows from outside knowledge that no `impossible` states.
+- A suggestion favors publishing totals, and may not be the smallest. An identity may not be the shortest.
+
+### Slips that it doesn't catch
+
+Any of these can get an unsafe plan called safe.
+
+- **A file that's cut short** is accepted if what's left can be read, as when `18+` loses its `+`.
+- **A misspelled name** stands for other people once it's declared. So does one with a dropped accent or a
+  look-alike from another alphabet, and a total that's declared as a value such as `Both` or `Totals`.
+- **Ages that end** at 99 or less are accepted. So is `0-120`, if `120+` or a later open band is written
+  anywhere in the plan, even in a `define` that nothing uses. Older people are then possible, unless an
+  `impossible` rules them out.
+- **A `#`** begins a comment in `Ward # 1`, and on a line that begins with a name such as `#1`.
+
+### Size and memory
+
+A plan whose *size* is over 10,000,000 is refused, with its size and its largest part. If you have the
+memory, raise the limit with `--max-size N`. With over 1,000,000 rows, or with `impossible` statements and
+a size over 1,000,000, counting may stop early and give the size so far. A `by` can't have more than
+1,000,000 rows, plus one for each area or value of its dimension.
+
+The size is the number of *corners* of all the cells and protected groups, and a typical cell has about 5.
+To count a cell's corners, count the places where its values start or stop in each dimension, in the order
+that they were declared, and multiply. `5-9` has 2, `85+` has 1, and `x or z` of `x, y, z, w` has 4. So
+declaring values next to those that they're joined with makes a plan smaller.
+
+An `impossible` has corners of its own, and adds more by cutting cells and groups into pieces. Each of those
+counts the most corners that it has during the cutting. The statements also sort people into cases,
+usually two each, and n cases add n × n to the first statement's part. So 10,000 cells can be too large if
+each depends on eight categories that statements tie to age, and 6,000 can be if 40 statements tie random
+pairs of 12 categories.
+
+Allow 700 bytes for each corner with a dozen categories. The size leaves out further categories, which each
+add up to 50 bytes to a corner even if they're unused, and the work of finding which statements a
+disclosure needs. So a plan within the limit can still run out of memory.
+
+### Time
+
+These times are rough, and include the suggestion. The report is printed as far as the verdict before the
+search for a suggestion begins.
+
+| Plan | Time |
+|-|-|
+| 40,000 ordinary cells, even with a tenth withheld | 1 to 3 seconds |
+| 120,000 ordinary cells | 4 seconds, or 12 seconds and 1 GB with 100 categories |
+| 500,000 ordinary cells | 20 seconds and 1.4 GB |
+| 10,000 cells with 5,000 `keep` lines, or with eight `impossible` statements | a few seconds |
+| One table of 10,000 cells with totals, and 1,000 protected at random | 1 second |
+| One table of 40,000 cells with totals, and 4,000 protected at random | 5 seconds |
+
+Some shapes of plan are much slower:
+
+- **Many tables** are slow if each helps to reveal something. 4,000 tables of 3 cells take about 5 seconds,
+  and 3,000 of 38 cells about 80.
+- **Many protected cells** are slow in a table with four or more `by`s that have totals. With 2,000 of its
+  6,561 inner cells protected at random, it takes about 45 seconds.
+- **Scattered kept cells** in a table with five or more such `by`s can take over 5 minutes.
+- **Many `impossible` statements** are slow. Two or three for each of 300 occupations can take about two
+  minutes, and a disclosure that needs 2,000 of them takes about 20 seconds.
+- **Scattered zones** can take over 5 minutes, if several geographies spread them at random over hundreds
+  of areas. Those, or very many long bands such as `0-1`, `0-2` and so on, can also make a plan with many
+  withheld or protected cells take minutes.
