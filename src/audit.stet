@@ -62,7 +62,8 @@ fn find_identities(plan: Plan, counts: Counts, published: Elimination) -> List<I
   found = identities_in(counts.matrix(), published)
   if plan.facts.statements.is_empty() or found.all(identity => identity is none) { return found }
 
-  // A group that's revealed without any statement gets an identity that needs none.
+  // A group that's revealed without any statement gets an identity that needs none. These counts
+  // aren't saved, as only an audit of the kept cells could use them again, and they're large.
   plain_counts = counts.without_facts(plan)
   plain = identities_in(plain_counts.matrix(), plain_counts.eliminate(published_cells(plan)))
   List.filled_by(found.size, at => {
@@ -207,7 +208,8 @@ fn unshifted_cells(plan: Plan, shift: Shift, also_protected: Set<Size>) -> List<
   cells
 }
 
-// `counts` only guide the search. Its answer is checked against the plan itself.
+// `counts` have to be the plan's. The claims don't rely on that, since the answer is checked
+// against the plan itself.
 pub fn run(plan: Plan, counts: Counts) -> Audit {
   claim are_right_verdicts(result.identities, plan)
   claim result.is_safe() == hides_everything(plan)
